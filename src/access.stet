@@ -1,0 +1,13 @@
+// Who may do what. Anyone can make an account, but it's of no use until the admin puts it on the
+// panel.
+import error
+import server/http { SignedIn }
+import ./state { admin_role, State }
+
+pub fn require_reader(state: State, caller: SignedIn<Text>) {
+  claim succeeds == (caller.role >= admin_role or state.panel.row(caller.id) is not none)
+
+  if caller.role < admin_role and not state.panel.has(caller.id) {
+    fail error.forbidden("you aren't on the panel", code: "not_on_panel")
+  }
+}
