@@ -1,4 +1,5 @@
 // The kinds of text that people give the service.
+import unicode
 
 // Identifies a category, a community or a series, and is safe in a path.
 pub type Code = Text where is_code(it), "must be 1 to 32 lower-case letters, digits, - or _"
@@ -6,3 +7,23 @@ pub type Code = Text where is_code(it), "must be 1 to 32 lower-case letters, dig
 fn is_code(text: Str) -> Bool {
   1 <= text.size <= 32 and text.bytes.all(byte => byte is 'a'..='z' | '0'..='9' | '-' | '_')
 }
+
+// The name of a category, an edition, a proposal or a series, or an answer that a category lists.
+pub type Name = Text
+  where it.size <= 200 and not unicode.trim(it).is_empty(), "can't be blank or over 200 bytes"
+
+// What somebody wrote on a census form, which may be nothing.
+pub type Written = Text where it.size <= 200, "can't be over 200 bytes"
+
+// A written answer in the form that `answer_of` gives it. Answers are only stored and compared in
+// this form.
+pub type Answer = Text
+
+// Case and spacing are ignored. Accents and punctuation count, since they can be all that tells two
+// languages apart, as with Bare and Baré.
+pub fn answer_of(written: Str) -> Answer { unicode.name_key(unicode.words(written).join(" ")) }
+
+expect answer_of("  Te   Reo\u{a0}MĀORI ") == "te reo māori"
+expect answer_of("Ma\u{304}ori") == answer_of("Māori")
+expect answer_of("Bare") != answer_of("Baré")
+expect answer_of(" ") == ""

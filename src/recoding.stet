@@ -1,0 +1,85 @@
+// Counts a table of written answers under a codebook.
+import json { Json }
+import ./codebook { Codebook }
+import ./names { Answer, answer_of, Code, Written }
+
+// No answer is given by more people than there are.
+pub type Count = Int where 0 <= it <= 10_000_000_000
+
+pub data Row is Json { answer: Written, count: Count }
+
+// How many people gave each answer.
+pub type Tally = Map<Answer, Int>
+
+// Adds up the rows that are the same answer, such as "French" and "french".
+pub fn tally_of(rows: [Row]) -> Tally {
+  claim result.values().sum() == rows.sum(row => row.count)
+
+  var tally = Tally()
+  for row in rows { tally.get_or_insert(answer_of(row.answer), 0) += row.count }
+
+  tally
+}
+
+// What an edition publishes: a count for each category, and each unresolved answer's own count.
+pub data Recoded { counts: Map<Code, Int>, unresolved: Tally }
+
+pub fn recode(codebook: Codebook, tally: Tally) -> Recoded {
+  // The total never changes.
+  claim result.counts.values().sum() + result.unresolved.values().sum() == tally.values().sum()
+
+  // Each category has a count, which is that of the answers that it alone lists.
+  claim every code: Code { result.counts.has(code) == codebook.categories.has(code) }
+  claim every code, count in result.counts {
+    count == counted_in(codebook, code, tally.entry_list())
+  }
+
+  // Every other answer is shown as unresolved, with its whole count.
+  claim every answer: Answer {
+    result.unresolved.get(answer)
+      == if codebook.category_of(answer) is none { tally.get(answer) } else { none }
+  }
+
+  var counts = zero_counts(codebook), unresolved = Tally()
+  spec rows = tally.entry_list()
+  for at in 0..tally.size {
+    invariant counts.values().sum() + unresolved.values().sum() == tally.values()[..at].sum()
+    invariant every code: Code { counts.has(code) == codebook.categories.has(code) }
+    invariant every code, count in counts { count == counted_in(codebook, code, rows[..at]) }
+    invariant every answer: Answer {
+      unresolved.get(answer)
+        == if codebook.category_of(answer) is none
+            and tally.position(answer) is some(i)
+            and i < at {
+              tally.get(answer)
+            } else {
+              none
+            }
+    }
+
+    answer = tally.key_at(at)
+    count = tally.value_at(at)
+    if codebook.category_of(answer) is some(code) {
+      counts[code] += count
+    } else {
+      unresolved[answer] = count
+    }
+  }
+
+  Recoded { counts, unresolved }
+}
+
+fn zero_counts(codebook: Codebook) -> Map<Code, Int> {
+  claim every code: Code { result.has(code) == codebook.categories.has(code) }
+  claim every _, count in result { count == 0 }
+  claim result.values().sum() == 0
+
+  var counts = Map<Code, Int>()
+  for code, _ in codebook.categories { counts[code] = 0 }
+
+  counts
+}
+
+spec fn counted_in(codebook: Codebook, code: Code, rows: [MapEntry<Answer, Int>]) -> Int {
+  rows.sum(row => if codebook.category_of(row.key) == code { row.value } else { 0 })
+}

@@ -1,0 +1,40 @@
+// A small made-up census, which many of the tests start from.
+import ./codebook { Codebook, Definition }
+import ./names { Code, Name }
+import ./recoding { Row, Tally }
+
+pub fn definition(code: Code, name: Name, community: Code, answers: List<Name>) -> Definition {
+  Definition { code, name, community, answers }
+}
+
+// Two unrelated languages are both called Tonga.
+pub fn definitions() -> List<Definition> {
+  [
+    definition("zho", "Chinese", "chinese", ["Chinese", "Mandarin", "Cantonese"]),
+    definition("ron", "Romanian", "romanian", ["Romanian"]),
+    definition("mol", "Moldovan", "moldovan", ["Moldovan"]),
+    definition("sme", "Lappish", "sami", ["Lappish", "Sami"]),
+    definition("ton", "Tongan", "tongan", ["Tongan", "Tonga"]),
+    definition("toi", "Chitonga", "batonga", ["Chitonga", "Tonga"]),
+  ]
+}
+
+pub fn rows() -> List<Row> {
+  [
+    Row { answer: "Chinese", count: 100 },
+    Row { answer: "Mandarin", count: 400 },
+    Row { answer: " MANDARIN", count: 100 },
+    Row { answer: "Cantonese", count: 300 },
+    Row { answer: "Romanian", count: 70 },
+    Row { answer: "Moldovan", count: 20 },
+    Row { answer: "Lappish", count: 1 },
+    Row { answer: "Sami", count: 8 },
+    Row { answer: "Davvisámegiella", count: 3 },
+    Row { answer: "Tongan", count: 40 },
+    Row { answer: "Tonga", count: 6 },
+    Row { answer: "", count: 2 },
+  ]
+}
+
+pub fn sample_codebook() -> Codebook { Codebook.of(definitions()) }
+pub fn sample_tally() -> Tally { recoding.tally_of(rows()) }
