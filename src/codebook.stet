@@ -16,12 +16,16 @@ pub data Codebook {
 // A category as people write it down.
 pub data Definition is Json { code: Code, name: Name, community: Code, answers: List<Name> }
 
-pub type Refusal = code_taken(Code)
+pub const max_categories = 10_000
+pub const max_listed_answers = 50_000
+
+pub type Refusal = code_taken(Code) | too_large
 
 pub fn Codebook.of(definitions: [Definition]) -> Codebook {
   var codebook = Codebook {}
   for definition in definitions { codebook.define(definition, origins: []) }
 
+  codebook.check_size()
   codebook
 }
 
@@ -31,9 +35,31 @@ pub fn Codebook.define(edit self, definition: Definition, origins: [Code]) {
   @categories[code] = Category { name, community, origins: copy origins }
   for written in answers {
     edit listing = @listings.get_or_insert(answer_of(written), [])
-    listing.push_unique(code)
-    listing.sort()
+    add_in_order(edit listing, code)
   }
+}
+
+fn add_in_order(edit codes: List<Code>, code: Code) {
+  at = codes.partition_point(other => other < code)
+  if codes.get(at) != code { codes.insert(at, code) }
+}
+
+// An answer counts once for each category that lists it.
+pub fn Codebook.check_size(self) {
+  listed_answers = @listings.map((_, codes) => codes.size).sum()
+  if @categories.size > max_categories or listed_answers > max_listed_answers {
+    fail Refusal.too_large
+  }
+}
+
+// Returns the answers that each category lists, in order.
+pub fn Codebook.answers_by_category(self) -> Map<Code, List<Answer>> {
+  var answers = Map.of(@categories.keys(), code => (code, List<Answer>()))
+  for answer in @listings.keys().sorted() {
+    for code in @listings[answer] { answers[code].push(answer) }
+  }
+
+  answers
 }
 
 pub fn Codebook.listing(self, answer: Answer) -> List<Code> { @listings.get(answer) else [] }

@@ -16,3 +16,13 @@ test "two categories can't have one code" {
   french = definition("fra", "French", "french", [])
   expect Codebook.of([french, french]) fails :code_taken("fra")
 }
+
+test "a list may be as large as its limits, and no larger" {
+  categories = List.filled_by(max_categories + 1, n => definition("c{n}", "Language", "all", []))
+  expect Codebook.of(categories[1..]).categories.size == max_categories
+  expect Codebook.of(categories) fails :too_large
+
+  full = definition("all", "All", "all", List.filled_by(max_listed_answers, n => "{n}"))
+  expect Codebook.of([full]).listings.size == max_listed_answers
+  expect Codebook.of([full, definition("one", "One", "all", ["0"])]) fails :too_large
+}

@@ -1,5 +1,7 @@
 // These tests run the real server on a simulated network, disk and clock.
+import json
 import server/scenarios { TestClient, anonymous, as_user, kill, start }
+import ./samples
 
 with scenarios
 
@@ -48,5 +50,38 @@ test "someone who is dismissed can no longer read" {
     expect admin.delete("/panel/lena").status() == 204
     expect admin.delete("/panel/lena").status() == 404
     expect lena.get("/panel").status() == 403
+  })
+}
+
+fn baseline() -> Text {
+  json.object()
+    .put("title", "Census 2011")
+    .put("categories", samples.definitions())
+    .put("counts", samples.rows())
+    .finish()
+}
+
+test "a statistician loads the first edition, once" {
+  with_server(() => {
+    admin = log_in("admin")
+    (stan, lena) = (appoint(admin, "stan", `{"statistician":true}`), appoint(admin, "lena", `{}`))
+    expect lena.get("/editions").int_at("editions.size") == 0
+    expect lena.get("/editions/1").status() == 404
+    expect lena.post("/baseline", baseline()).status() == 403
+    expect stan.post("/baseline", baseline().replace("400", "-400")).status() == 400
+    expect stan.post("/baseline", baseline().replace(`"mol"`, `"ron"`)).text_at("message")
+      == "The code ron has already been used."
+    expect stan.post("/baseline", baseline()).status() == 201
+    expect stan.post("/baseline", baseline()).text_at("error") == "already_frozen"
+
+    kill()
+    start([])
+    expect lena.get("/editions").text_at("editions.0.title") == "Census 2011"
+    edition = lena.get("/editions/1")
+    expect edition.int_at("total") == 1050 and edition.int_at("unresolved.count") == 11
+    expect edition.json_at("categories.5")
+      == `{"code":"zho","name":"Chinese","community":"chinese","origins":[],"answers":["cantonese","chinese","mandarin"],"count":900}`
+    expect edition.json_at("unresolved.answers.2")
+      == `{"answer":"tonga","count":6,"listed_under":["toi","ton"]}`
   })
 }

@@ -1,0 +1,129 @@
+// Loading the first edition, and reading the frozen ones.
+import error
+import json { Json }
+import server/http { Created, Later, Reply, Request, Response, SignedIn }
+import server/verbs { Verbs }
+import ./access
+import ./codebook { Codebook, Definition }
+import ./names { Answer, Code, Name }
+import ./recoding { Row }
+import ./refusals
+import ./state { database, Edition }
+
+pub fn add_routes(edit router: http.Router<Text>) {
+  router.read("GET /editions", list)
+  router.with(http.Options { max_body: 32 << 20, cpu: 10s }, group => {
+    group.write("POST /baseline", load_baseline)
+    group.read("GET /editions/:number", show)
+  })
+}
+
+type Rows = List<Row> where it.size <= 50_000, "can't have over 50,000 rows"
+data Baseline is Json { title: Name, categories: List<Definition>, counts: Rows }
+
+// The first edition is the list that's already in use, so nobody reviews it.
+fn load_baseline(caller: SignedIn<Text>, request: Request, body: Later<Baseline>) -> Response {
+  _ = access.statistician(database.state(), caller.id)  // before a large body is parsed
+  baseline = body.read()
+  (codebook, tally) = request.compute(() => {
+    listed = Codebook.of(baseline.categories) catch refusal { fail refusals.error_for(refusal) }
+    (Frozen.of(listed), Frozen.of(recoding.tally_of(baseline.counts)))
+  })
+
+  database.write(request, caller, (state, tx) => {
+    person = access.statistician(state, tx.user_id)
+    if state.next_edition() != 1 {
+      fail error.conflict("the first edition is already frozen", code: "already_frozen")
+    }
+
+    edition = Edition {
+      title: baseline.title,
+      frozen_by: person.name,
+      frozen_at: tx.now,
+      codebook,
+      tally,
+    }
+
+    state.editions.insert(1, edition)
+    Created(summary(1, edition)).respond()
+  })
+}
+
+data Summary is Json { number: Int, title: Text, frozen_by: Text, frozen_at: Moment }
+data Summaries is Json { editions: List<Summary> }
+
+fn summary(number: Int, edition: Edition) -> Summary {
+  Summary {
+    number,
+    title: edition.title,
+    frozen_by: edition.frozen_by,
+    frozen_at: edition.frozen_at,
+  }
+}
+
+fn list(caller: SignedIn<Text>, request: Request) -> Summaries {
+  database.read(request, state => {
+    access.require_reader(state, caller)
+    Summaries {
+      editions: state.editions.all().to_list().map(((number, edition)) => summary(number, edition)),
+    }
+  })
+}
+
+data CategoryView {
+  code: Code,
+  name: Text,
+  community: Code,
+  origins: List<Code>,
+  answers: List<Answer>,
+  count: Int,
+}
+
+data UnresolvedAnswer { answer: Answer, count: Int, listed_under: List<Code> }
+data UnresolvedGroup { count: Int, answers: List<UnresolvedAnswer> }
+
+data EditionView is Json {
+  edition: Summary,
+  total: Int,
+  categories: List<CategoryView>,
+  unresolved: UnresolvedGroup,
+}
+
+fn show(caller: SignedIn<Text>, request: Request, number: Int) -> EditionView {
+  database.read(request, state => {
+    access.require_reader(state, caller)
+    view(number, error.found(state.editions.get(number)))
+  })
+}
+
+fn view(number: Int, edition: Edition) -> EditionView {
+  codebook = edition.codebook.value
+  recoded = recoding.recode(codebook, edition.tally.value)
+  answers = codebook.answers_by_category()
+  categories = codebook.categories.keys().sorted().map(code => {
+    category = codebook.categories[code]
+    CategoryView {
+      code,
+      name: category.name,
+      community: category.community,
+      origins: category.origins,
+      answers: answers[code],
+      count: recoded.counts[code],
+    }
+  })
+
+  unresolved = recoded.unresolved.keys().sorted().map(answer => {
+    UnresolvedAnswer {
+      answer,
+      count: recoded.unresolved[answer],
+      listed_under: codebook.listing(answer),
+    }
+  })
+
+  EditionView {
+    edition: summary(number, edition),
+    total: edition.tally.values().sum(),
+    categories,
+    unresolved: UnresolvedGroup { count: recoded.unresolved.values().sum(), answers: unresolved },
+  }
+}

@@ -1,0 +1,30 @@
+// How the service says no: with a code for programs, and a message that names what's at fault.
+import error
+import json
+import server/http { Request, Response }
+import ./codebook { max_categories, max_listed_answers, Refusal }
+
+// The subject is the caller's own text, so it goes in the response and not in the log.
+pub fn about(status: u16, code: error.Sentence, message: Literal, subject: Str) -> error.Error {
+  error.with_sentence(error.new(status, code: code), message, [("subject", "{subject}")])
+}
+
+pub fn error_for(refusal: Refusal) -> error.Error {
+  match refusal {
+    :code_taken(code) => about(422, "code_taken", `The code {subject} has already been used.`, code)
+    :too_large => error.new(
+      422,
+      "a list may have {max_categories} categories and {max_listed_answers} listed answers",
+      code: "too_large",
+    )
+  }
+}
+
+pub fn respond(request: Request, failure: error.Error) -> Response {
+  (sentence, values) = failure.sentence() else return http.coded_errors(request, failure)
+  var message = sentence
+  for (name, value) in values { message = message.replace("\{{name}}", value) }
+
+  body = json.object().put("error", failure.client_code()).put("message", message).finish()
+  http.json(failure.status, body)
+}
