@@ -4,6 +4,7 @@ import json { Json }
 import server/http { Created, Later, Reply, Request, Response, SignedIn }
 import server/verbs { Verbs }
 import ./access
+import ./ambiguity { NameUse }
 import ./codebook { Codebook, Definition }
 import ./names { Answer, Code, Name }
 import ./recoding { Row }
@@ -87,6 +88,7 @@ data EditionView is Json {
   total: Int,
   categories: List<CategoryView>,
   unresolved: UnresolvedGroup,
+  ambiguous_names: List<NameUse>,
 }
 
 fn show(caller: SignedIn<Text>, request: Request, number: Int) -> EditionView {
@@ -125,5 +127,6 @@ fn view(number: Int, edition: Edition) -> EditionView {
     total: edition.tally.values().sum(),
     categories,
     unresolved: UnresolvedGroup { count: recoded.unresolved.values().sum(), answers: unresolved },
+    ambiguous_names: ambiguity.ambiguous_names(codebook),
   }
 }

@@ -83,5 +83,7 @@ test "a statistician loads the first edition, once" {
       == `{"code":"zho","name":"Chinese","community":"chinese","origins":[],"answers":["cantonese","chinese","mandarin"],"count":900}`
     expect edition.json_at("unresolved.answers.2")
       == `{"answer":"tonga","count":6,"listed_under":["toi","ton"]}`
+    expect edition.json_at("ambiguous_names")
+      == `[{"name":"tonga","name_of":[],"listed_under":["toi","ton"]}]`
   })
 }
