@@ -8,9 +8,11 @@ import ./names { Answer, answer_of, Code, Name }
 pub data Category { name: Name, community: Code, origins: List<Code> }
 
 // `listings` has the categories that list each answer. They're in order, and there's at least one.
+// A code that's `retired` is never used again, so a code has one meaning across all editions.
 pub data Codebook {
   categories: Map<Code, Category> = Map(),
   listings: Map<Answer, List<Code>> = Map(),
+  retired: Set<Code> = Set(),
 }
 
 // A category as people write it down.
@@ -19,19 +21,20 @@ pub data Definition is Json { code: Code, name: Name, community: Code, answers: 
 pub const max_categories = 10_000
 pub const max_listed_answers = 50_000
 
-pub type Refusal = code_taken(Code) | too_large
+pub type Refusal = code_taken(Code) | unknown_category(Code) | just_made(Code) | too_large
 
 pub fn Codebook.of(definitions: [Definition]) -> Codebook {
   var codebook = Codebook {}
   for definition in definitions { codebook.define(definition, origins: []) }
 
-  codebook.check_size()
+  codebook.check_listed_answers()
   codebook
 }
 
 pub fn Codebook.define(edit self, definition: Definition, origins: [Code]) {
   Definition { code, name, community, answers } = definition
-  if @categories.has(code) { fail Refusal.code_taken(code) }
+  if @categories.has(code) or @retired.has(code) { fail Refusal.code_taken(code) }
+  if @categories.size >= max_categories { fail Refusal.too_large }
   @categories[code] = Category { name, community, origins: copy origins }
   for written in answers {
     edit listing = @listings.get_or_insert(answer_of(written), [])
@@ -39,17 +42,15 @@ pub fn Codebook.define(edit self, definition: Definition, origins: [Code]) {
   }
 }
 
-fn add_in_order(edit codes: List<Code>, code: Code) {
+pub fn add_in_order(edit codes: List<Code>, code: Code) {
   at = codes.partition_point(other => other < code)
   if codes.get(at) != code { codes.insert(at, code) }
 }
 
 // An answer counts once for each category that lists it.
-pub fn Codebook.check_size(self) {
+pub fn Codebook.check_listed_answers(self) {
   listed_answers = @listings.map((_, codes) => codes.size).sum()
-  if @categories.size > max_categories or listed_answers > max_listed_answers {
-    fail Refusal.too_large
-  }
+  if listed_answers > max_listed_answers { fail Refusal.too_large }
 }
 
 // Returns the answers that each category lists, in order.

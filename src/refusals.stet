@@ -12,6 +12,10 @@ pub fn about(status: u16, code: error.Sentence, message: Literal, subject: Str) 
 pub fn error_for(refusal: Refusal) -> error.Error {
   match refusal {
     :code_taken(code) => about(422, "code_taken", `The code {subject} has already been used.`, code)
+    :unknown_category(code) =>
+      about(422, "unknown_category", `There is no category {subject}.`, code)
+    :just_made(code) =>
+      about(422, "just_made", `A proposal can't make {subject} and then split or merge it.`, code)
     :too_large => error.new(
       422,
       "a list may have {max_categories} categories and {max_listed_answers} listed answers",

@@ -1,4 +1,5 @@
 // A small made-up census, which many of the tests start from.
+import ./changes { Assign, Change, Merge, Merged, Rename, Split }
 import ./codebook { Codebook, Definition }
 import ./names { Code, Name }
 import ./recoding { Row, Tally }
@@ -38,3 +39,24 @@ pub fn rows() -> List<Row> {
 
 pub fn sample_codebook() -> Codebook { Codebook.of(definitions()) }
 pub fn sample_tally() -> Tally { recoding.tally_of(rows()) }
+
+pub fn rename(code: Code, name: Name) -> Change { :rename(Rename { code, name }) }
+pub fn assign(answer: Name, to: List<Code>) -> Change { :assign(Assign { answer, to }) }
+
+// Somebody who just wrote "Chinese" could mean either part.
+pub fn split_chinese() -> Change {
+  :split(Split {
+    code: "zho",
+    into: [
+      definition("cmn", "Mandarin", "mandarin", ["Mandarin", "Chinese"]),
+      definition("yue", "Cantonese", "cantonese", ["Cantonese", "Chinese"]),
+    ],
+  })
+}
+
+pub fn merge(first: Code, second: Code, code: Code, community: Code) -> Change {
+  :merge(Merge {
+    codes: [first, second],
+    into: Merged { code, name: "{first} and {second}", community },
+  })
+}
