@@ -1,0 +1,65 @@
+import ./changes { Change, Split }
+import ./generated { Step }
+import ./samples { assign, definition, merge, rename, sample_codebook, sample_tally, split_chinese }
+import ./comparability
+
+// A category's counts in the sample, and in an edition for each list of changes.
+fn counts(code: Code, editions: [List<Change>]) -> List<Int?> {
+  var codebooks: List<Frozen<Codebook>> = [Frozen.of(sample_codebook())]
+  for at, made in editions {
+    codebooks.push(Frozen.of(changes.revise(codebooks[at].value, made)))
+  }
+
+  tallies = List.filled(codebooks.size, Frozen.of(sample_tally()))
+  figures(codebooks, tallies, code).map(figure => figure?.count)
+}
+
+test "a renamed category keeps its history, and a merged one has the sum of its sources" {
+  expect counts("sme", [[rename("sme", "Northern Sámi")]]) == [9, 9]
+  expect counts("both", [[merge("ron", "mol", "both", "romanian")], []]) == [90, 90, 90]
+  expect counts("both", [[merge("ton", "toi", "both", "tongan")]]) == [46, 46]
+}
+
+test "a split's parts have no counts before it, until they're merged again" {
+  expect counts("cmn", [[], [split_chinese()], []]) == [none, none, 500, 500]
+  expect counts("all", [[split_chinese()], [merge("cmn", "yue", "all", "chinese")]])
+    == [900, 900, 900]
+}
+
+test "nor does a part that takes every answer, or one that takes none" {
+  parts = [
+    definition("old", "Old", "sami", ["Sami", "Lappish"]),
+    definition("new", "New", "sami", []),
+  ]
+  split: Change = :split(Split { code: "sme", into: parts })
+  expect counts("old", [[split]]) == [none, 9]
+  expect counts("new", [[split]]) == [none, 0]
+}
+
+test "an answer that moves breaks the history of both categories" {
+  expect counts("ron", [[assign("Moldovan", ["ron"])]]) == [none, 90]
+  expect counts("mol", [[assign("Moldovan", ["ron"])]]) == [none, 0]
+}
+
+test "a category has a figure just when it's alone in its comparable group" (
+  editions: List<List<Step>>,
+) {
+  codebooks = generated.codebooks_for(editions)
+  tallies = List.filled(codebooks.size, Frozen.of(generated.tally()))
+  latest = codebooks[codebooks.size - 1].value
+  for from, codebook in codebooks {
+    recoded = recoding.recode(codebook.value, generated.tally())
+    for group in comparability.groups(codebooks[from..]) {
+      codes = group.categories[group.categories.size - 1]
+      is_alone = codes.size == 1
+        and group.unresolved_answers.all(answer => latest.category_of(answer) is not none)
+      expected: Figure? = if is_alone {
+        Figure { categories: group.categories[0], count: group.count(0, recoded) }
+      } else {
+        none
+      }
+
+      for code in codes { expect figures(codebooks, tallies, code)[from] == expected }
+    }
+  }
+}
