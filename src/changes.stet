@@ -45,7 +45,7 @@ pub fn revise(base: Codebook, changes: [Change]) -> Codebook {
     }
   }
 
-  next.check_listed_answers()
+  next.check_size()
   next
 }
 

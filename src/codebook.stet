@@ -27,7 +27,7 @@ pub fn Codebook.of(definitions: [Definition]) -> Codebook {
   var codebook = Codebook {}
   for definition in definitions { codebook.define(definition, origins: []) }
 
-  codebook.check_listed_answers()
+  codebook.check_size()
   codebook
 }
 
@@ -48,9 +48,11 @@ pub fn add_in_order(edit codes: List<Code>, code: Code) {
 }
 
 // An answer counts once for each category that lists it.
-pub fn Codebook.check_listed_answers(self) {
+pub fn Codebook.check_size(self) {
   listed_answers = @listings.map((_, codes) => codes.size).sum()
-  if listed_answers > max_listed_answers { fail Refusal.too_large }
+  if @categories.size > max_categories or listed_answers > max_listed_answers {
+    fail Refusal.too_large
+  }
 }
 
 // Returns the answers that each category lists, in order.
