@@ -2,7 +2,7 @@
 // panel.
 import error
 import server/http { SignedIn }
-import ./state { admin_role, Person, State }
+import ./state { admin_role, Person, Proposal, State }
 
 pub fn require_reader(state: State, caller: SignedIn<Text>) {
   claim succeeds == (caller.role >= admin_role or state.panel.row(caller.id) is not none)
@@ -17,4 +17,10 @@ pub fn statistician(state: State, id: Str) -> Person {
 
   if state.panel.get(id) is some(person) and person.is_statistician { return person }
   fail error.forbidden("only a statistician may do that", code: "not_statistician")
+}
+
+pub fn require_author(id: Str, proposal: Proposal) {
+  if proposal.author_id != id {
+    fail error.forbidden("only its author may withdraw a proposal", code: "not_author")
+  }
 }

@@ -33,9 +33,7 @@ fn load_baseline(caller: SignedIn<Text>, request: Request, body: Later<Baseline>
 
   database.write(request, caller, (state, tx) => {
     person = access.statistician(state, tx.user_id)
-    if state.next_edition() != 1 {
-      fail error.conflict("the first edition is already frozen", code: "already_frozen")
-    }
+    if state.next_edition() != 1 { fail refusals.already_frozen(1) }
 
     edition = Edition {
       title: baseline.title,

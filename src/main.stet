@@ -15,6 +15,7 @@ import server/saved_state
 import ./accounts
 import ./edition_routes
 import ./panel_routes
+import ./proposal_routes
 import ./refusals
 import ./state { admin_role, database }
 
@@ -22,6 +23,7 @@ fn add_routes(edit router: http.Router<Text>) {
   accounts.add_routes(edit router)
   panel_routes.add_routes(edit router)
   edition_routes.add_routes(edit router)
+  proposal_routes.add_routes(edit router)
   router.health("/healthz", () => true)
 }
 
@@ -36,7 +38,7 @@ fn main() {
   http_config = http.Config {
     max_body: 65_536,
     staff_role: admin_role,
-    logged_params: ["name", "number"],
+    logged_params: ["name", "number", "id"],
   }
 
   // Check the settings first, since opening the data may upgrade it, and that can't be undone.

@@ -1,7 +1,8 @@
 // These tests run the real server on a simulated network, disk and clock.
 import json
-import server/scenarios { TestClient, anonymous, as_user, kill, start }
-import ./samples
+import server/scenarios { Reply, TestClient, anonymous, as_user, kill, start }
+import ./changes { Change }
+import ./samples { assign, rename, split_chinese }
 
 with scenarios
 
@@ -85,5 +86,70 @@ test "a statistician loads the first edition, once" {
       == `{"answer":"tonga","count":6,"listed_under":["toi","ton"]}`
     expect edition.json_at("ambiguous_names")
       == `[{"name":"tonga","name_of":[],"listed_under":["toi","ton"]}]`
+  })
+}
+
+// The admin, a statistician and a linguist, with the first edition loaded.
+data Office { admin: TestClient, stan: TestClient, lena: TestClient }
+
+fn open_office() -> Office {
+  admin = log_in("admin")
+  stan = appoint(admin, "stan", `{"statistician":true}`)
+  expect stan.post("/baseline", baseline()).status() == 201
+  Office { admin, stan, lena: appoint(admin, "lena", `{"linguist":true}`) }
+}
+
+fn submit(author: TestClient, made: List<Change>) -> Reply {
+  body =
+    json.object().put("title", "A proposal").put("reason", "Speakers asked.").put("changes", made)
+  author.post("/proposals", body.finish())
+}
+
+// Returns the new proposal's id.
+fn propose(author: TestClient, made: List<Change>) -> Text { submit(author, made).text_at("id") }
+
+test "a proposal shows its changes, its impact and the open proposals that it overlaps" {
+  with_server(() => {
+    Office { stan, lena, .. } = open_office()
+    split = propose(stan, [split_chinese()])
+    hakka = propose(stan, [assign("Hakka", ["zho"])])
+    _ = propose(stan, [rename("sme", "Northern Sámi")])
+
+    expect lena.get("/editions/2/proposals").int_at("proposals.size") == 3
+    shown = lena.get("/proposals/{split}")
+    expect shown.text_at("status") == "open" and shown.text_at("changes.0.into.1.code") == "yue"
+    expect shown.json_at("overlaps") == json.encode([hakka])
+
+    impact = lena.get("/proposals/{split}/impact")
+    expect impact.json_at("moves.1")
+      == `{"answer":"chinese","count":100,"from":"zho","to":null,"listed_under":["cmn","yue"]}`
+    expect impact.json_at("lost_comparisons")
+      == `{"discontinued":[],"without_history":["cmn","yue"]}`
+  })
+}
+
+test "a proposal needs a statistician, a list to amend and a change that can be made" {
+  with_server(() => {
+    early = appoint(log_in("admin"), "early", `{"statistician":true}`)
+    expect submit(early, [split_chinese()]).text_at("error") == "no_baseline"
+
+    Office { stan, lena, .. } = open_office()
+    expect submit(lena, [split_chinese()]).status() == 403
+    expect submit(stan, [rename("xxx", "X")]).text_at("message") == "There is no category xxx."
+    expect submit(stan, [rename("sme", "Lappish")]).text_at("error") == "no_change"
+    expect stan.get("/editions/2/proposals").int_at("proposals.size") == 0
+  })
+}
+
+test "its author can withdraw a proposal, which stays on record" {
+  with_server(() => {
+    Office { admin, stan, .. } = open_office()
+    sue = appoint(admin, "sue", `{"statistician":true}`)
+    (split, hakka) = (propose(stan, [split_chinese()]), propose(sue, [assign("Hakka", ["zho"])]))
+    expect sue.post("/proposals/{split}/withdraw", "").status() == 403
+    expect stan.post("/proposals/{split}/withdraw", "").status() == 204
+    expect stan.post("/proposals/{split}/withdraw", "").text_at("error") == "not_open"
+    expect sue.get("/proposals/{split}").text_at("status") == "withdrawn"
+    expect sue.get("/proposals/{hakka}").int_at("overlaps.size") == 0
   })
 }

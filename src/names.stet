@@ -12,6 +12,10 @@ fn is_code(text: Str) -> Bool {
 pub type Name = Text
   where it.size <= 200 and not unicode.trim(it).is_empty(), "can't be blank or over 200 bytes"
 
+// The reason for a proposal, or a reviewer's comment.
+pub type Remark = Text
+  where it.size <= 8_000 and not unicode.trim(it).is_empty(), "can't be blank or over 8,000 bytes"
+
 // What somebody wrote on a census form, which may be nothing.
 pub type Written = Text where it.size <= 200, "can't be over 200 bytes"
 

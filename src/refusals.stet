@@ -3,6 +3,7 @@ import error
 import json
 import server/http { Request, Response }
 import ./codebook { max_categories, max_listed_answers, Refusal }
+import ./state { Proposal, State }
 
 // The subject is the caller's own text, so it goes in the response and not in the log.
 pub fn about(status: u16, code: error.Sentence, message: Literal, subject: Str) -> error.Error {
@@ -22,6 +23,20 @@ pub fn error_for(refusal: Refusal) -> error.Error {
       code: "too_large",
     )
   }
+}
+
+pub fn open_proposal(state: State, id: Str) -> Proposal {
+  proposal =
+    state.proposals.get(id) else fail about(404, "not_found", `There is no proposal {subject}.`, id)
+  if state.status(id) != :open {
+    fail about(409, "not_open", `Proposal {subject} is no longer open.`, id)
+  }
+
+  proposal
+}
+
+pub fn already_frozen(edition: Int) -> error.Error {
+  error.conflict("edition {edition} is already frozen", code: "already_frozen")
 }
 
 pub fn respond(request: Request, failure: error.Error) -> Response {

@@ -1,8 +1,10 @@
 // The stored data, and the rules that every change to it has to follow.
 import server/saved_state { Tx }
 import server/store
+import ./amendments { Amendment }
+import ./changes { Change }
 import ./codebook { Codebook }
-import ./names { Code, Name }
+import ./names { Code, Name, Remark }
 import ./recoding { Tally }
 
 // The role of the account that appoints the panel.
@@ -20,9 +22,30 @@ pub data Edition {
   tally: Frozen<Tally>,
 }
 
+// A proposal is for `edition`, and amends the one before. It can't be edited, so a review is always
+// of the changes that would be adopted.
+pub data Proposal {
+  edition: Int,
+  title: Name,
+  reason: Remark,
+  author_id: Text,
+  author: Text,
+  submitted_at: Moment,
+  changes: Frozen<List<Change>>,
+  amendment: Frozen<Amendment>,
+}
+
+pub data ProposalIndexes { edition: store.Index<Int> }
+
+pub ProposalIndexes is store.Indexes<Text, Proposal> {
+  fn add_keys(edit self, _id: Text, proposal: Proposal) { @edition.add(proposal.edition) }
+}
+
 pub type State {
   pub panel: store.Table<Text, Person> = store.Table(),     // by account id
   pub editions: store.Table<Int, Edition> = store.Table(),  // numbered from 1
+  pub proposals: store.Table<Text, Proposal, store.InMemory, ProposalIndexes> = store.Table(),
+  pub withdrawals: store.Table<Text, Moment> = store.Table(),  // by proposal
 }
 
 pub State is store.Tables
@@ -33,7 +56,8 @@ pub State is saved_state.Stored {
   keeps_members = true
 
   fn rules(before: State, after: State, edit tx: Tx) {
-    State { panel, editions } = after  // A new table won't compile until it's listed here.
+    // A new table won't compile until it's listed here.
+    State { panel, editions, proposals, withdrawals } = after
 
     is_admin = tx.role >= admin_role
     tx.guard_rule(
@@ -53,8 +77,42 @@ pub State is saved_state.Stored {
         (number, _, _) => is_statistician and number == before.next_edition(),
       ),
     )
+
+    tx.guard_rule("a proposal never changes", proposals.all_old_rows(before.proposals, _ => false))
+    tx.guard_rule(
+      "a statistician submits a proposal in their own name, for the next edition",
+      proposals.all_changes(before.proposals, (_, _, proposal) => {
+        is_statistician
+          and proposal?.author_id == tx.user_id
+          and proposal?.edition == before.next_edition()
+      }),
+    )
+
+    tx.guard_rule(
+      "only its author withdraws a proposal, while it's open",
+      withdrawals.all_changes(before.withdrawals, (id, _, _) => {
+        before.status(id) == :open and before.proposals.get(id)?.author_id == tx.user_id
+      }),
+    )
   }
 }
 
 // The number of the edition that's being prepared.
 pub fn State.next_edition(self) -> Int { @editions.size() + 1 }
+
+// A proposal has lapsed if its edition was frozen without it.
+pub type Status = open | withdrawn | lapsed
+
+pub fn State.status(self, id: Str) -> Status? {
+  proposal = try @proposals.get(id)
+  if @withdrawals.has(id) { return :withdrawn }
+  if proposal.edition == @next_edition() { :open } else { :lapsed }
+}
+
+pub fn State.proposals_for(self, edition: Int) -> List<(Text, Proposal)> {
+  @proposals.all_with_key(it => it.edition, edition).to_list()
+}
+
+pub fn State.base_of(self, proposal: Proposal) -> Edition {
+  @editions.get(proposal.edition - 1) else panic("a proposal amends a frozen edition")
+}

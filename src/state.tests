@@ -1,6 +1,6 @@
 // These tests break each rule in `State.rules` on purpose. The routes never do, so nothing else
 // would notice if a rule were weakened or removed.
-import ./samples { sample_codebook, sample_tally }
+import ./samples { sample_codebook, sample_tally, split_chinese }
 
 // Returns whether the rules let this person make this edit.
 fn is_allowed(before: State, user_id: Str, make_edit: fn(edit State)) -> Bool {
@@ -52,4 +52,48 @@ test "a statistician freezes each edition, in order" {
   expect is_allowed(office(), "stan", state => state.editions.put(2, edition("2021")))
   expect not is_allowed(office(), "stan", state => state.editions.put(3, edition("2021")))
   expect not is_allowed(office(), "lena", state => state.editions.put(2, edition("2021")))
+}
+
+fn proposal(author: Str, number: Int) -> Proposal {
+  made: List<Change> = [split_chinese()]
+  amendment = amendments.between(sample_codebook(), changes.revise(sample_codebook(), made))
+  Proposal {
+    edition: number,
+    title: "Split Chinese",
+    reason: "Speakers asked for it.",
+    author_id: author,
+    author,
+    submitted_at: Moment.epoch(),
+    changes: Frozen.of(made),
+    amendment: Frozen.of(amendment),
+  }
+}
+
+// Stan has proposed a split.
+fn proposed() -> State {
+  var state = office()
+  state.proposals.put("split", proposal("stan", 2))
+  state
+}
+
+test "a proposal never changes" {
+  edited = Proposal { ..proposal("stan", 2), title: "Something else" }
+  expect not is_allowed(proposed(), "stan", state => state.proposals.put("split", edited))
+  expect not is_allowed(proposed(), "stan", state => state.proposals.remove("split"))
+}
+
+test "a statistician submits a proposal in their own name, for the next edition" {
+  expect is_allowed(office(), "stan", state => state.proposals.put("new", proposal("stan", 2)))
+  expect not is_allowed(office(), "stan", state => state.proposals.put("new", proposal("stan", 1)))
+  expect not is_allowed(office(), "stan", state => state.proposals.put("new", proposal("lena", 2)))
+  expect not is_allowed(office(), "lena", state => state.proposals.put("new", proposal("lena", 2)))
+}
+
+test "only its author withdraws a proposal, while it's open" {
+  expect is_allowed(proposed(), "stan", state => state.withdrawals.put("split", Moment.epoch()))
+  expect not is_allowed(proposed(), "lena", state => state.withdrawals.put("split", Moment.epoch()))
+
+  var withdrawn = proposed()
+  withdrawn.withdrawals.put("split", Moment.epoch())
+  expect not is_allowed(withdrawn, "stan", state => state.withdrawals.remove("split"))
 }

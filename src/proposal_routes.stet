@@ -1,0 +1,155 @@
+// Submitting, reading and withdrawing proposals.
+import error
+import format { Flat }
+import json { Json }
+import server/http { Created, Later, Reply, Request, Response, SignedIn }
+import server/verbs { Verbs }
+import ./access
+import ./amendments
+import ./changes { Change }
+import ./impact { Impact }
+import ./names { Name, Remark }
+import ./refusals
+import ./state { database, Proposal, State, Status }
+
+pub fn add_routes(edit router: http.Router<Text>) {
+  router.read("GET /editions/:number/proposals", list)
+  router.write("POST /proposals/:id/withdraw", withdraw)
+  router.with(http.Options { max_body: 32 << 20, cpu: 10s }, group => {
+    group.write("POST /proposals", submit)
+    group.read("GET /proposals/:id", show)
+    group.read("GET /proposals/:id/impact", show_impact)
+  })
+}
+
+const max_proposals_per_edition = 500
+
+type Changes = List<Change> where it.size <= 1_000, "can't have over 1,000 changes"
+data NewProposal is Json { title: Name, reason: Remark, changes: Changes }
+
+fn submit(caller: SignedIn<Text>, request: Request, body: Later<NewProposal>) -> Response {
+  _ = access.statistician(database.state(), caller.id)  // before a large body is parsed
+  new = body.read()
+  edition = database.state().next_edition()
+  base = database.state().editions.get(edition - 1)?.codebook
+    else fail error.conflict("load the first edition before you amend it", code: "no_baseline")
+  amendment = request.compute(() => {
+    revised = changes.revise(base.value, new.changes) catch refusal {
+      fail refusals.error_for(refusal)
+    }
+
+    Frozen.of(amendments.between(base.value, revised))
+  })
+
+  if amendment.is_empty() {
+    fail error.new(422, "the proposal changes nothing", code: "no_change")
+  }
+
+  database.write(request, caller, (state, tx) => {
+    author = access.statistician(state, tx.user_id)
+    if state.next_edition() != edition { fail refusals.already_frozen(edition) }
+    if state.proposals.count_by(it => it.edition, edition) >= max_proposals_per_edition {
+      fail error.conflict(
+        "an edition may have {max_proposals_per_edition} proposals",
+        code: "too_many",
+      )
+    }
+
+    id = tx.new_id()
+    proposal = Proposal {
+      edition,
+      title: new.title,
+      reason: new.reason,
+      author_id: tx.user_id,
+      author: author.name,
+      submitted_at: tx.now,
+      changes: Frozen.of(new.changes),
+      amendment,
+    }
+
+    state.proposals.insert(id, proposal)
+    Created(summary(state, id, proposal)).respond()
+  })
+}
+
+fn withdraw(caller: SignedIn<Text>, request: Request, id: Str) -> Response {
+  database.write(request, caller, (state, tx) => {
+    _ = access.statistician(state, tx.user_id)
+    access.require_author(tx.user_id, refusals.open_proposal(state, id))
+    state.withdrawals.insert(id, tx.now)
+    http.empty(204)
+  })
+}
+
+data Summary is Json {
+  id: Text,
+  edition: Int,
+  title: Text,
+  author: Text,
+  submitted_at: Moment,
+  status: Status,
+  pure_renaming: Bool,
+}
+
+data Summaries is Json { proposals: List<Summary> }
+
+fn summary(state: State, id: Str, proposal: Proposal) -> Summary {
+  Summary {
+    id,
+    edition: proposal.edition,
+    title: proposal.title,
+    author: proposal.author,
+    submitted_at: proposal.submitted_at,
+    status: state.status(id) else panic("the proposal is stored"),
+    pure_renaming: proposal.amendment.is_pure_renaming(),
+  }
+}
+
+fn list(caller: SignedIn<Text>, request: Request, number: Int) -> Summaries {
+  database.read(request, state => {
+    access.require_reader(state, caller)
+    if number < 1 or number > state.next_edition() { fail error.not_found() }
+    Summaries {
+      proposals: state.proposals_for(number).map(((id, proposal)) => summary(state, id, proposal)),
+    }
+  })
+}
+
+// `overlaps` are the open proposals that can't go into one edition with this one.
+data ProposalView is Json {
+  summary: Flat<Summary>,
+  reason: Text,
+  changes: Frozen<List<Change>>,
+  overlaps: List<Text>,
+}
+
+fn show(caller: SignedIn<Text>, request: Request, id: Str) -> ProposalView {
+  database.read(request, state => {
+    access.require_reader(state, caller)
+    proposal = error.found(state.proposals.get(id))
+    overlaps = state.proposals_for(proposal.edition).filter_map(((other_id, other)) => {
+      is_rival = other_id != id and state.status(other_id) == :open
+      if is_rival and proposal.amendment.overlaps(other.amendment.value) {
+        copy other_id
+      } else {
+        none
+      }
+    })
+
+    ProposalView {
+      summary: Flat { value: summary(state, id, proposal) },
+      reason: proposal.reason,
+      changes: proposal.changes,
+      overlaps,
+    }
+  })
+}
+
+fn show_impact(caller: SignedIn<Text>, request: Request, id: Str) -> Impact {
+  database.read(request, state => {
+    access.require_reader(state, caller)
+    proposal = error.found(state.proposals.get(id))
+    base = state.base_of(proposal)
+    impact.assess(base.codebook, proposal.amendment, base.tally.value)
+  })
+}
