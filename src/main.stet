@@ -17,6 +17,7 @@ import ./edition_routes
 import ./panel_routes
 import ./proposal_routes
 import ./refusals
+import ./series_routes
 import ./state { admin_role, database }
 
 fn add_routes(edit router: http.Router<Text>) {
@@ -24,6 +25,7 @@ fn add_routes(edit router: http.Router<Text>) {
   panel_routes.add_routes(edit router)
   edition_routes.add_routes(edit router)
   proposal_routes.add_routes(edit router)
+  series_routes.add_routes(edit router)
   router.health("/healthz", () => true)
 }
 
@@ -38,7 +40,7 @@ fn main() {
   http_config = http.Config {
     max_body: 65_536,
     staff_role: admin_role,
-    logged_params: ["name", "number", "id"],
+    logged_params: ["name", "number", "id", "code"],
   }
 
   // Check the settings first, since opening the data may upgrade it, and that can't be undone.

@@ -153,3 +153,24 @@ test "its author can withdraw a proposal, which stays on record" {
     expect sue.get("/proposals/{hakka}").int_at("overlaps.size") == 0
   })
 }
+
+fn put_series(admin: TestClient, code: Str, owner: Str, categories: List<Text>) -> Reply {
+  body = json.object().put("name", "A series").put("owner", owner).put("categories", categories)
+  admin.put("/series/{code}", body.finish())
+}
+
+test "the admin registers a series, with an owner from the panel and categories that exist" {
+  with_server(() => {
+    Office { admin, stan, lena } = open_office()
+    _ = sign_up("stranger")
+    expect put_series(stan, "asia", "stan", ["zho"]).status() == 403
+    expect put_series(admin, "asia", "stranger", ["zho"]).text_at("error") == "not_on_panel"
+    expect put_series(admin, "asia", "lena", ["cmn"]).text_at("error") == "unknown_category"
+    expect put_series(admin, "asia", "lena", ["zho", "ton", "zho"]).status() == 200
+    expect lena.get("/series").json_at("series")
+      == `[{"code":"asia","name":"A series","owner":"lena","categories":["ton","zho"]}]`
+
+    expect admin.delete("/series/asia").status() == 204
+    expect admin.delete("/series/asia").status() == 404
+  })
+}

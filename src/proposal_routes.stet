@@ -30,9 +30,8 @@ data NewProposal is Json { title: Name, reason: Remark, changes: Changes }
 fn submit(caller: SignedIn<Text>, request: Request, body: Later<NewProposal>) -> Response {
   _ = access.statistician(database.state(), caller.id)  // before a large body is parsed
   new = body.read()
-  edition = database.state().next_edition()
-  base = database.state().editions.get(edition - 1)?.codebook
-    else fail error.conflict("load the first edition before you amend it", code: "no_baseline")
+  saved = database.state()
+  (edition, base) = (saved.next_edition(), refusals.latest_edition(saved).codebook)
   amendment = request.compute(() => {
     revised = changes.revise(base.value, new.changes) catch refusal {
       fail refusals.error_for(refusal)

@@ -3,7 +3,7 @@ import error
 import json
 import server/http { Request, Response }
 import ./codebook { max_categories, max_listed_answers, Refusal }
-import ./state { Proposal, State }
+import ./state { Edition, Proposal, State }
 
 // The subject is the caller's own text, so it goes in the response and not in the log.
 pub fn about(status: u16, code: error.Sentence, message: Literal, subject: Str) -> error.Error {
@@ -23,6 +23,11 @@ pub fn error_for(refusal: Refusal) -> error.Error {
       code: "too_large",
     )
   }
+}
+
+pub fn latest_edition(state: State) -> Edition {
+  state.latest_edition()
+    else fail error.conflict("the first edition hasn't been loaded", code: "no_baseline")
 }
 
 pub fn open_proposal(state: State, id: Str) -> Proposal {

@@ -41,11 +41,15 @@ pub ProposalIndexes is store.Indexes<Text, Proposal> {
   fn add_keys(edit self, _id: Text, proposal: Proposal) { @edition.add(proposal.edition) }
 }
 
+// A statistical series, which publishes counts for these categories of the latest edition.
+pub data Series { name: Name, owner_id: Text, owner: Text, categories: Frozen<Set<Code>> }
+
 pub type State {
   pub panel: store.Table<Text, Person> = store.Table(),     // by account id
   pub editions: store.Table<Int, Edition> = store.Table(),  // numbered from 1
   pub proposals: store.Table<Text, Proposal, store.InMemory, ProposalIndexes> = store.Table(),
   pub withdrawals: store.Table<Text, Moment> = store.Table(),  // by proposal
+  pub series: store.Table<Code, Series> = store.Table(),
 }
 
 pub State is store.Tables
@@ -57,12 +61,17 @@ pub State is saved_state.Stored {
 
   fn rules(before: State, after: State, edit tx: Tx) {
     // A new table won't compile until it's listed here.
-    State { panel, editions, proposals, withdrawals } = after
+    State { panel, editions, proposals, withdrawals, series } = after
 
     is_admin = tx.role >= admin_role
     tx.guard_rule(
       "only the admin appoints the panel",
       panel.all_changes(before.panel, (_, _, _) => is_admin),
+    )
+
+    tx.guard_rule(
+      "only the admin says which series there are, and who owns them",
+      series.all_changes(before.series, (_, _, _) => is_admin),
     )
 
     is_statistician = before.panel.get(tx.user_id)?.is_statistician == true
@@ -99,6 +108,8 @@ pub State is saved_state.Stored {
 
 // The number of the edition that's being prepared.
 pub fn State.next_edition(self) -> Int { @editions.size() + 1 }
+
+pub fn State.latest_edition(self) -> Edition? { @editions.get(@next_edition() - 1) }
 
 // A proposal has lapsed if its edition was frozen without it.
 pub type Status = open | withdrawn | lapsed

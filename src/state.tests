@@ -97,3 +97,14 @@ test "only its author withdraws a proposal, while it's open" {
   withdrawn.withdrawals.put("split", Moment.epoch())
   expect not is_allowed(withdrawn, "stan", state => state.withdrawals.remove("split"))
 }
+
+fn series(owner: Str, categories: [Code]) -> Series {
+  Series { name: "A series", owner_id: owner, owner, categories: Frozen.of(Set.of(categories)) }
+}
+
+test "only the admin says which series there are, and who owns them" {
+  expect is_allowed(office(), "admin", state => state.series.put("asia", series("lena", ["zho"])))
+  expect not is_allowed(office(), "stan", state => state.series.put("asia", series("stan", [
+    "zho",
+  ])))
+}

@@ -1,0 +1,75 @@
+// The statistical series that depend on the list. The admin keeps these, so that a statistician
+// can't get around an owner's review by editing the series.
+import error
+import json { Json }
+import server/http { Request, Response, SignedIn, Staff }
+import server/verbs { Verbs }
+import ./access
+import ./names { Code, Name }
+import ./refusals
+import ./state { database, Series }
+
+pub fn add_routes(edit router: http.Router<Text>) {
+  router.read("GET /series", list)
+  router.write("PUT /series/:code", register)
+  router.write("DELETE /series/:code", remove)
+}
+
+const max_series = 500
+
+type Categories = List<Code> where 1 <= it.size <= 1_000, "needs 1 to 1,000 categories"
+data NewSeries is Json { name: Name, owner: Name, categories: Categories }
+
+data SeriesView is Json { code: Code, name: Text, owner: Text, categories: List<Code> }
+data SeriesList is Json { series: List<SeriesView> }
+
+fn view(code: Code, series: Series) -> SeriesView {
+  SeriesView {
+    code,
+    name: series.name,
+    owner: series.owner,
+    categories: series.categories.keys().sorted(),
+  }
+}
+
+fn list(caller: SignedIn<Text>, request: Request) -> SeriesList {
+  database.read(request, state => {
+    access.require_reader(state, caller)
+    SeriesList { series: state.series.all().to_list().map(((code, series)) => view(code, series)) }
+  })
+}
+
+fn register(admin: Staff<Text>, request: Request, code: Code, new: NewSeries) -> Response {
+  database.write(request, admin, (state, tx) => {
+    codebook = refusals.latest_edition(state).codebook
+    if new.categories.first_where(category => not codebook.categories.has(category))
+        is some(unknown) {
+      fail refusals.error_for(:unknown_category(unknown))
+    }
+
+    not_on_panel = refusals.about(422, "not_on_panel", `{subject} isn't on the panel.`, new.owner)
+    owner = tx.members.any_by_name(new.owner) else fail not_on_panel
+    if not state.panel.has(owner.id) { fail not_on_panel }
+    if state.series.size() >= max_series and not state.series.has(code) {
+      fail error.conflict("there may be {max_series} series", code: "too_many")
+    }
+
+    series = Series {
+      name: new.name,
+      owner_id: owner.id,
+      owner: owner.name,
+      categories: Frozen.of(Set.of(new.categories)),
+    }
+
+    state.series.put(code, series)
+    http.json_of(200, view(code, series))
+  })
+}
+
+fn remove(admin: Staff<Text>, request: Request, code: Code) -> Response {
+  database.write(request, admin, (state, _) => {
+    if not state.series.has(code) { fail error.not_found() }
+    state.series.remove(code)
+    http.empty(204)
+  })
+}
