@@ -2,14 +2,17 @@
 // panel.
 import error
 import server/http { SignedIn }
+import ./seats { Seat }
 import ./state { admin_role, Person, Proposal, State }
 
 pub fn require_reader(state: State, caller: SignedIn<Text>) {
   claim succeeds == (caller.role >= admin_role or state.panel.row(caller.id) is not none)
 
-  if caller.role < admin_role and not state.panel.has(caller.id) {
-    fail error.forbidden("you aren't on the panel", code: "not_on_panel")
-  }
+  if caller.role < admin_role { _ = panelist(state, caller.id) }
+}
+
+pub fn panelist(state: State, id: Str) -> Person {
+  state.panel.get(id) else fail error.forbidden("you aren't on the panel", code: "not_on_panel")
 }
 
 pub fn statistician(state: State, id: Str) -> Person {
@@ -23,4 +26,34 @@ pub fn require_author(id: Str, proposal: Proposal) {
   if proposal.author_id != id {
     fail error.forbidden("only its author may withdraw a proposal", code: "not_author")
   }
+}
+
+pub fn holds(state: State, id: Str, proposal: Proposal, seat: Seat) -> Bool {
+  // Nobody is the linguist or an adviser for their own proposal. Its author may still answer for a
+  // series that they own, since nobody else can.
+  claim result
+    == (state.panel.row(id) is some(person) and match seat {
+      :linguist => person.is_linguist and id != proposal.author_id
+      :adviser(community) => person.advises.has(community) and id != proposal.author_id
+      :owner(code) => state.series.row(code) is some(series) and series.owner_id == id
+    })
+
+  person = state.panel.get(id) else return false
+  if id == proposal.author_id and seat is not :owner(_) { return false }
+  match seat {
+    :linguist => person.is_linguist
+    :adviser(community) => person.advises.has(community)
+    :owner(code) => state.series.get(code)?.owner_id == id
+  }
+}
+
+// Fails unless the proposal needs this person's review.
+pub fn seats_held(state: State, id: Str, proposal: Proposal) -> List<Seat> {
+  held =
+    seats.required(state, proposal.amendment.value).filter(seat => holds(state, id, proposal, seat))
+  if held.is_empty() {
+    fail error.forbidden("you aren't one of this proposal's reviewers", code: "no_seat")
+  }
+
+  held
 }

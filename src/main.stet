@@ -17,6 +17,7 @@ import ./edition_routes
 import ./panel_routes
 import ./proposal_routes
 import ./refusals
+import ./review_routes
 import ./series_routes
 import ./state { admin_role, database }
 
@@ -26,6 +27,7 @@ fn add_routes(edit router: http.Router<Text>) {
   edition_routes.add_routes(edit router)
   proposal_routes.add_routes(edit router)
   series_routes.add_routes(edit router)
+  review_routes.add_routes(edit router)
   router.health("/healthz", () => true)
 }
 

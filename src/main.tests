@@ -118,7 +118,7 @@ test "a proposal shows its changes, its impact and the open proposals that it ov
     expect lena.get("/editions/2/proposals").int_at("proposals.size") == 3
     shown = lena.get("/proposals/{split}")
     expect shown.text_at("status") == "open" and shown.text_at("changes.0.into.1.code") == "yue"
-    expect shown.json_at("overlaps") == json.encode([hakka])
+    expect shown.json_at("progress.overlaps") == json.encode([hakka])
 
     impact = lena.get("/proposals/{split}/impact")
     expect impact.json_at("moves.1")
@@ -150,7 +150,7 @@ test "its author can withdraw a proposal, which stays on record" {
     expect stan.post("/proposals/{split}/withdraw", "").status() == 204
     expect stan.post("/proposals/{split}/withdraw", "").text_at("error") == "not_open"
     expect sue.get("/proposals/{split}").text_at("status") == "withdrawn"
-    expect sue.get("/proposals/{hakka}").int_at("overlaps.size") == 0
+    expect sue.get("/proposals/{hakka}").int_at("progress.overlaps.size") == 0
   })
 }
 
@@ -172,5 +172,88 @@ test "the admin registers a series, with an owner from the panel and categories 
 
     expect admin.delete("/series/asia").status() == 204
     expect admin.delete("/series/asia").status() == 404
+  })
+}
+
+fn approve(reviewer: TestClient, id: Str) -> Reply {
+  reviewer.post("/proposals/{id}/reviews", `{"verdict":"approve"}`)
+}
+
+fn dissent(reviewer: TestClient, id: Str) -> Reply {
+  reviewer.post("/proposals/{id}/reviews", `{"verdict":"dissent","comment":"We weren't asked."}`)
+}
+
+fn awaits(reader: TestClient, id: Str) -> Text {
+  reader.get("/proposals/{id}").json_at("progress.awaits")
+}
+
+test "a split awaits a linguist, each community's adviser and each affected series' owner" {
+  with_server(() => {
+    Office { admin, stan, lena } = open_office()
+    mei = appoint(admin, "mei", `{"advises":["chinese","mandarin","sami"]}`)
+    (olga, otto) = (appoint(admin, "olga", `{}`), appoint(admin, "otto", `{}`))
+    id = propose(stan, [split_chinese()])
+    expect put_series(admin, "asia", "olga", ["zho", "ton"]).status() == 200
+    expect put_series(admin, "europe", "otto", ["ron", "sme"]).status() == 200
+    expect awaits(stan, id)
+      == `["linguist","adviser:cantonese","adviser:chinese","adviser:mandarin","owner:asia"]`
+
+    expect approve(otto, id).text_at("error") == "no_seat" and approve(admin, id).status() == 403
+    expect approve(mei, id).json_at("seats") == `["adviser:chinese","adviser:mandarin"]`
+    expect approve(lena, id).status() == 201 and dissent(olga, id).status() == 201
+    expect awaits(stan, id) == `["adviser:cantonese"]`
+  })
+}
+
+test "a pure renaming awaits its adviser, and no series owner" {
+  with_server(() => {
+    Office { admin, stan, .. } = open_office()
+    expect put_series(admin, "europe", "lena", ["sme"]).status() == 200
+    expect awaits(stan, propose(stan, [rename("sme", "Northern Sámi")]))
+      == `["linguist","adviser:sami"]`
+  })
+}
+
+test "an author only reviews their own proposal for a series that they own" {
+  with_server(() => {
+    Office { admin, .. } = open_office()
+    max = appoint(admin, "max", `{"statistician":true,"linguist":true,"advises":["chinese"]}`)
+    id = propose(max, [split_chinese()])
+    expect approve(max, id).status() == 403
+    expect put_series(admin, "asia", "max", ["zho"]).status() == 200
+    expect approve(max, id).json_at("seats") == `["owner:asia"]`
+  })
+}
+
+test "a review only counts for a seat that its author held then, and still holds" {
+  with_server(() => {
+    Office { admin, stan, lena } = open_office()
+    id = propose(stan, [rename("sme", "Northern Sámi")])
+    expect approve(lena, id).status() == 201 and awaits(stan, id) == `["adviser:sami"]`
+    expect admin.put("/panel/lena", `{"advises":["sami"]}`).status() == 200
+    expect awaits(stan, id) == `["linguist","adviser:sami"]`
+    expect stan.get("/proposals/{id}/reviews").json_at("reviews.0.seats") == `["linguist"]`
+  })
+}
+
+test "a dissent outlasts a change of mind, a withdrawal and a dismissal" {
+  with_server(() => {
+    Office { admin, stan, lena } = open_office()
+    id = propose(stan, [split_chinese()])
+    expect lena.post("/proposals/{id}/reviews", `{"verdict":"dissent"}`).status() == 400
+    expect dissent(lena, id).status() == 201
+    for _ in 1..20 { expect approve(lena, id).status() == 201 }
+
+    expect approve(lena, id).text_at("error") == "too_many"
+    expect stan.post("/proposals/{id}/withdraw", "").status() == 204
+    expect approve(lena, id).text_at("error") == "not_open"
+    expect admin.delete("/panel/lena").status() == 204
+
+    record = stan.get("/editions/2/dissent")
+    expect record.int_at("reviews.size") == 1 and record.text_at("reviews.0.reviewer") == "lena"
+    first = stan.get("/proposals/{id}/reviews?limit=15")
+    expect first.text_at("reviews.0.comment") == "We weren't asked."
+    expect stan.get("/proposals/{id}/reviews?from={first.text_at("next")}").int_at("reviews.size")
+      == 5
   })
 }

@@ -22,7 +22,7 @@ fn view(person: Person) -> PersonView {
     name: person.name,
     statistician: person.is_statistician,
     linguist: person.is_linguist,
-    advises: person.advises,
+    advises: person.advises.keys(),
   }
 }
 
@@ -40,7 +40,7 @@ fn appoint(admin: Staff<Text>, request: Request, name: Str, roles: Roles) -> Res
       name: member.name,
       is_statistician: roles.statistician,
       is_linguist: roles.linguist,
-      advises: roles.advises,
+      advises: Frozen.of(Set.of(roles.advises)),
     }
 
     state.panel.put(member.id, person)

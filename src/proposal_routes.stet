@@ -10,6 +10,7 @@ import ./changes { Change }
 import ./impact { Impact }
 import ./names { Name, Remark }
 import ./refusals
+import ./seats
 import ./state { database, Proposal, State, Status }
 
 pub fn add_routes(edit router: http.Router<Text>) {
@@ -114,34 +115,45 @@ fn list(caller: SignedIn<Text>, request: Request, number: Int) -> Summaries {
   })
 }
 
+// These can change until the proposal is closed, and are only shown until then.
 // `overlaps` are the open proposals that can't go into one edition with this one.
+data Progress { needs: List<Text>, awaits: List<Text>, overlaps: List<Text> }
+
 data ProposalView is Json {
   summary: Flat<Summary>,
   reason: Text,
   changes: Frozen<List<Change>>,
-  overlaps: List<Text>,
+  progress: Progress?,
 }
 
 fn show(caller: SignedIn<Text>, request: Request, id: Str) -> ProposalView {
   database.read(request, state => {
     access.require_reader(state, caller)
     proposal = error.found(state.proposals.get(id))
-    overlaps = state.proposals_for(proposal.edition).filter_map(((other_id, other)) => {
-      is_rival = other_id != id and state.status(other_id) == :open
-      if is_rival and proposal.amendment.overlaps(other.amendment.value) {
-        copy other_id
-      } else {
-        none
-      }
-    })
-
     ProposalView {
       summary: Flat { value: summary(state, id, proposal) },
       reason: proposal.reason,
       changes: proposal.changes,
-      overlaps,
+      progress: if state.status(id) == :open { progress(state, id, proposal) } else { none },
     }
   })
+}
+
+fn progress(state: State, id: Text, proposal: Proposal) -> Progress {
+  overlaps = state.proposals_for(proposal.edition).filter_map(((other_id, other)) => {
+    is_rival = other_id != id and state.status(other_id) == :open
+    if is_rival and proposal.amendment.overlaps(other.amendment.value) {
+      copy other_id
+    } else {
+      none
+    }
+  })
+
+  Progress {
+    needs: seats.required(state, proposal.amendment.value).map(seat => seat.label()),
+    awaits: seats.awaited(state, id, proposal).map(seat => seat.label()),
+    overlaps,
+  }
 }
 
 fn show_impact(caller: SignedIn<Text>, request: Request, id: Str) -> Impact {

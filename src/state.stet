@@ -1,17 +1,19 @@
 // The stored data, and the rules that every change to it has to follow.
 import server/saved_state { Tx }
 import server/store
+import ./access
 import ./amendments { Amendment }
 import ./changes { Change }
 import ./codebook { Codebook }
 import ./names { Code, Name, Remark }
 import ./recoding { Tally }
+import ./seats { Seat }
 
 // The role of the account that appoints the panel.
 pub const admin_role = 1
 
 // A member of the panel. Everyone on it may read everything, even with none of these roles.
-pub data Person { name: Text, is_statistician: Bool, is_linguist: Bool, advises: List<Code> }
+pub data Person { name: Text, is_statistician: Bool, is_linguist: Bool, advises: Frozen<Set<Code>> }
 
 // An edition is only stored once it's frozen.
 pub data Edition {
@@ -44,12 +46,37 @@ pub ProposalIndexes is store.Indexes<Text, Proposal> {
 // A statistical series, which publishes counts for these categories of the latest edition.
 pub data Series { name: Name, owner_id: Text, owner: Text, categories: Frozen<Set<Code>> }
 
+pub type Verdict = approve | dissent
+
+// `seats` are those that the reviewer held on the proposal at the time.
+pub data Review {
+  edition: Int,
+  reviewer_id: Text,
+  reviewer: Text,
+  seats: List<Seat>,
+  verdict: Verdict,
+  comment: Remark?,
+  given_at: Moment,
+}
+
+pub data ReviewIndexes { reviewer: store.Index<(Text, Text)>, dissent: store.Index<Int> }
+
+pub ReviewIndexes is store.Indexes<(Text, Text), Review> {
+  fn add_keys(edit self, key: (Text, Text), review: Review) {
+    @reviewer.add((key.0, review.reviewer_id))
+    if review.verdict is :dissent { @dissent.add(review.edition) }
+  }
+}
+
 pub type State {
   pub panel: store.Table<Text, Person> = store.Table(),     // by account id
   pub editions: store.Table<Int, Edition> = store.Table(),  // numbered from 1
   pub proposals: store.Table<Text, Proposal, store.InMemory, ProposalIndexes> = store.Table(),
   pub withdrawals: store.Table<Text, Moment> = store.Table(),  // by proposal
   pub series: store.Table<Code, Series> = store.Table(),
+
+  // By proposal, and then in the order that they were given.
+  pub reviews: store.Table<(Text, Text), Review, store.InMemory, ReviewIndexes> = store.Table(),
 }
 
 pub State is store.Tables
@@ -61,7 +88,7 @@ pub State is saved_state.Stored {
 
   fn rules(before: State, after: State, edit tx: Tx) {
     // A new table won't compile until it's listed here.
-    State { panel, editions, proposals, withdrawals, series } = after
+    State { panel, editions, proposals, withdrawals, series, reviews } = after
 
     is_admin = tx.role >= admin_role
     tx.guard_rule(
@@ -101,6 +128,21 @@ pub State is saved_state.Stored {
       "only its author withdraws a proposal, while it's open",
       withdrawals.all_changes(before.withdrawals, (id, _, _) => {
         before.status(id) == :open and before.proposals.get(id)?.author_id == tx.user_id
+      }),
+    )
+
+    tx.guard_rule(
+      "a review is never edited or removed",
+      reviews.all_old_rows(before.reviews, _ => false),
+    )
+    tx.guard_rule(
+      "people review an open proposal in their own name, and in seats that they hold",
+      reviews.all_changes(before.reviews, ((id, _), _, added) => {
+        added is some(review)
+          and review.reviewer_id == tx.user_id
+          and before.status(id) == :open
+          and before.proposals.get(id) is some(proposal)
+          and review.seats.all(seat => access.holds(before, tx.user_id, proposal, seat))
       }),
     )
   }

@@ -11,11 +11,13 @@ fn is_allowed(before: State, user_id: Str, make_edit: fn(edit State)) -> Bool {
   tx.broken_rule is none
 }
 
-const linguist = Person { name: "lena", is_statistician: false, is_linguist: true, advises: [] }
+fn linguist() -> Person {
+  Person { name: "lena", is_statistician: false, is_linguist: true, advises: Frozen.of(Set()) }
+}
 
 test "only the admin appoints the panel" {
-  expect is_allowed(State {}, "admin", state => state.panel.put("lena", linguist))
-  expect not is_allowed(State {}, "lena", state => state.panel.put("lena", linguist))
+  expect is_allowed(State {}, "admin", state => state.panel.put("lena", linguist()))
+  expect not is_allowed(State {}, "lena", state => state.panel.put("lena", linguist()))
 }
 
 fn edition(title: Name) -> Edition {
@@ -31,12 +33,12 @@ fn edition(title: Name) -> Edition {
 // Stan is a statistician and Lena a linguist, and the first edition is frozen.
 fn office() -> State {
   var state = State {}
-  state.panel.put("lena", linguist)
+  state.panel.put("lena", linguist())
   state.panel.put("stan", Person {
     name: "stan",
     is_statistician: true,
     is_linguist: false,
-    advises: [],
+    advises: Frozen.of(Set()),
   })
 
   state.editions.put(1, edition("2011"))
@@ -107,4 +109,37 @@ test "only the admin says which series there are, and who owns them" {
   expect not is_allowed(office(), "stan", state => state.series.put("asia", series("stan", [
     "zho",
   ])))
+}
+
+fn review(reviewer: Str, seat: Seat, verdict: Verdict) -> Review {
+  Review {
+    edition: 2,
+    reviewer_id: reviewer,
+    reviewer,
+    seats: [seat],
+    verdict,
+    comment: "Here is why.",
+    given_at: Moment.epoch(),
+  }
+}
+
+test "a review is never edited or removed" {
+  var before = proposed()
+  before.reviews.put(("split", "1"), review("lena", :linguist, :dissent))
+  approval = review("lena", :linguist, :approve)
+  expect is_allowed(before, "lena", state => state.reviews.put(("split", "2"), approval))
+  expect not is_allowed(before, "lena", state => state.reviews.put(("split", "1"), approval))
+  expect not is_allowed(before, "admin", state => state.reviews.remove(("split", "1")))
+}
+
+test "people review an open proposal in their own name, and in seats that they hold" {
+  key: (Text, Text) = ("split", "1")
+  approval = review("lena", :linguist, :approve)
+  expect not is_allowed(proposed(), "stan", state => state.reviews.put(key, approval))
+  as_adviser = review("lena", :adviser("chinese"), :approve)
+  expect not is_allowed(proposed(), "lena", state => state.reviews.put(key, as_adviser))
+
+  var withdrawn = proposed()
+  withdrawn.withdrawals.put("split", Moment.epoch())
+  expect not is_allowed(withdrawn, "lena", state => state.reviews.put(key, approval))
 }

@@ -1,0 +1,100 @@
+// Reviewing a proposal, and the record of reviews and dissent.
+import error
+import json { Json }
+import server/http { Created, Reply, Request, Response, SignedIn }
+import server/verbs { Verbs }
+import ./access
+import ./names { Remark }
+import ./refusals
+import ./state { database, Review, Verdict }
+
+pub fn add_routes(edit router: http.Router<Text>) {
+  router.write("POST /proposals/:id/reviews", add)
+  router.read("GET /proposals/:id/reviews", list)
+  router.read("GET /editions/:number/dissent", list_dissent)
+}
+
+// This is for each reviewer, so that nobody can use up another's chance to dissent.
+const max_reviews_of_one_proposal = 20
+
+data NewReview is Json { verdict: Verdict, comment: Remark? }
+
+// One review speaks for every seat that its author holds on the proposal.
+fn add(caller: SignedIn<Text>, request: Request, id: Str, new: NewReview) -> Response {
+  database.write(request, caller, (state, tx) => {
+    reviewer = access.panelist(state, tx.user_id)
+    proposal = refusals.open_proposal(state, id)
+    held = access.seats_held(state, tx.user_id, proposal)
+    if new.verdict is :dissent and new.comment is none {
+      fail error.with_field(error.bad_request("a dissent needs a comment"), "comment")
+    }
+
+    if state.reviews.count_by(it => it.reviewer, (id, tx.user_id)) >= max_reviews_of_one_proposal {
+      fail error.conflict(
+        "you may review a proposal {max_reviews_of_one_proposal} times",
+        code: "too_many",
+      )
+    }
+
+    review = Review {
+      edition: proposal.edition,
+      reviewer_id: tx.user_id,
+      reviewer: reviewer.name,
+      seats: held,
+      verdict: new.verdict,
+      comment: new.comment,
+      given_at: tx.now,
+    }
+
+    state.reviews.insert((id, tx.new_id()), review)
+    Created(view(id, review)).respond()
+  })
+}
+
+data ReviewView is Json {
+  proposal: Text,
+  reviewer: Text,
+  seats: List<Text>,
+  verdict: Verdict,
+  comment: Text?,
+  given_at: Moment,
+}
+
+data Reviews { reviews: List<ReviewView>, next: Text? }
+Reviews is Json { writes_null = true }
+
+fn view(proposal: Str, review: Review) -> ReviewView {
+  ReviewView {
+    proposal,
+    reviewer: review.reviewer,
+    seats: review.seats.map(seat => seat.label()),
+    verdict: review.verdict,
+    comment: review.comment,
+    given_at: review.given_at,
+  }
+}
+
+type PageSize = Int where 1 <= it <= 200
+data Wanted is http.Query { from: Text = "", limit: PageSize = 50 }
+
+fn list(caller: SignedIn<Text>, request: Request, id: Str, wanted: Wanted) -> Reviews {
+  database.read(request, state => {
+    access.require_reader(state, caller)
+    if not state.proposals.has(id) { fail error.not_found() }
+    page =
+      state.reviews.all().under(id).page(wanted.from, wanted.limit, (_, review) => view(id, review))
+    Reviews { reviews: page.items, next: page.next }
+  })
+}
+
+// This covers every proposal that was made for the edition, so a dissent isn't shaken off by
+// withdrawing a proposal and submitting it again.
+fn list_dissent(caller: SignedIn<Text>, request: Request, number: Int, wanted: Wanted) -> Reviews {
+  database.read(request, state => {
+    access.require_reader(state, caller)
+    if number < 1 or number > state.next_edition() { fail error.not_found() }
+    rows = state.reviews.all_with_key(it => it.dissent, number)
+    page = rows.page(wanted.from, wanted.limit, ((id, _), review) => view(id, review))
+    Reviews { reviews: page.items, next: page.next }
+  })
+}
