@@ -135,6 +135,18 @@ pub fn Amendment.overlaps(self, other: Amendment) -> Bool {
   @concerned.has_any(other.concerned) or @names.has_any(other.names)
 }
 
+// Returns the position of the first amendment that overlaps an earlier one.
+pub fn first_overlap(amendments: [Frozen<Amendment>]) -> Size? {
+  var concerned = Set<Code>(), names = Set<Answer>()
+  for at, amendment in amendments {
+    if concerned.has_any(amendment.concerned) or names.has_any(amendment.names) { return at }
+    concerned.add_all(amendment.concerned)
+    names.add_all(amendment.names)
+  }
+
+  none
+}
+
 // Returns the next edition's codebook. No two of the amendments may overlap.
 pub fn adopt(base: Codebook, amendments: [Frozen<Amendment>]) -> Codebook {
   var next = changes.carried_forward(base)

@@ -48,6 +48,7 @@ test "amendments that do not overlap do the same together as apart, in either or
     (generated.changes_for(first, base, "x"), generated.changes_for(second, base, "y"))
   both = [left, right].map(made => Frozen.of(between(base, changes.revise(base, made))))
   expect adopt(base, both[..1]) == changes.revise(base, left)
+  expect (first_overlap(both) == 1) == both[0].overlaps(both[1].value)
   if both[0].overlaps(both[1].value) { return }
 
   expect adopt(base, both) == adopt(base, both.reversed())

@@ -1,4 +1,4 @@
-// Loading the first edition, and reading the frozen ones.
+// Loading the first edition, freezing later ones and reading them.
 import error
 import json { Json }
 import server/http { Created, Later, Reply, Request, Response, SignedIn }
@@ -6,6 +6,7 @@ import server/verbs { Verbs }
 import ./access
 import ./ambiguity { NameUse }
 import ./codebook { Codebook, Definition }
+import ./freezing
 import ./names { Answer, Code, Name }
 import ./recoding { Row }
 import ./refusals
@@ -15,6 +16,7 @@ pub fn add_routes(edit router: http.Router<Text>) {
   router.read("GET /editions", list)
   router.with(http.Options { max_body: 32 << 20, cpu: 10s }, group => {
     group.write("POST /baseline", load_baseline)
+    group.write("POST /editions/:number/freeze", freeze)
     group.read("GET /editions/:number", show)
   })
 }
@@ -40,7 +42,9 @@ fn load_baseline(caller: SignedIn<Text>, request: Request, body: Later<Baseline>
       frozen_by: person.name,
       frozen_at: tx.now,
       codebook,
+      adopted: [],
       tally,
+      counts_from: 1,
     }
 
     state.editions.insert(1, edition)
@@ -48,7 +52,45 @@ fn load_baseline(caller: SignedIn<Text>, request: Request, body: Later<Baseline>
   })
 }
 
-data Summary is Json { number: Int, title: Text, frozen_by: Text, frozen_at: Moment }
+// Without `counts`, the previous edition's table is recoded.
+data Freeze is Json { title: Name, adopt: List<Name>, counts: Rows? }
+
+fn freeze(caller: SignedIn<Text>, request: Request, number: Int, body: Later<Freeze>) -> Response {
+  _ = access.statistician(database.state(), caller.id)  // before a large body is parsed
+  wanted = body.read()
+  new_tally = request.compute(() => wanted.counts.map(rows => Frozen.of(recoding.tally_of(rows))))
+  database.write(request, caller, (state, tx) => {
+    person = access.statistician(state, tx.user_id)
+    previous = refusals.latest_edition(state)
+    if number < 1 or number > state.next_edition() { fail error.not_found() }
+    if number < state.next_edition() { fail refusals.already_frozen(number) }
+
+    adopted = Set.of(wanted.adopt).keys()
+    edition = Edition {
+      title: wanted.title,
+      frozen_by: person.name,
+      frozen_at: tx.now,
+      codebook: Frozen.of(freezing.next_codebook(state, adopted)),
+      adopted,
+      tally: new_tally else previous.tally,
+      counts_from: if new_tally is none { previous.counts_from } else { number },
+    }
+
+    state.editions.insert(number, edition)
+    freezing.carry_series_forward(edit state, edition.codebook.value)
+    Created(summary(number, edition)).respond()
+  })
+}
+
+data Summary is Json {
+  number: Int,
+  title: Text,
+  frozen_by: Text,
+  frozen_at: Moment,
+  adopted: List<Text>,
+  counts_from: Int,
+}
+
 data Summaries is Json { editions: List<Summary> }
 
 fn summary(number: Int, edition: Edition) -> Summary {
@@ -57,6 +99,8 @@ fn summary(number: Int, edition: Edition) -> Summary {
     title: edition.title,
     frozen_by: edition.frozen_by,
     frozen_at: edition.frozen_at,
+    adopted: edition.adopted,
+    counts_from: edition.counts_from,
   }
 }
 

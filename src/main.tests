@@ -2,7 +2,7 @@
 import json
 import server/scenarios { Reply, TestClient, anonymous, as_user, kill, start }
 import ./changes { Change }
-import ./samples { assign, rename, split_chinese }
+import ./samples { assign, merge, rename, split_chinese }
 
 with scenarios
 
@@ -255,5 +255,85 @@ test "a dissent outlasts a change of mind, a withdrawal and a dismissal" {
     expect first.text_at("reviews.0.comment") == "We weren't asked."
     expect stan.get("/proposals/{id}/reviews?from={first.text_at("next")}").int_at("reviews.size")
       == 5
+  })
+}
+
+fn freeze(statistician: TestClient, number: Int, ids: List<Text>) -> Reply {
+  body = json.object().put("title", "Edition {number}").put("adopt", ids).finish()
+  statistician.post("/editions/{number}/freeze", body)
+}
+
+// One adviser for every community that the tests change.
+fn appoint_adviser(admin: TestClient) -> TestClient {
+  appoint(
+    admin,
+    "ada",
+    `{"advises":["chinese","mandarin","cantonese","sami","romanian","moldovan"]}`,
+  )
+}
+
+// Submits a proposal, and has the linguist and the adviser approve it.
+fn approved(office: Office, adviser: TestClient, made: List<Change>) -> Text {
+  id = propose(office.stan, made)
+  expect approve(office.lena, id).status() == 201 and approve(adviser, id).status() == 201
+  id
+}
+
+test "a renaming can't be frozen until its adviser has reviewed it, if only to dissent" {
+  with_server(() => {
+    Office { admin, stan, lena } = open_office()
+    id = propose(stan, [rename("sme", "Northern Sámi")])
+    expect approve(lena, id).status() == 201
+    expect freeze(stan, 2, [id]).text_at("message")
+      == "A review is missing: adviser:sami, for proposal {id}."
+
+    ada = appoint_adviser(admin)
+    expect dissent(ada, id).status() == 201
+    expect freeze(lena, 2, [id]).status() == 403 and freeze(stan, 3, [id]).status() == 404
+    expect freeze(stan, 2, [id]).status() == 201
+    expect freeze(stan, 2, [id]).text_at("error") == "already_frozen"
+    expect approve(ada, id).text_at("error") == "not_open"
+
+    kill()
+    start([])
+    expect lena.get("/proposals/{id}").text_at("status") == "adopted"
+    expect lena.get("/editions/1").text_at("categories.2.name") == "Lappish"
+    expect lena.get("/editions/2").text_at("categories.2.name") == "Northern Sámi"
+    expect lena.get("/editions/2/dissent").text_at("reviews.0.comment") == "We weren't asked."
+  })
+}
+
+test "an edition adopts proposals that don't overlap, and the rest lapse" {
+  with_server(() => {
+    office = open_office()
+    (stan, ada) = (office.stan, appoint_adviser(office.admin))
+    split = approved(office, ada, [split_chinese()])
+    hakka = approved(office, ada, [assign("Hakka", ["zho"])])
+    merged = approved(office, ada, [merge("ron", "mol", "both", "romanian")])
+    expect freeze(stan, 2, [split, merged, hakka]).text_at("error") == "overlap"
+    expect freeze(stan, 2, [split, "unknown"]).status() == 404
+    expect freeze(stan, 2, [split, merged, split]).int_at("adopted.size") == 2
+
+    edition = stan.get("/editions/2")
+    expect edition.int_at("total") == 1050 and edition.int_at("unresolved.count") == 111
+    expect edition.json_at("categories.0.origins") == `["mol","ron"]`
+    expect stan.get("/proposals/{hakka}").text_at("status") == "lapsed"
+    expect freeze(stan, 3, [hakka]).text_at("error") == "not_open"
+    expect stan.get("/proposals/{split}/impact").int_at("moves.size") == 3
+  })
+}
+
+test "a series follows its categories, so its owner reviews later changes to them" {
+  with_server(() => {
+    office = open_office()
+    (admin, stan) = (office.admin, office.stan)
+    (ada, olga) = (appoint_adviser(admin), appoint(admin, "olga", `{}`))
+    split = approved(office, ada, [split_chinese()])
+    expect put_series(admin, "asia", "olga", ["zho", "ton"]).status() == 200
+    expect freeze(stan, 2, [split]).text_at("error") == "not_reviewed"
+    expect approve(olga, split).status() == 201 and freeze(stan, 2, [split]).status() == 201
+
+    expect olga.get("/series").json_at("series.0.categories") == `["cmn","ton","yue"]`
+    expect awaits(stan, approved(office, ada, [assign("Chinese", ["cmn"])])) == `["owner:asia"]`
   })
 }

@@ -5,6 +5,7 @@ import ./access
 import ./amendments { Amendment }
 import ./changes { Change }
 import ./codebook { Codebook }
+import ./freezing
 import ./names { Code, Name, Remark }
 import ./recoding { Tally }
 import ./seats { Seat }
@@ -21,7 +22,9 @@ pub data Edition {
   frozen_by: Text,  // their name
   frozen_at: Moment,
   codebook: Frozen<Codebook>,
+  adopted: List<Text>,  // the proposals that made it from the previous edition
   tally: Frozen<Tally>,
+  counts_from: Int,  // the edition that `tally` was loaded with
 }
 
 // A proposal is for `edition`, and amends the one before. It can't be edited, so a review is always
@@ -96,9 +99,12 @@ pub State is saved_state.Stored {
       panel.all_changes(before.panel, (_, _, _) => is_admin),
     )
 
+    is_freezing = editions.has(before.next_edition())
     tx.guard_rule(
       "only the admin says which series there are, and who owns them",
-      series.all_changes(before.series, (_, _, _) => is_admin),
+      series.all_changes(before.series, (_, old_series, new_series) => {
+        is_admin or (is_freezing and old_series?.owner_id == new_series?.owner_id)
+      }),
     )
 
     is_statistician = before.panel.get(tx.user_id)?.is_statistician == true
@@ -112,6 +118,13 @@ pub State is saved_state.Stored {
         before.editions,
         (number, _, _) => is_statistician and number == before.next_edition(),
       ),
+    )
+
+    tx.guard_rule(
+      "an edition differs from the last one only by fully reviewed proposals",
+      editions.all_changes(before.editions, (number, _, frozen) => {
+        frozen is some(edition) and (number == 1 or before.leads_to(edition))
+      }),
     )
 
     tx.guard_rule("a proposal never changes", proposals.all_old_rows(before.proposals, _ => false))
@@ -148,18 +161,25 @@ pub State is saved_state.Stored {
   }
 }
 
+fn State.leads_to(self, edition: Edition) -> Bool {
+  codebook = freezing.next_codebook(self, edition.adopted) catch _ { return false }
+  codebook == edition.codebook.value
+}
+
 // The number of the edition that's being prepared.
 pub fn State.next_edition(self) -> Int { @editions.size() + 1 }
 
 pub fn State.latest_edition(self) -> Edition? { @editions.get(@next_edition() - 1) }
 
 // A proposal has lapsed if its edition was frozen without it.
-pub type Status = open | withdrawn | lapsed
+pub type Status = open | withdrawn | adopted | lapsed
 
 pub fn State.status(self, id: Str) -> Status? {
   proposal = try @proposals.get(id)
   if @withdrawals.has(id) { return :withdrawn }
-  if proposal.edition == @next_edition() { :open } else { :lapsed }
+  is_adopted =
+    @editions.read(proposal.edition, edition => edition.adopted.has(id)) else return :open
+  if is_adopted { :adopted } else { :lapsed }
 }
 
 pub fn State.proposals_for(self, edition: Int) -> List<(Text, Proposal)> {

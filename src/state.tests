@@ -25,8 +25,10 @@ fn edition(title: Name) -> Edition {
     title,
     frozen_by: "stan",
     frozen_at: Moment.epoch(),
-    codebook: Frozen.of(sample_codebook()),
+    codebook: Frozen.of(changes.carried_forward(sample_codebook())),
+    adopted: [],
     tally: Frozen.of(sample_tally()),
+    counts_from: 1,
   }
 }
 
@@ -142,4 +144,30 @@ test "people review an open proposal in their own name, and in seats that they h
   var withdrawn = proposed()
   withdrawn.withdrawals.put("split", Moment.epoch())
   expect not is_allowed(withdrawn, "lena", state => state.reviews.put(key, approval))
+}
+
+test "an edition differs from the last one only by fully reviewed proposals" {
+  split = Frozen.of(changes.revise(sample_codebook(), [split_chinese()]))
+  unannounced = Edition { ..edition("2021"), codebook: split }
+  announced = Edition { ..unannounced, adopted: ["split"] }
+
+  var before = proposed()
+  communities: List<Code> = ["chinese", "mandarin", "cantonese"]
+  before.panel.put("lena", Person { ..linguist(), advises: Frozen.of(Set.of(communities)) })
+  for seat in communities.map(community => Seat.adviser(community)) + [Seat.linguist] {
+    expect not is_allowed(before, "stan", state => state.editions.put(2, announced))
+    before.reviews.put(("split", seat.label()), review("lena", seat, :approve))
+  }
+
+  expect is_allowed(before, "stan", state => state.editions.put(2, announced))
+  expect not is_allowed(before, "stan", state => state.editions.put(2, unannounced))
+}
+
+test "a freeze can't change who owns a series" {
+  var before = office()
+  before.series.put("asia", series("lena", ["zho"]))
+  expect not is_allowed(before, "stan", state => {
+    state.editions.put(2, edition("2021"))
+    state.series.put("asia", series("stan", ["zho"]))
+  })
 }
