@@ -13,6 +13,7 @@ import server/http
 import server/members
 import server/saved_state
 import ./accounts
+import ./comparison_routes
 import ./edition_routes
 import ./panel_routes
 import ./proposal_routes
@@ -28,6 +29,7 @@ fn add_routes(edit router: http.Router<Text>) {
   proposal_routes.add_routes(edit router)
   series_routes.add_routes(edit router)
   review_routes.add_routes(edit router)
+  comparison_routes.add_routes(edit router)
   router.health("/healthz", () => true)
 }
 

@@ -337,3 +337,52 @@ test "a series follows its categories, so its owner reviews later changes to the
     expect awaits(stan, approved(office, ada, [assign("Chinese", ["cmn"])])) == `["owner:asia"]`
   })
 }
+
+test "after a split and a new census, only the whole group is compared with the old one" {
+  with_server(() => {
+    office = open_office()
+    (stan, ada) = (office.stan, appoint_adviser(office.admin))
+    made = [split_chinese(), merge("ron", "mol", "both", "romanian")]
+    expect freeze(stan, 2, [approved(office, ada, made)]).status() == 201
+    rows = `[{"answer":"Mandarin","count":700},{"answer":"Chinese","count":50},{"answer":"Romanian","count":5}]`
+    expect stan.post("/editions/3/freeze", `{"title":"New","adopt":[],"counts":` + rows + "}")
+        .status()
+      == 201
+
+    compared = ada.get("/comparison?from=1&to=3")
+    expect compared.json_at("editions.1")
+      == `{"edition":2,"counts_from":1,"in_no_group":11,"total":1050}`
+    expect compared.json_at("editions.2")
+      == `{"edition":3,"counts_from":3,"in_no_group":0,"total":755}`
+    expect compared.int_at("groups.size") == 5
+    expect compared.json_at("groups.4.counts.0")
+      == `{"edition":1,"categories":["zho"],"unresolved":0,"count":900}`
+    expect compared.json_at("groups.4.counts.2")
+      == `{"edition":3,"categories":["cmn","yue"],"unresolved":50,"count":750}`
+    expect ada.get("/comparison?from=2&to=3").int_at("groups.size") == 6
+
+    mandarin = ada.get("/editions/3/categories/cmn/history")
+    expect mandarin.json_at("history.0")
+      == `{"edition":1,"counts_from":1,"categories":[],"count":null}`
+    expect mandarin.int_at("history.1.count") == 500 and mandarin.int_at("history.2.count") == 700
+    expect ada.get("/editions/3/categories/both/history").json_at("history.0")
+      == `{"edition":1,"counts_from":1,"categories":["mol","ron"],"count":90}`
+    expect ada.get("/editions/1/categories/cmn/history").status() == 404
+  })
+}
+
+test "a comparison spans up to 20 frozen editions, in order" {
+  with_server(() => {
+    Office { stan, .. } = open_office()
+    for number in 2..=21 { expect freeze(stan, number, []).status() == 201 }
+
+    expect stan.get("/comparison?from=2&to=21").int_at("editions.size") == 20
+    for span in ["from=1&to=21", "from=2&to=1", "from=1"] {
+      expect stan.get("/comparison?{span}").status() == 400
+    }
+
+    for span in ["from=0&to=1", "from=21&to=22"] {
+      expect stan.get("/comparison?{span}").status() == 404
+    }
+  })
+}

@@ -1,0 +1,106 @@
+// Comparing counts across frozen editions.
+import error
+import json { Json }
+import server/http { Request, SignedIn }
+import server/verbs { Verbs }
+import ./access
+import ./comparability
+import ./history
+import ./names { Answer, Code }
+import ./recoding
+import ./state { database, Edition, State }
+
+pub fn add_routes(edit router: http.Router<Text>) {
+  router.with(http.Options { cpu: 10s }, group => {
+    group.read("GET /comparison", compare)
+    group.read("GET /editions/:number/categories/:code/history", show_history)
+  })
+}
+
+const max_editions_compared = 20
+
+data Span is http.Query { from: Int, to: Int }
+
+// `count` includes `unresolved`.
+data GroupCount { edition: Int, categories: List<Code>, unresolved: Int, count: Int }
+data GroupView { counts: List<GroupCount>, unresolved_answers: List<Answer> }
+
+// `in_no_group` counts the answers that are unresolved in every edition that's compared.
+data EditionTotal { edition: Int, counts_from: Int, in_no_group: Int, total: Int }
+data Comparison is Json { editions: List<EditionTotal>, groups: List<GroupView> }
+
+fn compare(caller: SignedIn<Text>, request: Request, span: Span) -> Comparison {
+  database.read(request, state => {
+    access.require_reader(state, caller)
+    editions = editions_in(state, span.from, span.to)
+    if editions.size > max_editions_compared {
+      fail error.bad_request("compare at most {max_editions_compared} editions at once")
+    }
+
+    comparison(span.from, editions)
+  })
+}
+
+fn editions_in(state: State, first: Int, last: Int) -> List<Edition> {
+  if not state.editions.has(first) or not state.editions.has(last) { fail error.not_found() }
+  if first > last { fail error.bad_request("from can't be after to") }
+  state.editions.all().from(first).through(last).values()
+}
+
+fn comparison(first: Int, editions: [Edition]) -> Comparison {
+  groups = comparability.groups(editions.map(edition => copy edition.codebook))
+  var views =
+    groups.map(group => GroupView { counts: [], unresolved_answers: group.unresolved_answers })
+  var totals = List<EditionTotal>()
+  for at, edition in editions {
+    recoded = recoding.recode(edition.codebook.value, edition.tally.value)
+    var in_no_group = recoded.unresolved.values().sum()
+    for position, group in groups {
+      unresolved = group.unresolved_count(recoded)
+      in_no_group -= unresolved
+      views[position].counts.push(GroupCount {
+        edition: first + at,
+        categories: group.categories[at],
+        unresolved,
+        count: group.count(at, recoded),
+      })
+    }
+
+    total = edition.tally.values().sum()
+    totals.push(EditionTotal {
+      edition: first + at,
+      counts_from: edition.counts_from,
+      in_no_group,
+      total,
+    })
+  }
+
+  Comparison { editions: totals, groups: views }
+}
+
+// `count` is null where the category has none. Otherwise it's made up of `categories`.
+data PastCount { edition: Int, counts_from: Int, categories: List<Code>, count: Int? }
+PastCount is Json { writes_null = true }
+data History is Json { history: List<PastCount> }
+
+fn show_history(caller: SignedIn<Text>, request: Request, number: Int, code: Code) -> History {
+  database.read(request, state => {
+    access.require_reader(state, caller)
+    editions = editions_in(state, 1, number)
+    if not editions[number - 1].codebook.categories.has(code) { fail error.not_found() }
+    figures = history.figures(
+      editions.map(edition => copy edition.codebook),
+      editions.map(edition => copy edition.tally),
+      code,
+    )
+
+    History {
+      history: List.filled_by(number, at => PastCount {
+        edition: at + 1,
+        counts_from: editions[at].counts_from,
+        categories: figures[at]?.categories else [],
+        count: figures[at]?.count,
+      }),
+    }
+  })
+}
