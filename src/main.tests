@@ -1,5 +1,8 @@
 // These tests run the real server on a simulated network, disk and clock.
 import json
+import tasks
+import server/access_test { Customer }
+import server/request_search
 import server/scenarios { Reply, TestClient, anonymous, as_user, kill, start }
 import ./changes { Change }
 import ./samples { assign, merge, rename, split_chinese }
@@ -385,4 +388,121 @@ test "a comparison spans up to 20 frozen editions, in order" {
       expect stan.get("/comparison?{span}").status() == 404
     }
   })
+}
+
+// With `only: []` there are no faults, and just the order of the server's tasks changes.
+test "of two freezes at once, one makes the edition" {
+  with_server(() => {
+    office = open_office()
+    (stan, ada) = (office.stan, appoint_adviser(office.admin))
+    ids = [
+      approved(office, ada, [split_chinese()]),
+      approved(office, ada, [assign("Hakka", ["zho"])]),
+    ]
+    statuses =
+      simulate(only: [], () => tasks.map_index(2, at => freeze(stan, 2, [ids[at]]).status()))
+    expect statuses.sorted() == [201, 409]
+    winner = if statuses[0] == 201 { ids[0] } else { ids[1] }
+    expect stan.get("/editions").json_at("editions.1.adopted") == json.encode([winner])
+  })
+}
+
+test "a withdrawal, a dissent or a proposal that races a freeze comes before it or is refused" {
+  with_server(() => {
+    office = open_office()
+    (stan, ada) = (office.stan, appoint_adviser(office.admin))
+    id = approved(office, ada, [split_chinese()])
+    replies = simulate(only: [], () => tasks.map_index(4, at => match at {
+      0 => freeze(stan, 2, [id])
+      1 => stan.post("/proposals/{id}/withdraw", "")
+      2 => dissent(ada, id)
+      else => submit(stan, [assign("Hakka", ["zho"])])
+    }))
+
+    is_frozen = replies[0].status() == 201
+    expect (replies[0].status(), replies[1].status())
+      == if is_frozen { (201, 409) } else { (409, 204) }
+    expect stan.get("/proposals/{id}").text_at("status")
+      == if is_frozen { "adopted" } else { "withdrawn" }
+    expect replies[2].status() is 201 | 409
+    expect stan.get("/editions/2/dissent").int_at("reviews.size") == Int(replies[2].status() == 201)
+
+    // The late proposal names a category that the next edition doesn't have.
+    expect replies[3].status() is 201 | 409 | 422
+    if is_frozen {
+      expect stan.get("/editions/3/proposals").int_at("proposals.size") == 0
+    }
+  })
+}
+
+// This runs many times, with a crash, a power loss, a full disk or a failed sync at each write.
+test "whatever fails, a dissent is kept once, and a freeze happens whole or not at all" {
+  set_time_limit(5m)
+  with_server(() => {
+    office = open_office()
+    (stan, ada) = (office.stan, appoint_adviser(office.admin))
+    expect put_series(office.admin, "asia", "lena", ["zho"]).status() == 200
+    id = approved(office, ada, [split_chinese()])
+    retrying = ada.with_header("idempotency-key", "dissent")
+    (dissented, frozen) = simulate(() => (dissent(retrying, id), freeze(stan, 2, [id])))
+
+    is_frozen = stan.get("/editions").int_at("editions.size") == 2
+    if frozen.end is :status(201) { expect is_frozen }
+    expect stan.get("/series").json_at("series.0.categories")
+      == if is_frozen { `["cmn","yue"]` } else { `["zho"]` }
+    if dissented.end is :status(201) or not is_frozen {
+      expect dissent(retrying, id).status() == 201
+      expect stan.get("/editions/2/dissent").int_at("reviews.size") == 1
+    }
+  })
+}
+
+// Everyone on the panel shares everything, so this is about roles and outsiders. It passes through
+// a whole edition, so that the generated requests have something to work on.
+fn set_up_customer(name: Str) -> Customer {
+  admin = log_in("admin")
+  stan = appoint(admin, "{name}-stan", `{"statistician":true}`)
+  ada = appoint(admin, "{name}-ada", `{"linguist":true,"advises":["sami"]}`)
+  (reader, gone) = (appoint(admin, "{name}-reader", `{}`), appoint(admin, "{name}-gone", `{}`))
+  expect admin.delete("/panel/{name}-gone").status() == 204
+  expect put_series(admin, name, "{name}-ada", ["sme"]).status() == 200
+
+  id = propose(stan, [rename("sme", name)])
+  expect dissent(ada, id).status() == 201
+  next = stan.get("/editions").int_at("editions.size") + 1
+  expect freeze(stan, next, [id]).status() == 201
+  expect approve(ada, propose(stan, [assign(name, ["sme"])])).status() == 201
+  _ = propose(stan, [split_chinese()])
+  _ = propose(stan, [merge("ron", "mol", "both", "romanian")])
+  expect reader.get("/editions/{next}/categories/sme/history").status() == 200
+  expect reader.get("/comparison?from=1&to={next}").status() == 200
+  Customer {
+    people: [stan, ada, reader],
+    staff: [admin],
+    staff_only: ["PUT DELETE /panel/:name", "PUT DELETE /series/:code"],
+    refused: [
+      (gone, "/* except /join /login /logout /healthz"),
+      (reader, "POST /* except /join /login /logout"),
+      (ada, "POST /* except /join /login /logout /proposals/:id/reviews"),
+    ],
+  }
+}
+
+// The set-up runs several times on one server, and the baseline can only be loaded once.
+fn with_baseline(scene: fn()) {
+  with_server(() => {
+    _ = open_office()
+    scene()
+  })
+}
+
+test "each route refuses those who may not use it" {
+  set_time_limit(5m)
+  access_test.run(with_baseline, set_up_customer, [:shared("/*")])
+}
+
+// This fails if a generated request breaks a rule in state.stet, causes a panic or gets a 500.
+test "no sequence of requests breaks a rule" (seed: request_search.Seed) {
+  set_time_limit(5m)
+  request_search.run(with_baseline, seed, set_up_customer)
 }
