@@ -30,9 +30,10 @@ pub fn carried_forward(base: Codebook) -> Codebook {
 
 // Returns the next edition's codebook if these changes are made, in order.
 pub fn revise(base: Codebook, changes: [Change]) -> Codebook {
-  // Renaming moves no answer.
+  // Renaming moves no answer, and neither makes nor retires a category.
   claim if succeeds and changes.all(change => change is :rename(_)) {
     identical(result.listings, base.listings)
+      and every code: Code { result.categories.has(code) == base.categories.has(code) }
   }
 
   var next = carried_forward(base)

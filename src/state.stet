@@ -89,10 +89,47 @@ pub const database = saved_state.Database<State>.new()
 pub State is saved_state.Stored {
   keeps_members = true
 
+  // The routes refuse first, with their own messages. These are for the day that one has a bug.
   fn rules(before: State, after: State, edit tx: Tx) {
     // A new table won't compile until it's listed here.
     State { panel, editions, proposals, withdrawals, series, reviews } = after
 
+    // The first four are proved for every route, including any that's added later.
+    kept_editions = tx.keeps_rule(
+      "a frozen edition never changes",
+      editions.all_old_rows(before.editions, _ => false),
+    )
+    proved require kept_editions
+
+    kept_proposals = tx.keeps_rule(
+      "a proposal never changes",
+      proposals.all_old_rows(before.proposals, _ => false),
+    )
+    proved require kept_proposals
+
+    kept_reviews = tx.keeps_rule(
+      "a review is never edited or removed",
+      reviews.all_old_rows(before.reviews, _ => false),
+    )
+    proved require kept_reviews
+
+    // No proposal is adopted without every review that it needs.
+    if not tx.skips_proof {
+      proved require every number: Int {
+        if before.editions.row(number) is none and editions.row(number) is some(edition) {
+          every id in edition.adopted { freezing.is_fully_reviewed(before, id) }
+        }
+      }
+    }
+
+    tx.guard_rule(
+      "an edition differs from the last one only by fully reviewed proposals",
+      editions.all_changes(before.editions, (number, _, frozen) => {
+        frozen is some(edition) and (number == 1 or before.leads_to(edition))
+      }),
+    )
+
+    // The rest say who may make each change.
     is_admin = tx.role >= admin_role
     tx.guard_rule(
       "only the admin appoints the panel",
@@ -109,10 +146,6 @@ pub State is saved_state.Stored {
 
     is_statistician = before.panel.get(tx.user_id)?.is_statistician == true
     tx.guard_rule(
-      "a frozen edition never changes",
-      editions.all_old_rows(before.editions, _ => false),
-    )
-    tx.guard_rule(
       "a statistician freezes each edition, in order",
       editions.all_changes(
         before.editions,
@@ -120,14 +153,6 @@ pub State is saved_state.Stored {
       ),
     )
 
-    tx.guard_rule(
-      "an edition differs from the last one only by fully reviewed proposals",
-      editions.all_changes(before.editions, (number, _, frozen) => {
-        frozen is some(edition) and (number == 1 or before.leads_to(edition))
-      }),
-    )
-
-    tx.guard_rule("a proposal never changes", proposals.all_old_rows(before.proposals, _ => false))
     tx.guard_rule(
       "a statistician submits a proposal in their own name, for the next edition",
       proposals.all_changes(before.proposals, (_, _, proposal) => {
@@ -144,10 +169,6 @@ pub State is saved_state.Stored {
       }),
     )
 
-    tx.guard_rule(
-      "a review is never edited or removed",
-      reviews.all_old_rows(before.reviews, _ => false),
-    )
     tx.guard_rule(
       "people review an open proposal in their own name, and in seats that they hold",
       reviews.all_changes(before.reviews, ((id, _), _, added) => {
