@@ -11,7 +11,8 @@ import ./recoding
 import ./state { database, Edition, State }
 
 pub fn add_routes(edit router: http.Router<Text>) {
-  router.with(http.Options { cpu: 10s }, group => {
+  // The memory is for the largest lists, with all of their answers replaced in each edition.
+  router.with(http.Options { cpu: 10s, memory: 2 << 30 }, group => {
     group.read("GET /comparison", compare)
     group.read("GET /editions/:number/categories/:code/history", show_history)
   })

@@ -49,7 +49,9 @@ fn main() {
 
   // Check the settings first, since opening the data may upgrade it, and that can't be undone.
   http_config.validate(host)
-  with saved_state.Store = database.open() {
+
+  // The largest freeze writes about 60 MB: a codebook, a table and every series.
+  with saved_state.Store = database.open(saved_state.Options { max_change_bytes: 128 << 20 }) {
     members.add_admin_from_env("ADMIN_NAME", "ADMIN_PASSWORD", database, role: admin_role)
     cores.each(config.core_count(port), _ => {
       http.serve(

@@ -15,7 +15,8 @@ pub fn add_routes(edit router: http.Router<Text>) {
   router.write("DELETE /series/:code", remove)
 }
 
-const max_series = 500
+// One freeze may have to rewrite them all, and splits can give each of them every category.
+const max_series = 100
 
 type Categories = List<Code> where 1 <= it.size <= 1_000, "needs 1 to 1,000 categories"
 data NewSeries is Json { name: Name, owner: Name, categories: Categories }

@@ -1,0 +1,123 @@
+// Takes the largest list and table that the service allows through a merge and a split, on the
+// built server, and checks that the editions outlast a kill.
+import exec
+import json { Json }
+import settings
+import web
+
+const category_count = 10_000
+const answers_each = 5
+const largest_count = 10_000_000_000
+const total = category_count * answers_each * largest_count
+const password: Str = "a long password"
+
+data Definition is Json { code: Text, name: Text, community: Text, answers: List<Text> }
+data Row is Json { answer: Text, count: Int }
+
+fn code(edition: Int, number: Int) -> Text { "{edition}-{number}-".pad_end(32, fill: 'c') }
+fn answer(number: Int) -> Text { "{number}-".pad_end(200, fill: 'a') }
+
+fn definitions(edition: Int) -> List<Definition> {
+  List.filled_by(category_count, number => Definition {
+    code: code(edition, number),
+    name: answer(number * answers_each),
+    community: "all",
+    answers: List.filled_by(answers_each, at => answer(number * answers_each + at)),
+  })
+}
+
+fn rows() -> List<Row> {
+  List.filled_by(category_count * answers_each, number => Row {
+    answer: answer(number),
+    count: largest_count,
+  })
+}
+
+fn start() -> exec.Child {
+  program = settings.program("PROGRAM") else panic("PROGRAM isn't set")
+  options = exec.Start {
+    output: :pipe,
+    error: :inherit,
+    env: [
+      exec.Variable { name: "ADMIN_NAME", value: "admin" },
+      exec.Variable { name: "ADMIN_PASSWORD", value: password },
+    ],
+    overrides: exec.any_environment(),
+  }
+
+  :started(server) = exec.start(program, options) else panic("the server didn't start")
+  if Exec.stream(server, :output)?.next() is none { panic("the server didn't start") }
+  server
+}
+
+// Fails unless the response is a 2xx.
+fn call(client: web.Client, method: Str, path: Url, body: Str = "") -> json.Doc {
+  content: web.Body = if body.is_empty() { :empty } else { :bytes("application/json", body.bytes) }
+  json.parse(client.request(path, web.Request { method, body: content, max_body: 128 << 20 }).body)
+}
+
+fn sign_in(path: Url, name: Str) -> web.Client {
+  url = settings.url("URL") else panic("URL isn't set")
+  var client = web.Client { site: web.site(url), timeout: 60s }
+  login = json.object().put("name", name).put("password", password).finish()
+  client.auth = web.bearer_from_secret(call(client, "POST", path, login).at("token").text(), url)
+  client
+}
+
+// Proposes one change, checks its report, and has it reviewed and frozen.
+fn amend(stan: web.Client, ada: web.Client, edition: Int, change: Str) {
+  proposal = `{"title":"Largest","reason":"A test.","changes":[` + change + "]}"
+  id = copy call(stan, "POST", "/proposals", proposal).at("id").text()
+  impact = call(ada, "GET", "/proposals/{id}/impact")
+  if impact.at("after").at("in_categories").int() != total { panic("the report loses people") }
+
+  _ = call(ada, "POST", "/proposals/{id}/reviews", `{"verdict":"approve"}`)
+  freeze = json.object().put("title", "Next").put("adopt", [id]).put("counts", rows()).finish()
+  _ = call(stan, "POST", "/editions/{edition}/freeze", freeze)
+}
+
+fn main() {
+  var server = start()
+  (admin, stan, ada) =
+    (sign_in("/login", "admin"), sign_in("/join", "stan"), sign_in("/join", "ada"))
+  _ = call(admin, "PUT", "/panel/stan", `{"statistician":true}`)
+  _ = call(admin, "PUT", "/panel/ada", `{"linguist":true,"advises":["all"]}`)
+
+  baseline =
+    json.object().put("title", "First").put("categories", definitions(1)).put("counts", rows())
+  _ = call(stan, "POST", "/baseline", baseline.finish())
+  series = json.object().put("name", "Series").put("owner", "ada")
+  _ = call(
+    admin,
+    "PUT",
+    "/series/one",
+    series.put("categories", List.filled_by(1_000, number => code(1, number))).finish(),
+  )
+
+  merge = json.object()
+    .put("kind", "merge")
+    .put("codes", List.filled_by(category_count, number => code(1, number)))
+    .object("into", json.object().put("code", "all").put("name", "All").put("community", "all"))
+  amend(stan, ada, 2, merge.finish())
+  amend(
+    stan,
+    ada,
+    3,
+    json.object().put("kind", "split").put("code", "all").put("into", definitions(3)).finish(),
+  )
+
+  _ = exec.stop(server, :kill, 0s)
+  server = start()
+  if call(ada, "GET", "/editions/3").at("total").int() != total { panic("the total has changed") }
+  compared = call(ada, "GET", "/comparison?from=1&to=3")
+  for counted in compared.at("groups").item(0).at("counts").items() {
+    if counted.at("count").int() != total { panic("the group doesn't hold everyone") }
+  }
+
+  history = call(ada, "GET", "/editions/3/categories/{code(3, 0)}/history")
+  if history.at("history").item(1).at("count").opt_int() is not none {
+    panic("a count is invented")
+  }
+
+  if exec.stop(server, :term, 10s) is not :exited(0) { panic("the server didn't stop cleanly") }
+}
