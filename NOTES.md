@@ -16,3 +16,38 @@ SPEC.md is silent on these. Each says what the service does for now.
 5. No proposal gets into an edition until a linguist, each relevant adviser and the owner of each affected series have reviewed it.
 6. Dissent is never edited or removed.
 7. A frozen edition never changes, and nor does a proposal once it's been submitted.
+
+## Other rules
+**Answers and categories**
+- Answers are matched, stored and shown without regard to case or spacing. Accents and punctuation count. Rows of a table that are the same answer are added up.
+- An answer is unresolved if no category lists it, or if several do. The unresolved group shows each answer's own count.
+- A name is ambiguous if more than one category has it as its name or lists it as an answer. That's reported, and doesn't stop a proposal.
+- A split or a merge makes categories with new codes, and a retired code is never used again. One proposal can't make a category and then split or merge it.
+- An answer that no part of a split lists becomes unresolved. A merge keeps all of its sources' answers.
+- An assignment replaces the categories that list the answer, so an empty `to` leaves it unresolved.
+
+**Comparisons**
+- Comparability depends on the lists and not on the counts, so moving an answer that nobody gave still breaks a comparison.
+- A split's parts are only compared together, even if one takes every answer.
+- A historical count is a sum of what the older edition showed: whole categories, and answers that were unresolved then. So a merged category has one, and so does a category that gains an unresolved answer.
+- A comparison covers every edition in its span, so an answer that moves away and back still ties two categories together.
+- A freeze without `counts` recodes the previous table, and `counts_from` says which edition that table came with. A proposal's impact uses the table of the edition that it amends.
+
+**Proposals and reviews**
+- Edition 1 is the list that's already in use, and isn't reviewed.
+- A proposal that changes nothing is refused. To alter one, withdraw it and submit another, which is reviewed afresh.
+- Two proposals overlap if they concern the same category, name or answer. They can't go into one edition, unless they're resubmitted as one proposal.
+- Proposals that an edition doesn't adopt lapse, and can't be reviewed or adopted later. An edition may adopt none.
+- A series is affected if one of its categories is split or merged, or gains or loses an answer. That includes a series that's registered after the proposal.
+- After a split or a merge, a series follows the new categories.
+- A review speaks for each seat that its author holds on the proposal: linguist, adviser or owner. It only counts while they still hold that seat, but stays on record.
+- A proposal's author can't be its linguist or its adviser, but does review it for a series that they own.
+- A dissent needs a comment. A later approval doesn't replace it.
+- Accounts are never deleted, since the record names them. The admin is trusted to check whose an account is before appointing it.
+
+**Limits**
+- A list has up to 10,000 categories and 50,000 listed answers. A table has up to 50,000 rows, each with a count of up to ten billion.
+- A code is 1 to 32 lower-case letters, digits, hyphens or underscores. A name or an answer has up to 200 bytes, and a reason or a comment up to 8,000.
+- An edition may have 500 proposals, of up to 1,000 changes each. One person may review a proposal 20 times.
+- There may be 100 series, each registered with up to 1,000 categories.
+- A comparison spans up to 20 editions.
