@@ -506,3 +506,23 @@ test "no sequence of requests breaks a rule" (seed: request_search.Seed) {
   set_time_limit(5m)
   request_search.run(with_baseline, seed, set_up_customer)
 }
+
+test "series and proposals are refused past their quotas" {
+  set_time_limit(2m)
+  with_server(() => {
+    Office { admin, stan, .. } = open_office()
+    for number in 0..100 {
+      expect put_series(admin, "s{number}", "lena", ["zho"]).status() == 200
+    }
+
+    expect put_series(admin, "extra", "lena", ["zho"]).text_at("error") == "too_many"
+    expect put_series(admin, "s0", "stan", ["zho"]).status() == 200
+
+    for number in 0..500 {
+      expect submit(stan, [rename("sme", "{number}")]).status() == 201
+    }
+
+    expect submit(stan, [split_chinese()]).text_at("error") == "too_many"
+    expect freeze(stan, 2, []).status() == 201 and submit(stan, [split_chinese()]).status() == 201
+  })
+}
