@@ -23,7 +23,8 @@ SPEC.md is silent on these. Each says what the service does for now.
 - An answer is unresolved if no category lists it, or if several do. The unresolved group shows each answer's own count.
 - A name is ambiguous if more than one category has it as its name or lists it as an answer. That's reported, and doesn't stop a proposal.
 - A split or a merge makes categories with new codes, and a retired code is never used again. One proposal can't make a category and then split or merge it.
-- An answer that no part of a split lists becomes unresolved. A merge keeps all of its sources' answers.
+- An answer that no part of a split lists stays with any other categories that list it. If there's just one, it's counted there from then on, the report shows that move, and that category's adviser and series owners have to review. Otherwise it's unresolved.
+- A merge keeps all of its sources' answers.
 - An assignment replaces the categories that list the answer, so an empty `to` leaves it unresolved.
 
 **Comparisons**

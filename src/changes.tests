@@ -1,4 +1,6 @@
-import ./samples { assign, definition, merge, rename, sample_codebook, split_chinese }
+import ./samples {
+  assign, definition, merge, rename, sample_codebook, split_chinese, split_chitonga,
+}
 
 test "a renaming changes just the name" {
   next = revise(sample_codebook(), [rename("sme", "Northern Sámi")])
@@ -14,10 +16,17 @@ test "a split hands out the answers, and doesn't guess at one that both parts li
   expect next.categories["yue"].origins == ["zho"] and not next.categories.has("zho")
 }
 
-test "an answer that no part of a split lists is unresolved" {
+test "an answer that no part of a split lists is unresolved, if no other category lists it" {
   parts = [definition("a", "A", "sami", ["Sami"]), definition("b", "B", "sami", [])]
   next = revise(sample_codebook(), [:split(Split { code: "sme", into: parts })])
   expect not next.listings.has("lappish")
+}
+
+test "an answer that no part of a split lists stays with the other categories that list it" {
+  expect revise(sample_codebook(), [split_chitonga()]).category_of("tonga") == "ton"
+
+  next = revise(sample_codebook(), [assign("Tonga", ["sme", "toi", "ton"]), split_chitonga()])
+  expect next.category_of("tonga") is none and next.listing("tonga") == ["sme", "ton"]
 }
 
 test "a merge takes every answer, including one that was ambiguous between its sources" {

@@ -5,7 +5,7 @@ import server/access_test { Customer }
 import server/request_search
 import server/scenarios { Reply, TestClient, anonymous, as_user, kill, start }
 import ./changes { Change }
-import ./samples { assign, merge, rename, split_chinese }
+import ./samples { assign, merge, rename, split_chinese, split_chitonga }
 
 with scenarios
 
@@ -303,6 +303,29 @@ test "a renaming can't be frozen until its adviser has reviewed it, if only to d
     expect lena.get("/editions/1").text_at("categories.2.name") == "Lappish"
     expect lena.get("/editions/2").text_at("categories.2.name") == "Northern Sámi"
     expect lena.get("/editions/2/dissent").text_at("reviews.0.comment") == "We weren't asked."
+  })
+}
+
+test "an answer that a split leaves to another category needs that one's adviser and owner" {
+  with_server(() => {
+    office = open_office()
+    (admin, stan) = (office.admin, office.stan)
+    id = approved(office, appoint(admin, "bina", `{"advises":["batonga"]}`), [split_chitonga()])
+    impact = stan.get("/proposals/{id}/impact")
+    expect impact.json_at("moves.1")
+      == `{"answer":"tonga","count":6,"from":null,"to":"ton","listed_under":["ton"]}`
+    expect impact.json_at("lost_comparisons")
+      == `{"discontinued":["ton"],"without_history":["plateau","valley"]}`
+
+    tevita = appoint(admin, "tevita", `{"advises":["tongan"]}`)
+    expect put_series(admin, "pacific", "tevita", ["ton"]).status() == 200
+    expect awaits(stan, id) == `["adviser:tongan","owner:pacific"]`
+    expect freeze(stan, 2, [id]).text_at("error") == "not_reviewed"
+    expect approve(tevita, id).status() == 201 and freeze(stan, 2, [id]).status() == 201
+
+    tongan = stan.get("/editions/2")
+    expect tongan.text_at("categories.4.code") == "ton"
+      and tongan.int_at("categories.4.count") == 46
   })
 }
 

@@ -54,6 +54,17 @@ pub fn split_chinese() -> Change {
   })
 }
 
+// Neither part lists "Tonga", so afterward only Tongan does.
+pub fn split_chitonga() -> Change {
+  :split(Split {
+    code: "toi",
+    into: [
+      definition("plateau", "Plateau Tonga", "batonga", ["Chitonga"]),
+      definition("valley", "Valley Tonga", "batonga", []),
+    ],
+  })
+}
+
 pub fn merge(first: Code, second: Code, code: Code, community: Code) -> Change {
   :merge(Merge {
     codes: [first, second],
