@@ -39,11 +39,20 @@ test "amendments overlap if they share a category, a new code or a name" {
   expect amendment([assign("Vlach", ["ron"])]).overlaps(amendment([assign("Vlach", ["mol"])]))
 }
 
+test "a renaming keeps the retired codes, and doesn't make a split's part look new again" {
+  base = adopt(sample_codebook(), [Frozen.of(amendment([split_chinese()]))])
+  renaming = between(base, changes.revise(base, [rename("cmn", "Putonghua")]))
+  next = adopt(base, [Frozen.of(renaming)])
+  expect next.categories["cmn"].origins == ["cmn"] and next.categories["yue"].origins == ["yue"]
+  expect next.retired == Set.of(["zho"]) and next.listings == base.listings
+}
+
 test "amendments that do not overlap do the same together as apart, in either order" (
+  earlier: List<List<Step>>,
   first: List<Step>,
   second: List<Step>,
 ) {
-  base = generated.first_codebook()
+  base = generated.codebook_after(earlier)
   (left, right) =
     (generated.changes_for(first, base, "x"), generated.changes_for(second, base, "y"))
   both = [left, right].map(made => Frozen.of(between(base, changes.revise(base, made))))

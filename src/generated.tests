@@ -1,5 +1,6 @@
 // Turns generated values into a run of editions. There are few answers and categories, so that the
 // changes often overlap.
+import ./amendments
 import ./changes { Change, Split }
 import ./codebook { Codebook }
 import ./names { Code }
@@ -48,25 +49,32 @@ pub fn change_for(step: Step, base: Codebook, fresh: Code) -> Change {
   }
 }
 
-// The changes for these steps, apart from any that would be refused.
+// The changes for these steps, apart from any that would be refused. A step may pick a category
+// that an earlier one made.
 pub fn changes_for(steps: [Step], base: Codebook, fresh: Code) -> List<Change> {
-  var accepted = List<Change>()
+  var accepted = List<Change>(), so_far = copy base
   for at, step in steps {
-    tried = accepted + [change_for(step, base, "{fresh}-{at}")]
-    _ = changes.revise(base, tried) catch _ { continue }
+    tried = accepted + [change_for(step, so_far, "{fresh}-{at}")]
+    so_far = changes.revise(base, tried) catch _ { continue }
     accepted = tried
   }
 
   accepted
 }
 
+// Each edition is made as a freeze makes it, by adopting the amendment for its steps.
 pub fn codebooks_for(editions: [List<Step>]) -> List<Frozen<Codebook>> {
   var codebooks: List<Frozen<Codebook>> = [Frozen.of(first_codebook())]
   for at, steps in editions {
     base = codebooks[at].value
-    next = changes.revise(base, changes_for(steps, base, "e{at}"))
-    codebooks.push(Frozen.of(next))
+    revised = changes.revise(base, changes_for(steps, base, "e{at}"))
+    codebooks.push(Frozen.of(amendments.adopt(base, [Frozen.of(amendments.between(base, revised))])))
   }
 
   codebooks
+}
+
+// A codebook to amend. Unlike the first, a later one has origins and may have retired codes.
+pub fn codebook_after(editions: [List<Step>]) -> Codebook {
+  codebooks_for(editions)[editions.size].value
 }

@@ -45,17 +45,21 @@ test "an answer that nobody gave still breaks a comparison when it moves" {
 }
 
 test "any renaming moves nothing and loses nothing" (
+  earlier: List<List<Step>>,
   names: List<(generated.Pick, generated.Word)>,
 ) {
-  base = generated.first_codebook()
+  base = generated.codebook_after(earlier)
   made = generated.changes_for(names.map(((pick, word)) => Step.rename(pick, word)), base, "x")
   renamed = impact_on(base, made, generated.tally())
   expect renamed.moves.is_empty() and renamed.comparable_groups.is_empty()
   expect renamed.lost_comparisons == LostComparisons { discontinued: [], without_history: [] }
 }
 
-test "the report foretells the counts and the histories of the next edition" (steps: List<Step>) {
-  (base, tally) = (generated.first_codebook(), generated.tally())
+test "the report foretells the counts and the histories of the next edition" (
+  earlier: List<List<Step>>,
+  steps: List<Step>,
+) {
+  (base, tally) = (generated.codebook_after(earlier), generated.tally())
   made = generated.changes_for(steps, base, "x")
   (report, revised) = (impact_on(base, made, tally), changes.revise(base, made))
   expect report.before.total == 111_111 and report.after.total == 111_111
