@@ -1,7 +1,7 @@
 // The changes that a proposal can make, and the codebook that they lead to.
 import json { Json }
 import ./codebook { add_in_order, Category, Codebook, Definition, Refusal }
-import ./names { answer_of, Code, Name }
+import ./names { Answer, answer_of, Code, Name }
 
 pub type Change = rename(Rename) | split(Split) | merge(Merge) | assign(Assign)
 pub Change is Json { tag = :member("kind") }
@@ -20,8 +20,35 @@ pub data Merged { code: Code, name: Name, community: Code }
 // Afterward, just these categories list the answer. With none or several, it's unresolved.
 pub data Assign { answer: Name, to: List<Code> }
 
+// Whether the codebook has the categories that this change makes, with their true origins.
+pub spec fn Change.is_recorded_in(self, codebook: Codebook) -> Bool {
+  match self {
+    :split(split) => every piece in split.into {
+      was_made(codebook, piece.code, piece.community, [split.code])
+    }
+    :merge(merge) => was_made(codebook, merge.into.code, merge.into.community, merge.codes.sorted())
+    :rename(_) | :assign(_) => true
+  }
+}
+
+spec fn was_made(codebook: Codebook, code: Code, community: Code, origins: [Code]) -> Bool {
+  codebook.categories.get(code) is some(category)
+    and category.community == community
+    and category.origins == origins
+    and not origins.has(code)
+}
+
 // Returns the next edition's codebook if nothing changes.
 pub fn carried_forward(base: Codebook) -> Codebook {
+  claim identical(result.listings, base.listings) and identical(result.retired, base.retired)
+  claim every code: Code { result.categories.has(code) == base.categories.has(code) }
+  claim every code, category in result.categories {
+    base.categories.get(code) is some(kept)
+      and category.name == kept.name
+      and category.community == kept.community
+      and category.origins == [code]
+  }
+
   var next = copy base
   for code, _ in base.categories { next.categories[code].origins = [code] }
 
@@ -36,13 +63,29 @@ pub fn revise(base: Codebook, changes: [Change]) -> Codebook {
       and every code: Code { result.categories.has(code) == base.categories.has(code) }
   }
 
+  // Each category's origins are what the changes say, and no retired code comes back.
+  claim if succeeds { result.follows(base) }
+  claim if succeeds {
+    every change in changes { change.is_recorded_in(result) }
+  }
+
   var next = carried_forward(base)
-  for change in changes {
+  for done, change in changes {
+    invariant next.follows(base)
+    invariant every earlier in changes[..done] { earlier.is_recorded_in(next) }
+
+    spec before = next
     match change {
       :rename(rename) => apply_rename(edit next, rename)
       :split(split) => apply_split(edit next, split)
       :merge(merge) => apply_merge(edit next, merge)
       :assign(assign) => apply_assign(edit next, assign)
+    }
+
+    prove keeps_what_was_made(before, next)
+    prove change.is_recorded_in(next)
+    prove every earlier in changes[..done] { earlier.is_recorded_in(next) } by {
+      stays_recorded(earlier, before, next)
     }
   }
 
@@ -57,15 +100,72 @@ fn apply_rename(edit codebook: Codebook, rename: Rename) {
 }
 
 fn apply_split(edit codebook: Codebook, split: Split) {
-  retire(edit codebook, split.code)
-  for _, edit listing in codebook.listings { listing.retain(code => code != split.code) }
+  claim if succeeds { replaces(old codebook, codebook, [split.code]) }
+  claim if succeeds {
+    every piece in split.into {
+      was_made(codebook, piece.code, piece.community, [split.code])
+    }
+  }
 
-  codebook.listings.retain((_, listing) => not listing.is_empty())
-  for piece in split.into { codebook.define(piece, origins: [split.code]) }
+  // A split takes no answer from another category's list, and adds none to it.
+  claim if succeeds { only_unlists(old codebook, codebook, split.code) }
+
+  retire(edit codebook, split.code)
+  unlist(edit codebook.listings, split.code)
+  for done, piece in split.into {
+    invariant only_unlists(old codebook, codebook, split.code)
+
+    invariant replaces(old codebook, codebook, [split.code])
+    invariant every earlier in split.into[..done] {
+      was_made(codebook, earlier.code, earlier.community, [split.code])
+    }
+
+    codebook.define(piece, origins: [split.code])
+  }
+}
+
+fn unlist(edit listings: Map<Answer, List<Code>>, source: Code) {
+  claim every answer: Answer {
+    every code: Code {
+      (listings.get(answer) is some(codes) and codes.has(code))
+        == ((old listings).get(answer) is some(old_codes)
+          and old_codes.has(code)
+          and code != source)
+    }
+  }
+
+  spec before = listings
+  for at in 0..listings.size {
+    invariant listings.keys() == before.keys()
+    invariant every i in 0..at {
+      listings.value_at(i) == before.value_at(i).filter(code => code != source)
+    }
+
+    invariant every i in at..listings.size { listings.value_at(i) == before.value_at(i) }
+
+    listings.value_at(at).retain(code => code != source)
+  }
+
+  prove every answer, codes in before {
+    listings.get(answer) == codes.filter(code => code != source)
+  }
+
+  prove every answer, _ in listings { before.has(answer) }
+  listings.retain((_, listing) => not listing.is_empty())
 }
 
 fn apply_merge(edit codebook: Codebook, merge: Merge) {
-  for code in merge.codes { retire(edit codebook, code) }
+  claim if succeeds { replaces(old codebook, codebook, merge.codes.sorted()) }
+  claim if succeeds {
+    was_made(codebook, merge.into.code, merge.into.community, merge.codes.sorted())
+  }
+
+  for done, code in merge.codes {
+    invariant replaces(old codebook, codebook, merge.codes[..done])
+    invariant every other, _ in codebook.categories { (old codebook).categories.has(other) }
+
+    retire(edit codebook, code)
+  }
 
   Merged { code, name, community } = merge.into
   codebook.define(Definition { code, name, community, answers: [] }, origins: merge.codes.sorted())
@@ -97,4 +197,43 @@ fn retire(edit codebook: Codebook, code: Code) {
   if category.origins != [code] { fail Refusal.just_made(code) }
   codebook.categories.swap_remove(code)
   codebook.retired.add(code)
+}
+
+// The sources were carried forward and are now retired, and any new category came from just them.
+spec fn replaces(before: Codebook, after: Codebook, sources: [Code]) -> Bool {
+  every code: Code {
+    after.retired.has(code) == (before.retired.has(code) or sources.has(code))
+      and if sources.has(code) {
+        before.categories.get(code)?.origins == [code] and not after.categories.has(code)
+      } else if before.categories.has(code) {
+        after.categories.get(code) == before.categories.get(code)
+      } else {
+        if after.categories.get(code) is some(made) {
+          made.origins == sources and not before.retired.has(code)
+        }
+      }
+  }
+}
+
+spec fn keeps_what_was_made(before: Codebook, after: Codebook) -> Bool {
+  every code, made in before.categories {
+    made.origins == [code]
+      or (after.categories.get(code) is some(kept)
+        and kept.community == made.community
+        and kept.origins == made.origins)
+  }
+}
+
+proof fn stays_recorded(change: Change, before: Codebook, after: Codebook) {
+  require change.is_recorded_in(before), keeps_what_was_made(before, after)
+  claim change.is_recorded_in(after)
+}
+
+// Of the old categories, `source` lists nothing now, and the others list just what they did.
+spec fn only_unlists(before: Codebook, after: Codebook, source: Code) -> Bool {
+  every answer: Answer {
+    every code, _ in before.categories {
+      after.lists(answer, code) == (before.lists(answer, code) and code != source)
+    }
+  }
 }

@@ -18,6 +18,30 @@ pub data Codebook {
 // A category as people write it down.
 pub data Definition is Json { code: Code, name: Name, community: Code, answers: List<Name> }
 
+// A category that's kept has its old community, and came from just itself. A new one has a code
+// that was never used, and came from categories that have now retired.
+pub spec fn Codebook.follows(self, base: Codebook) -> Bool {
+  (every code, category in @categories {
+    if base.categories.get(code) is some(kept) {
+      category.community == kept.community and category.origins == [code]
+    } else {
+      not base.retired.has(code)
+        and category.origins.size > 0
+        and every origin in category.origins {
+          base.categories.has(origin) and not @categories.has(origin)
+        }
+    }
+  })
+    and every code: Code {
+      @retired.has(code)
+        == (base.retired.has(code) or (base.categories.has(code) and not @categories.has(code)))
+    }
+}
+
+pub spec fn Codebook.lists(self, answer: Answer, code: Code) -> Bool {
+  @listings.get(answer) is some(codes) and codes.has(code)
+}
+
 pub const max_categories = 10_000
 pub const max_listed_answers = 50_000
 
@@ -32,6 +56,25 @@ pub fn Codebook.of(definitions: [Definition]) -> Codebook {
 }
 
 pub fn Codebook.define(edit self, definition: Definition, origins: [Code]) {
+  claim if succeeds {
+    not (old @categories).has(definition.code)
+      and not (old @retired).has(definition.code)
+      and @categories.get(definition.code) is some(made)
+      and made.origins == origins
+      and made.community == definition.community
+  }
+
+  claim every other: Code {
+    other == definition.code or @categories.get(other) == (old @categories).get(other)
+  }
+
+  claim identical(@retired, old @retired)
+  claim every answer: Answer {
+    every other: Code {
+      other == definition.code or @lists(answer, other) == (old self).lists(answer, other)
+    }
+  }
+
   Definition { code, name, community, answers } = definition
   if @categories.has(code) or @retired.has(code) { fail Refusal.code_taken(code) }
   if @categories.size >= max_categories { fail Refusal.too_large }
@@ -43,6 +86,10 @@ pub fn Codebook.define(edit self, definition: Definition, origins: [Code]) {
 }
 
 pub fn add_in_order(edit codes: List<Code>, code: Code) {
+  claim every other: Code {
+    codes.has(other) == ((old codes).has(other) or other == code)
+  }
+
   at = codes.partition_point(other => other < code)
   if codes.get(at) != code { codes.insert(at, code) }
 }

@@ -68,7 +68,9 @@ pub fn codebooks_for(editions: [List<Step>]) -> List<Frozen<Codebook>> {
   for at, steps in editions {
     base = codebooks[at].value
     revised = changes.revise(base, changes_for(steps, base, "e{at}"))
-    codebooks.push(Frozen.of(amendments.adopt(base, [Frozen.of(amendments.between(base, revised))])))
+    codebooks.push(Frozen.of(amendments.adopt(base, [
+      Frozen.of(amendments.between(base, revised)),
+    ])))
   }
 
   codebooks
