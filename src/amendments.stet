@@ -14,7 +14,35 @@ pub data Amendment {
   recounted: Set<Code>,               // the old categories that retire, or gain or lose an answer
 }
 
+// Whether the amendment holds each difference between the two codebooks, and nothing else.
+pub spec fn Amendment.is_difference(self, base: Codebook, revised: Codebook) -> Bool {
+  are_changed_categories(@categories, base, revised)
+    and are_changed_listings(@listings, base, revised)
+}
+
+spec fn are_changed_categories(
+  changed: Map<Code, Category?>,
+  base: Codebook,
+  revised: Codebook,
+) -> Bool {
+  (every code: Code {
+    changed.has(code) == (base.categories.get(code)?.name != revised.categories.get(code)?.name)
+  }) and every code, category in changed { category == revised.categories.get(code) }
+}
+
+spec fn are_changed_listings(
+  changed: Map<Answer, List<Code>>,
+  base: Codebook,
+  revised: Codebook,
+) -> Bool {
+  (every answer: Answer {
+    changed.has(answer) == (base.listings.get(answer) != revised.listings.get(answer))
+  }) and every answer, codes in changed { codes == revised.listing(answer) }
+}
+
 pub fn between(base: Codebook, revised: Codebook) -> Amendment {
+  claim result.is_difference(base, revised)
+
   // A category is never renamed, retired or recounted behind its community's back.
   claim every code, category in base.categories {
     if revised.categories.get(code)?.name != category.name or result.recounted.has(code) {
@@ -36,25 +64,30 @@ pub fn between(base: Codebook, revised: Codebook) -> Amendment {
 }
 
 fn changed_categories(base: Codebook, revised: Codebook) -> Map<Code, Category?> {
-  claim every code, category in base.categories {
-    if revised.categories.get(code)?.name != category.name { result.has(code) }
-  }
+  claim are_changed_categories(result, base, revised)
 
   var changed = Map<Code, Category?>()
   for code, category in revised.categories {
-    invariant every done, seen in revised.categories {
-      _rest.has(done) or base.categories.get(done)?.name == seen.name or changed.has(done)
+    invariant every done: Code {
+      changed.has(done)
+        == (not _rest.has(done)
+          and revised.categories.get(done) is some(seen)
+          and base.categories.get(done)?.name != seen.name)
     }
+
+    invariant every done, seen in changed { seen == revised.categories.get(done) }
 
     if base.categories.get(code)?.name != category.name { changed[code] = category }
   }
 
   for code, _ in base.categories {
-    invariant every done, seen in base.categories {
-      revised.categories.get(done)?.name == seen.name
-        or changed.has(done)
-        or (_rest.has(done) and not revised.categories.has(done))
+    invariant every done: Code {
+      changed.has(done)
+        == (base.categories.get(done)?.name != revised.categories.get(done)?.name
+          and (revised.categories.has(done) or not _rest.has(done)))
     }
+
+    invariant every done, seen in changed { seen == revised.categories.get(done) }
 
     if not revised.categories.has(code) { changed[code] = none }
   }
@@ -63,8 +96,18 @@ fn changed_categories(base: Codebook, revised: Codebook) -> Map<Code, Category?>
 }
 
 fn changed_listings(base: Codebook, revised: Codebook) -> Map<Answer, List<Code>> {
+  claim are_changed_listings(result, base, revised)
+
   var changed = revised.listings.filter((answer, codes) => base.listings.get(answer) != codes)
   for answer, _ in base.listings {
+    invariant every done: Answer {
+      changed.has(done)
+        == (base.listings.get(done) != revised.listings.get(done)
+          and (revised.listings.has(done) or not _rest.has(done)))
+    }
+
+    invariant every done, codes in changed { codes == revised.listing(done) }
+
     if not revised.listings.has(answer) { changed[answer] = [] }
   }
 
@@ -147,28 +190,116 @@ pub fn first_overlap(amendments: [Frozen<Amendment>]) -> Size? {
   none
 }
 
+// No two of them change the same category or listing.
+pub spec fn are_apart(amendments: [Frozen<Amendment>]) -> Bool {
+  every at, amendment in amendments {
+    every earlier in 0..at {
+      (every code, _ in amendment.categories { not amendments[earlier].categories.has(code) })
+        and every answer, _ in amendment.listings { not amendments[earlier].listings.has(answer) }
+    }
+  }
+}
+
+// Whether `next` has all that the amendments hold, and carries everything else forward from `base`.
+pub spec fn is_adoption(base: Codebook, amendments: [Frozen<Amendment>], next: Codebook) -> Bool {
+  (every amendment in amendments { amendment.is_made_in(next) })
+    and (every code: Code {
+      amendments.any(amendment => amendment.categories.has(code)) or next.carries(base, code)
+    })
+    and (every code: Code {
+      next.retired.has(code)
+        == (base.retired.has(code)
+          or amendments.any(amendment => amendment.categories.get(code) is some(none)))
+    })
+    and every answer: Answer {
+      amendments.any(amendment => amendment.listings.has(answer))
+        or next.listings.get(answer) == base.listings.get(answer)
+    }
+}
+
 // Returns the next edition's codebook. No two of the amendments may overlap.
 pub fn adopt(base: Codebook, amendments: [Frozen<Amendment>]) -> Codebook {
+  claim if succeeds and are_apart(amendments) { is_adoption(base, amendments, result) }
+
   var next = changes.carried_forward(base)
-  for amendment in amendments {
-    for code, changed in amendment.categories {
-      if changed is some(category) {
-        next.categories[code] = category
-      } else {
-        next.categories.swap_remove(code)
-        next.retired.add(code)
-      }
+  for done, amendment in amendments {
+    invariant if are_apart(amendments) {
+      every earlier in 0..done { amendments[earlier].is_made_in(next) }
     }
 
-    for answer, codes in amendment.listings {
-      if codes.is_empty() {
-        next.listings.swap_remove(answer)
-      } else {
-        next.listings[answer] = codes
-      }
+    invariant every code: Code {
+      (any earlier in 0..done { amendments[earlier].categories.has(code) })
+        or next.carries(base, code)
     }
+
+    invariant every code: Code {
+      next.retired.has(code)
+        == (base.retired.has(code)
+          or any earlier in 0..done { amendments[earlier].categories.get(code) is some(none) })
+    }
+
+    invariant every answer: Answer {
+      (any earlier in 0..done { amendments[earlier].listings.has(answer) })
+        or next.listings.get(answer) == base.listings.get(answer)
+    }
+
+    amendment.make_in(edit next)
   }
 
   next.check_size()
   next
+}
+
+spec fn Amendment.is_made_in(self, codebook: Codebook) -> Bool {
+  (every code, category in @categories { codebook.categories.get(code) == category })
+    and every answer, codes in @listings { codebook.listing(answer) == codes }
+}
+
+fn Amendment.make_in(self, edit codebook: Codebook) {
+  claim @is_made_in(codebook)
+  claim every code: Code {
+    @categories.has(code) or codebook.categories.get(code) == (old codebook).categories.get(code)
+  }
+
+  claim every code: Code {
+    codebook.retired.has(code)
+      == ((old codebook).retired.has(code) or @categories.get(code) is some(none))
+  }
+
+  claim every answer: Answer {
+    @listings.has(answer) or codebook.listings.get(answer) == (old codebook).listings.get(answer)
+  }
+
+  for code, changed in @categories {
+    if changed is some(category) {
+      codebook.categories[code] = category
+    } else {
+      codebook.categories.swap_remove(code)
+      codebook.retired.add(code)
+    }
+  }
+
+  for answer, codes in @listings {
+    if codes.is_empty() {
+      codebook.listings.swap_remove(answer)
+    } else {
+      codebook.listings[answer] = codes
+    }
+  }
+}
+
+// The report and the frozen edition come from `adopt`, so what's proved of `changes.revise` only
+// matters because the two agree.
+pub proof fn adopting_gives_what_was_proposed(
+  base: Codebook,
+  revised: Codebook,
+  amendment: Frozen<Amendment>,
+  next: Codebook,
+) {
+  require revised.follows(base),
+    amendment.is_difference(base, revised),
+    is_adoption(base, [amendment], next)
+  claim every code: Code { next.categories.get(code) == revised.categories.get(code) }
+  claim every code: Code { next.retired.has(code) == revised.retired.has(code) }
+  claim every answer: Answer { next.listing(answer) == revised.listing(answer) }
 }

@@ -41,13 +41,7 @@ spec fn was_made(codebook: Codebook, code: Code, community: Code, origins: [Code
 // Returns the next edition's codebook if nothing changes.
 pub fn carried_forward(base: Codebook) -> Codebook {
   claim identical(result.listings, base.listings) and identical(result.retired, base.retired)
-  claim every code: Code { result.categories.has(code) == base.categories.has(code) }
-  claim every code, category in result.categories {
-    base.categories.get(code) is some(kept)
-      and category.name == kept.name
-      and category.community == kept.community
-      and category.origins == [code]
-  }
+  claim every code: Code { result.carries(base, code) }
 
   var next = copy base
   for code, _ in base.categories { next.categories[code].origins = [code] }

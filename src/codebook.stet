@@ -38,6 +38,15 @@ pub spec fn Codebook.follows(self, base: Codebook) -> Bool {
     }
 }
 
+// The category is as it was and came from itself, or else neither codebook has it.
+pub spec fn Codebook.carries(self, base: Codebook, code: Code) -> Bool {
+  kept = base.categories.get(code) else return not @categories.has(code)
+  @categories.get(code) is some(category)
+    and category.name == kept.name
+    and category.community == kept.community
+    and category.origins == [code]
+}
+
 pub spec fn Codebook.lists(self, answer: Answer, code: Code) -> Bool {
   @listings.get(answer) is some(codes) and codes.has(code)
 }
