@@ -59,6 +59,7 @@ pub fn revise(base: Codebook, changes: [Change]) -> Codebook {
 
   // Each category's origins are what the changes say, and no retired code comes back.
   claim if succeeds { result.follows(base) }
+  claim if succeeds and base.is_sound() { result.is_sound() }
   claim if succeeds {
     every change in changes { change.is_recorded_in(result) }
   }
@@ -66,6 +67,7 @@ pub fn revise(base: Codebook, changes: [Change]) -> Codebook {
   var next = carried_forward(base)
   for done, change in changes {
     invariant next.follows(base)
+    invariant if base.is_sound() { next.is_sound() }
     invariant every earlier in changes[..done] { earlier.is_recorded_in(next) }
 
     spec before = next
@@ -94,6 +96,7 @@ fn apply_rename(edit codebook: Codebook, rename: Rename) {
 }
 
 fn apply_split(edit codebook: Codebook, split: Split) {
+  claim if succeeds and (old codebook).is_sound() { codebook.is_sound() }
   claim if succeeds { replaces(old codebook, codebook, [split.code]) }
   claim if succeeds {
     every piece in split.into {
@@ -107,6 +110,7 @@ fn apply_split(edit codebook: Codebook, split: Split) {
   retire(edit codebook, split.code)
   unlist(edit codebook.listings, split.code)
   for done, piece in split.into {
+    invariant if (old codebook).is_sound() { codebook.is_sound() }
     invariant only_unlists(old codebook, codebook, split.code)
 
     invariant replaces(old codebook, codebook, [split.code])
@@ -119,6 +123,7 @@ fn apply_split(edit codebook: Codebook, split: Split) {
 }
 
 fn unlist(edit listings: Map<Answer, List<Code>>, source: Code) {
+  claim every _, codes in listings { codes.size > 0 }
   claim every answer: Answer {
     every code: Code {
       (listings.get(answer) is some(codes) and codes.has(code))
@@ -149,6 +154,7 @@ fn unlist(edit listings: Map<Answer, List<Code>>, source: Code) {
 }
 
 fn apply_merge(edit codebook: Codebook, merge: Merge) {
+  claim if succeeds and (old codebook).is_sound() { codebook.is_sound() }
   claim if succeeds { replaces(old codebook, codebook, merge.codes.sorted()) }
   claim if succeeds {
     was_made(codebook, merge.into.code, merge.into.community, merge.codes.sorted())
@@ -163,16 +169,47 @@ fn apply_merge(edit codebook: Codebook, merge: Merge) {
 
   Merged { code, name, community } = merge.into
   codebook.define(Definition { code, name, community, answers: [] }, origins: merge.codes.sorted())
-  sources = Set.of(merge.codes)
-  for _, edit listing in codebook.listings {
+  prove identical(codebook.listings, (old codebook).listings)
+  prove every other, _ in (old codebook).categories {
+    merge.codes.has(other) or codebook.categories.has(other)
+  }
+
+  relist(edit codebook.listings, Set.of(merge.codes), code)
+}
+
+fn relist(edit listings: Map<Answer, List<Code>>, sources: Set<Code>, merged: Code) {
+  claim listings.keys() == (old listings).keys()
+  claim every at in 0..listings.size {
+    is_relisted((old listings).value_at(at), listings.value_at(at), sources, merged)
+  }
+
+  for at in 0..listings.size {
+    invariant listings.keys() == (old listings).keys()
+    invariant every i in 0..at {
+      is_relisted((old listings).value_at(i), listings.value_at(i), sources, merged)
+    }
+
+    invariant every i in at..listings.size { listings.value_at(i) == (old listings).value_at(i) }
+
+    edit listing = listings.value_at(at)
     if listing.any(other => sources.has(other)) {
       listing.retain(other => not sources.has(other))
-      add_in_order(edit listing, code)
+      add_in_order(edit listing, merged)
     }
   }
 }
 
+spec fn is_relisted(before: [Code], after: [Code], sources: Set<Code>, merged: Code) -> Bool {
+  (before.size == 0 or after.size > 0) and every code: Code {
+    after.has(code)
+      == ((before.has(code) and not sources.has(code))
+        or (code == merged and before.any(other => sources.has(other))))
+  }
+}
+
 fn apply_assign(edit codebook: Codebook, assign: Assign) {
+  claim if succeeds and (old codebook).is_sound() { codebook.is_sound() }
+
   for code in assign.to {
     if not codebook.categories.has(code) { fail Refusal.unknown_category(code) }
   }

@@ -18,6 +18,13 @@ pub data Codebook {
 // A category as people write it down.
 pub data Definition is Json { code: Code, name: Name, community: Code, answers: List<Name> }
 
+// Each listed answer is listed by a category that's there, so there's a count to add it to.
+pub spec fn Codebook.is_sound(self) -> Bool {
+  every _, codes in @listings {
+    codes.size > 0 and every code in codes { @categories.has(code) }
+  }
+}
+
 // A category that's kept has its old community, and came from just itself. A new one has a code
 // that was never used, and came from categories that have now retired.
 pub spec fn Codebook.follows(self, base: Codebook) -> Bool {
@@ -57,6 +64,8 @@ pub const max_listed_answers = 50_000
 pub type Refusal = code_taken(Code) | unknown_category(Code) | just_made(Code) | too_large
 
 pub fn Codebook.of(definitions: [Definition]) -> Codebook {
+  claim if succeeds { result.is_sound() }
+
   var codebook = Codebook {}
   for definition in definitions { codebook.define(definition, origins: []) }
 
@@ -78,6 +87,8 @@ pub fn Codebook.define(edit self, definition: Definition, origins: [Code]) {
   }
 
   claim identical(@retired, old @retired)
+  claim if definition.answers.is_empty() { identical(@listings, old @listings) }
+  claim if succeeds and (old self).is_sound() { @is_sound() }
   claim every answer: Answer {
     every other: Code {
       other == definition.code or @lists(answer, other) == (old self).lists(answer, other)
@@ -89,6 +100,8 @@ pub fn Codebook.define(edit self, definition: Definition, origins: [Code]) {
   if @categories.size >= max_categories { fail Refusal.too_large }
   @categories[code] = Category { name, community, origins: copy origins }
   for written in answers {
+    invariant if (old self).is_sound() { @is_sound() }
+
     edit listing = @listings.get_or_insert(answer_of(written), [])
     add_in_order(edit listing, code)
   }
@@ -98,6 +111,8 @@ pub fn add_in_order(edit codes: List<Code>, code: Code) {
   claim every other: Code {
     codes.has(other) == ((old codes).has(other) or other == code)
   }
+
+  claim codes.size > 0
 
   at = codes.partition_point(other => other < code)
   if codes.get(at) != code { codes.insert(at, code) }
