@@ -9,13 +9,45 @@ pub data NameUse is Json { name: Answer, name_of: List<Code>, listed_under: List
 pub fn NameUse.categories(self) -> Set<Code> { Set.of(@name_of + @listed_under) }
 pub fn NameUse.is_ambiguous(self) -> Bool { @categories().size > 1 }
 
+pub spec fn is_named(codebook: Codebook, code: Code, name: Answer) -> Bool {
+  codebook.categories.get(code) is some(category) and answer_of(category.name) == name
+}
+
 pub fn name_uses(codebook: Codebook) -> Map<Answer, NameUse> {
-  var uses = Map<Answer, NameUse>()
-  for name, codes in codebook.listings {
-    uses[name] = NameUse { name, name_of: [], listed_under: codes }
+  claim every name: Answer {
+    (result.get(name)?.listed_under else []) == codebook.listing(name)
   }
 
-  for code in codebook.categories.keys().sorted() {
+  claim every name: Answer {
+    every code: Code {
+      (result.get(name) is some(use) and use.name_of.has(code)) == is_named(codebook, code, name)
+    }
+  }
+
+  var uses = Map<Answer, NameUse>()
+  for name, listed_under in codebook.listings {
+    invariant every done, use in uses {
+      use.name_of.is_empty() and codebook.listings.get(done) == use.listed_under
+    }
+
+    invariant every done, _ in codebook.listings { _rest.has(done) or uses.has(done) }
+
+    uses[name] = NameUse { name, name_of: [], listed_under }
+  }
+
+  codes = codebook.categories.keys().sorted()
+  for done, code in codes {
+    invariant every name: Answer {
+      (uses.get(name)?.listed_under else []) == codebook.listing(name)
+    }
+
+    invariant every name: Answer {
+      every other: Code {
+        (uses.get(name) is some(use) and use.name_of.has(other))
+          == (codes[..done].has(other) and is_named(codebook, other, name))
+      }
+    }
+
     name = answer_of(codebook.categories[code].name)
     uses.get_or_insert(name, NameUse { name, name_of: [], listed_under: [] }).name_of.push(code)
   }

@@ -1,6 +1,6 @@
 // An amendment is a proposal's net effect on a codebook, and whom that concerns. Amendments that
 // don't overlap can go into one edition, where each does just what its reviewers were shown.
-import ./ambiguity
+import ./ambiguity { NameUse }
 import ./changes
 import ./codebook { Category, Codebook }
 import ./names { Answer, Code }
@@ -40,8 +40,53 @@ spec fn are_changed_listings(
   }) and every answer, codes in changed { codes == revised.listing(answer) }
 }
 
+// Whether the amendment names every category that it touches, and each one's community.
+pub spec fn Amendment.leaves_nobody_out(self, base: Codebook, revised: Codebook) -> Bool {
+  (every code: Code {
+    @recounted.has(code) == is_recounted(base, revised, code)
+      and (@concerned.has(code) or not (@categories.has(code) or @recounted.has(code)))
+  })
+    and are_changed_names(@names, @concerned, base, revised)
+    and has_communities(@communities, base, @concerned)
+    and has_communities(@communities, revised, @concerned)
+}
+
+// `names` has each name whose use changes, and `sharing` each category that uses one, before or
+// after.
+spec fn are_changed_names(
+  names: Set<Answer>,
+  sharing: Set<Code>,
+  base: Codebook,
+  revised: Codebook,
+) -> Bool {
+  every name: Answer {
+    if changes_use(base, revised, name) {
+      names.has(name) and every code: Code {
+        sharing.has(code) or not (uses_name(base, code, name) or uses_name(revised, code, name))
+      }
+    }
+  }
+}
+
+spec fn changes_use(base: Codebook, revised: Codebook, name: Answer) -> Bool {
+  base.listing(name) != revised.listing(name) or any code: Code {
+    ambiguity.is_named(base, code, name) != ambiguity.is_named(revised, code, name)
+  }
+}
+
+spec fn uses_name(codebook: Codebook, code: Code, name: Answer) -> Bool {
+  codebook.lists(name, code) or ambiguity.is_named(codebook, code, name)
+}
+
+spec fn has_communities(communities: Set<Code>, codebook: Codebook, codes: Set<Code>) -> Bool {
+  every code, category in codebook.categories {
+    if codes.has(code) { communities.has(category.community) }
+  }
+}
+
 pub fn between(base: Codebook, revised: Codebook) -> Amendment {
   claim result.is_difference(base, revised)
+  claim result.leaves_nobody_out(base, revised)
 
   // A category is never renamed, retired or recounted behind its community's back.
   claim every code, category in base.categories {
@@ -50,8 +95,9 @@ pub fn between(base: Codebook, revised: Codebook) -> Amendment {
     }
   }
 
-  claim every code: Code {
-    result.recounted.has(code) == is_recounted(base, revised, code)
+  // Nor is one made.
+  claim every code, category in revised.categories {
+    base.categories.has(code) or result.communities.has(category.community)
   }
 
   categories = changed_categories(base, revised)
@@ -116,22 +162,42 @@ fn changed_listings(base: Codebook, revised: Codebook) -> Map<Answer, List<Code>
 
 // Returns the names whose use changes, and the categories that use them before or after.
 fn changed_names(base: Codebook, revised: Codebook) -> (Set<Answer>, Set<Code>) {
+  claim are_changed_names(result.0, result.1, base, revised)
+
   var names = Set<Answer>(), sharing = Set<Code>()
   (old_uses, new_uses) = (ambiguity.name_uses(base), ambiguity.name_uses(revised))
-  for name in Set.of(old_uses.keys() + new_uses.keys()) {
+  used = Set.of(old_uses.keys() + new_uses.keys())
+  for name in used {
+    invariant every done: Answer {
+      _rest.has(done)
+        or old_uses.get(done) == new_uses.get(done)
+        or (names.has(done)
+          and has_users(sharing, old_uses.get(done))
+          and has_users(sharing, new_uses.get(done)))
+    }
+
     if old_uses.get(name) == new_uses.get(name) { continue }
     names.add(name)
     if old_uses.get(name) is some(use) { sharing.add_all(use.categories()) }
     if new_uses.get(name) is some(use) { sharing.add_all(use.categories()) }
   }
 
+  prove every name: Answer {
+    if changes_use(base, revised, name) { old_uses.get(name) != new_uses.get(name) }
+  }
+
   (names, sharing)
 }
 
-fn communities_of(codebook: Codebook, codes: Set<Code>) -> Set<Code> {
-  claim every code, category in codebook.categories {
-    if codes.has(code) { result.has(category.community) }
+spec fn has_users(codes: Set<Code>, found: NameUse?) -> Bool {
+  use = found else return true
+  every code: Code {
+    codes.has(code) or not (use.name_of.has(code) or use.listed_under.has(code))
   }
+}
+
+fn communities_of(codebook: Codebook, codes: Set<Code>) -> Set<Code> {
+  claim has_communities(result, codebook, codes)
 
   var communities = Set<Code>()
   for code, category in codebook.categories {
