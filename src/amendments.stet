@@ -1,5 +1,7 @@
 // An amendment is a proposal's net effect on a codebook, and whom that concerns. Amendments that
 // don't overlap can go into one edition, where each does just what its reviewers were shown.
+part proofs/amendments
+
 import ./ambiguity { NameUse }
 import ./changes
 import ./codebook { Category, Codebook }
@@ -217,7 +219,7 @@ pub fn moved_answers(base: Codebook, revised: Codebook) -> Set<Answer> {
   Set.of(listed.filter(answer => base.category_of(answer) != revised.category_of(answer)))
 }
 
-spec fn is_recounted(base: Codebook, revised: Codebook, code: Code) -> Bool {
+pub spec fn is_recounted(base: Codebook, revised: Codebook, code: Code) -> Bool {
   base.categories.has(code)
     and (not revised.categories.has(code) or any answer: Answer {
       (base.category_of(answer) == code) != (revised.category_of(answer) == code)
@@ -244,10 +246,30 @@ pub fn Amendment.overlaps(self, other: Amendment) -> Bool {
   @concerned.has_any(other.concerned) or @names.has_any(other.names)
 }
 
+pub spec fn none_overlap(amendments: [Frozen<Amendment>]) -> Bool {
+  every at, amendment in amendments {
+    every earlier in 0..at {
+      (every code in amendment.concerned { not amendments[earlier].concerned.has(code) })
+        and every name in amendment.names { not amendments[earlier].names.has(name) }
+    }
+  }
+}
+
 // Returns the position of the first amendment that overlaps an earlier one.
 pub fn first_overlap(amendments: [Frozen<Amendment>]) -> Size? {
+  claim (result is none) == none_overlap(amendments)
+
   var concerned = Set<Code>(), names = Set<Answer>()
   for at, amendment in amendments {
+    invariant none_overlap(amendments[..at])
+    invariant every code: Code {
+      concerned.has(code) == any earlier in 0..at { amendments[earlier].concerned.has(code) }
+    }
+
+    invariant every name: Answer {
+      names.has(name) == any earlier in 0..at { amendments[earlier].names.has(name) }
+    }
+
     if concerned.has_any(amendment.concerned) or names.has_any(amendment.names) { return at }
     concerned.add_all(amendment.concerned)
     names.add_all(amendment.names)
@@ -318,7 +340,9 @@ pub fn adopt(base: Codebook, amendments: [Frozen<Amendment>]) -> Codebook {
 
 spec fn Amendment.is_made_in(self, codebook: Codebook) -> Bool {
   (every code, category in @categories { codebook.categories.get(code) == category })
-    and every answer, codes in @listings { codebook.listing(answer) == codes }
+    and every answer, codes in @listings {
+      codebook.listing(answer) == codes and codebook.listings.has(answer) == (codes.size > 0)
+    }
 }
 
 fn Amendment.make_in(self, edit codebook: Codebook) {
@@ -354,18 +378,26 @@ fn Amendment.make_in(self, edit codebook: Codebook) {
   }
 }
 
-// The report and the frozen edition come from `adopt`, so what's proved of `changes.revise` only
-// matters because the two agree.
-pub proof fn adopting_gives_what_was_proposed(
-  base: Codebook,
-  revised: Codebook,
-  amendment: Frozen<Amendment>,
-  next: Codebook,
-) {
-  require revised.follows(base),
-    amendment.is_difference(base, revised),
-    is_adoption(base, [amendment], next)
-  claim every code: Code { next.categories.get(code) == revised.categories.get(code) }
-  claim every code: Code { next.retired.has(code) == revised.retired.has(code) }
-  claim every answer: Answer { next.listing(answer) == revised.listing(answer) }
+// Whether this is the amendment for a revision of `base`.
+pub spec fn Amendment.is_between(self, base: Codebook, revised: Codebook) -> Bool {
+  revised.follows(base)
+    and revised.is_sound()
+    and @is_difference(base, revised)
+    and @leaves_nobody_out(base, revised)
+}
+
+// Whether every difference between two editions is one that an amendment has put to the category's
+// community, and has reported as a recount if it is one.
+pub spec fn account_for(amendments: [Frozen<Amendment>], base: Codebook, next: Codebook) -> Bool {
+  (every code, category in base.categories {
+    if is_recounted(base, next, code) {
+      any amendment in amendments {
+        amendment.recounted.has(code) and amendment.communities.has(category.community)
+      }
+    }
+  })
+    and every code, category in next.categories {
+      base.categories.get(code)?.name == category.name
+        or any amendment in amendments { amendment.communities.has(category.community) }
+    }
 }

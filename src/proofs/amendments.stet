@@ -1,0 +1,83 @@
+// What adopting amendments does to a codebook.
+part of amendments
+
+// The report and the frozen edition come from `adopt`, so what's proved of `changes.revise` only
+// matters because the two agree.
+pub proof fn adopting_gives_what_was_proposed(
+  base: Codebook,
+  revised: Codebook,
+  amendment: Frozen<Amendment>,
+  next: Codebook,
+) {
+  require revised.follows(base),
+    amendment.is_difference(base, revised),
+    is_adoption(base, [amendment], next)
+  claim every code: Code { next.categories.get(code) == revised.categories.get(code) }
+  claim every code: Code { next.retired.has(code) == revised.retired.has(code) }
+  claim every answer: Answer { next.listing(answer) == revised.listing(answer) }
+}
+
+// What `is_between` says of an amendment, without the revised codebook, which isn't stored.
+pub spec fn Amendment.fits(self, base: Codebook) -> Bool {
+  (every code, _ in @categories { @category_fits(base, code) })
+    and every answer, _ in @listings { @listing_fits(base, answer) }
+}
+
+spec fn Amendment.category_fits(self, base: Codebook, code: Code) -> Bool {
+  @concerned.has(code) and match (base.categories.get(code), @categories.get(code) else none) {
+    (some(was), some(renamed)) => @communities.has(was.community)
+      and renamed.community == was.community
+      and renamed.origins == [code]
+    (some(was), none) => @communities.has(was.community)
+      and @recounted.has(code)
+      and every answer: Answer { @listings.has(answer) or not base.lists(answer, code) }
+    (none, some(made)) => @communities.has(made.community)
+      and not base.retired.has(code)
+      and made.origins.size > 0
+      and every origin in made.origins {
+        base.categories.has(origin) and @categories.get(origin) is some(none)
+      }
+    (none, none) => false
+  }
+}
+
+spec fn Amendment.listing_fits(self, base: Codebook, answer: Answer) -> Bool {
+  codes = @listings.get(answer) else return true
+  @names.has(answer)
+    and (every code in codes {
+      @concerned.has(code)
+        and if @categories.get(code) is some(changed) {
+          changed is not none
+        } else {
+          base.categories.has(code)
+        }
+    })
+    and every code, category in base.categories {
+      (base.category_of(answer) == code) == (codes == [code])
+        or (@recounted.has(code) and @communities.has(category.community))
+    }
+}
+
+pub proof fn a_revision_fits(amendment: Amendment, base: Codebook, revised: Codebook) {
+  require base.is_sound(), amendment.is_between(base, revised)
+  claim amendment.fits(base)
+
+  prove every code, _ in amendment.categories { amendment.category_fits(base, code) }
+  prove every answer, _ in amendment.listings { amendment.listing_fits(base, answer) } by {
+    prove changes_use(base, revised, answer)
+  }
+}
+
+pub proof fn fitting_amendments_are_apart(base: Codebook, amendments: [Frozen<Amendment>]) {
+  require none_overlap(amendments), every amendment in amendments { amendment.fits(base) }
+  claim are_apart(amendments)
+}
+
+// Amendments that don't overlap do nothing together that none of them does alone.
+pub proof fn adopting_together(base: Codebook, amendments: [Frozen<Amendment>], next: Codebook) {
+  require base.is_sound(), none_overlap(amendments), is_adoption(base, amendments, next)
+  require every amendment in amendments { amendment.fits(base) }
+  claim next.follows(base)
+  claim next.is_sound()
+  claim account_for(amendments, base, next)
+}
