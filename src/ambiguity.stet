@@ -10,12 +10,13 @@ pub fn NameUse.categories(self) -> Set<Code> { Set.of(@name_of + @listed_under) 
 pub fn NameUse.is_ambiguous(self) -> Bool { @categories().size > 1 }
 
 pub spec fn is_named(codebook: Codebook, code: Code, name: Answer) -> Bool {
-  codebook.categories.get(code) is some(category) and answer_of(category.name) == name
+  codebook.categories.get(code) is some(category)
+    and if answer_of(category.name) returns key { key == name }
 }
 
 pub fn name_uses(codebook: Codebook) -> Map<Answer, NameUse> {
   claim every name: Answer {
-    (result.get(name)?.listed_under else []) == codebook.listing(name)
+    (result.get(name)?.listed_under else []) == codebook.listed_under(name)
   }
 
   claim every name: Answer {
@@ -38,7 +39,7 @@ pub fn name_uses(codebook: Codebook) -> Map<Answer, NameUse> {
   codes = codebook.categories.keys().sorted()
   for done, code in codes {
     invariant every name: Answer {
-      (uses.get(name)?.listed_under else []) == codebook.listing(name)
+      (uses.get(name)?.listed_under else []) == codebook.listed_under(name)
     }
 
     invariant every name: Answer {

@@ -39,7 +39,7 @@ spec fn are_changed_listings(
 ) -> Bool {
   (every answer: Answer {
     changed.has(answer) == (base.listings.get(answer) != revised.listings.get(answer))
-  }) and every answer, codes in changed { codes == revised.listing(answer) }
+  }) and every answer, codes in changed { codes == revised.listed_under(answer) }
 }
 
 // Whether the amendment names every category that it touches, and each one's community.
@@ -71,7 +71,7 @@ spec fn are_changed_names(
 }
 
 spec fn changes_use(base: Codebook, revised: Codebook, name: Answer) -> Bool {
-  base.listing(name) != revised.listing(name) or any code: Code {
+  base.listed_under(name) != revised.listed_under(name) or any code: Code {
     ambiguity.is_named(base, code, name) != ambiguity.is_named(revised, code, name)
   }
 }
@@ -154,7 +154,7 @@ fn changed_listings(base: Codebook, revised: Codebook) -> Map<Answer, List<Code>
           and (revised.listings.has(done) or not _rest.has(done)))
     }
 
-    invariant every done, codes in changed { codes == revised.listing(done) }
+    invariant every done, codes in changed { codes == revised.listed_under(done) }
 
     if not revised.listings.has(answer) { changed[answer] = [] }
   }
@@ -222,7 +222,7 @@ pub fn moved_answers(base: Codebook, revised: Codebook) -> Set<Answer> {
 pub spec fn is_recounted(base: Codebook, revised: Codebook, code: Code) -> Bool {
   base.categories.has(code)
     and (not revised.categories.has(code) or any answer: Answer {
-      (base.category_of(answer) == code) != (revised.category_of(answer) == code)
+      base.counts_in(answer, code) != revised.counts_in(answer, code)
     })
 }
 
@@ -341,7 +341,7 @@ pub fn adopt(base: Codebook, amendments: [Frozen<Amendment>]) -> Codebook {
 spec fn Amendment.is_made_in(self, codebook: Codebook) -> Bool {
   (every code, category in @categories { codebook.categories.get(code) == category })
     and every answer, codes in @listings {
-      codebook.listing(answer) == codes and codebook.listings.has(answer) == (codes.size > 0)
+      codebook.listed_under(answer) == codes and codebook.listings.has(answer) == (codes.size > 0)
     }
 }
 

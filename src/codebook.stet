@@ -54,6 +54,12 @@ pub spec fn Codebook.carries(self, base: Codebook, code: Code) -> Bool {
     and category.origins == [code]
 }
 
+pub spec fn Codebook.listed_under(self, answer: Answer) -> [Code] { @listings.get(answer) else [] }
+
+pub spec fn Codebook.counts_in(self, answer: Answer, code: Code) -> Bool {
+  @listed_under(answer) == [code]
+}
+
 pub spec fn Codebook.lists(self, answer: Answer, code: Code) -> Bool {
   @listings.get(answer) is some(codes) and codes.has(code)
 }
@@ -144,6 +150,8 @@ pub fn Codebook.category_of(self, answer: Answer) -> Code? {
   claim if result is none {
     not (@listings.get(answer) is some(codes) and codes.size == 1)
   }
+
+  claim every code: Code { (result == code) == @counts_in(answer, code) }
 
   codes = try @listings.get(answer)
   [code] = codes else return none

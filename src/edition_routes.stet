@@ -5,7 +5,8 @@ import server/http { Created, Later, Reply, Request, Response, SignedIn }
 import server/verbs { Verbs }
 import ./access
 import ./ambiguity { NameUse }
-import ./codebook { Codebook, Definition }
+import ./codebook { Definition }
+import ./drafts { FirstList }
 import ./freezing
 import ./names { Answer, Code, Name }
 import ./recoding { Row }
@@ -28,9 +29,9 @@ data Baseline is Json { title: Name, categories: List<Definition>, counts: Rows 
 fn load_baseline(caller: SignedIn<Text>, request: Request, body: Later<Baseline>) -> Response {
   _ = access.statistician(database.state(), caller.id)  // before a large body is parsed
   baseline = body.read()
-  (codebook, tally) = request.compute(() => {
-    listed = Codebook.of(baseline.categories) catch refusal { fail refusals.error_for(refusal) }
-    (Frozen.of(listed), Frozen.of(recoding.tally_of(baseline.counts)))
+  (first, tally) = request.compute(() => {
+    listed = FirstList(baseline.categories) catch refusal { fail refusals.error_for(refusal) }
+    (listed, Frozen.of(recoding.tally_of(baseline.counts)))
   })
 
   database.write(request, caller, (state, tx) => {
@@ -41,7 +42,7 @@ fn load_baseline(caller: SignedIn<Text>, request: Request, body: Later<Baseline>
       title: baseline.title,
       frozen_by: person.name,
       frozen_at: tx.now,
-      codebook,
+      codebook: first.codebook(),
       adopted: [],
       tally,
       counts_from: 1,

@@ -5,12 +5,15 @@ import ./names { Code }
 import ./refusals
 import ./seats { Seat }
 import ./state { Series, State }
+import ./validity { is_valid }
 
 // Returns the codebook that adopting these proposals gives, or fails if they can't be adopted.
 pub fn next_codebook(state: State, ids: [Text]) -> Codebook {
   claim if succeeds {
     every id in ids { is_fully_reviewed(state, id) }
   }
+
+  claim if succeeds and is_valid(state) { result.is_sound() }
 
   base = refusals.latest_edition(state).codebook
   adopted = ids.map(id => refusals.open_proposal(state, id).amendment)
@@ -25,7 +28,21 @@ pub fn next_codebook(state: State, ids: [Text]) -> Codebook {
 
   for id in ids { require_reviews(state, id) }
 
-  amendments.adopt(base.value, adopted) catch refusal { fail refusals.error_for(refusal) }
+  next = amendments.adopt(base.value, adopted) catch refusal { fail refusals.error_for(refusal) }
+  prove if is_valid(state) { next.is_sound() } by {
+    prove every at, id in ids {
+      validity.is_proposed(state, id, base.value, adopted[at].value)
+    }
+
+    prove every at, id in ids { adopted[at].fits(base.value) } by {
+      validity.a_proposal_fits(state, id, base.value, adopted[at].value)
+    }
+
+    amendments.fitting_amendments_are_apart(base.value, adopted)
+    amendments.adopting_together(base.value, adopted, next)
+  }
+
+  next
 }
 
 pub spec fn is_fully_reviewed(state: State, id: Text) -> Bool {

@@ -5,8 +5,8 @@ import json { Json }
 import server/http { Created, Later, Reply, Request, Response, SignedIn }
 import server/verbs { Verbs }
 import ./access
-import ./amendments
 import ./changes { Change }
+import ./drafts { Draft }
 import ./impact { Impact }
 import ./names { Name, Remark }
 import ./refusals
@@ -33,21 +33,17 @@ fn submit(caller: SignedIn<Text>, request: Request, body: Later<NewProposal>) ->
   new = body.read()
   saved = database.state()
   (edition, base) = (saved.next_edition(), refusals.latest_edition(saved).codebook)
-  amendment = request.compute(() => {
-    revised = changes.revise(base.value, new.changes) catch refusal {
-      fail refusals.error_for(refusal)
-    }
-
-    Frozen.of(amendments.between(base.value, revised))
-  })
-
-  if amendment.is_empty() {
+  proposed: Frozen<List<Change>> = Frozen.of(new.changes)
+  draft =
+    request.compute(() => Draft(base, proposed) catch refusal { fail refusals.error_for(refusal) })
+  if draft.amendment.is_empty() {
     fail error.new(422, "the proposal changes nothing", code: "no_change")
   }
 
   database.write(request, caller, (state, tx) => {
     author = access.statistician(state, tx.user_id)
     if state.next_edition() != edition { fail refusals.already_frozen(edition) }
+
     if state.proposals.count_by(it => it.edition, edition) >= max_proposals_per_edition {
       fail error.conflict(
         "an edition may have {max_proposals_per_edition} proposals",
@@ -63,8 +59,8 @@ fn submit(caller: SignedIn<Text>, request: Request, body: Later<NewProposal>) ->
       author_id: tx.user_id,
       author: author.name,
       submitted_at: tx.now,
-      changes: Frozen.of(new.changes),
-      amendment,
+      changes: draft.changes,
+      amendment: draft.amendment_for(refusals.latest_edition(state).codebook.value),
     }
 
     state.proposals.insert(id, proposal)

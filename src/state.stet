@@ -9,6 +9,7 @@ import ./freezing
 import ./names { Code, Name, Remark }
 import ./recoding { Tally }
 import ./seats { Seat }
+import ./validity
 
 // The role of the account that appoints the panel.
 pub const admin_role = 1
@@ -120,6 +121,12 @@ pub State is saved_state.Stored {
           every id in edition.adopted { freezing.is_fully_reviewed(before, id) }
         }
       }
+    }
+
+    // Working an amendment out again would hold up other writers for seconds, so this isn't
+    // guarded.
+    if not tx.skips_proof {
+      proved require if validity.is_valid(before) { validity.is_valid(after) }
     }
 
     tx.guard_rule(

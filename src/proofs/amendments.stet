@@ -14,7 +14,7 @@ pub proof fn adopting_gives_what_was_proposed(
     is_adoption(base, [amendment], next)
   claim every code: Code { next.categories.get(code) == revised.categories.get(code) }
   claim every code: Code { next.retired.has(code) == revised.retired.has(code) }
-  claim every answer: Answer { next.listing(answer) == revised.listing(answer) }
+  claim every answer: Answer { next.listed_under(answer) == revised.listed_under(answer) }
 }
 
 // What `is_between` says of an amendment, without the revised codebook, which isn't stored.
@@ -53,7 +53,7 @@ spec fn Amendment.listing_fits(self, base: Codebook, answer: Answer) -> Bool {
         }
     })
     and every code, category in base.categories {
-      (base.category_of(answer) == code) == (codes == [code])
+      base.counts_in(answer, code) == (codes == [code])
         or (@recounted.has(code) and @communities.has(category.community))
     }
 }
@@ -66,6 +66,20 @@ pub proof fn a_revision_fits(amendment: Amendment, base: Codebook, revised: Code
   prove every answer, _ in amendment.listings { amendment.listing_fits(base, answer) } by {
     prove changes_use(base, revised, answer)
   }
+}
+
+pub proof fn fits_an_equal_codebook(amendment: Amendment, seen: Codebook, base: Codebook) {
+  require seen == base, amendment.fits(seen)
+  claim amendment.fits(base)
+
+  prove every code: Code {
+    seen.categories.get(code) == base.categories.get(code)
+      and seen.retired.has(code) == base.retired.has(code)
+  }
+
+  prove every answer: Answer { seen.listings.get(answer) == base.listings.get(answer) }
+  prove every code, _ in amendment.categories { amendment.category_fits(base, code) }
+  prove every answer, _ in amendment.listings { amendment.listing_fits(base, answer) }
 }
 
 pub proof fn fitting_amendments_are_apart(base: Codebook, amendments: [Frozen<Amendment>]) {

@@ -1,0 +1,42 @@
+// What a route works out ahead of its write, so that other writers don't wait. The proof of a write
+// only knows the types of what it's given, so these types say what's true of them.
+import ./amendments { Amendment }
+import ./changes { Change }
+import ./codebook { Codebook, Definition }
+import ./validity
+
+pub type FirstList { listed: Frozen<Codebook> }
+  claim @listed.is_sound()
+
+pub fn FirstList.new(definitions: [Definition]) -> FirstList {
+  FirstList { listed: Frozen.of(Codebook.of(definitions)) }
+}
+
+pub fn FirstList.codebook(self) -> Frozen<Codebook> {
+  claim result.is_sound()
+
+  @listed
+}
+
+pub type Draft {
+  base: Frozen<Codebook>,
+  pub readonly changes: Frozen<List<Change>>,
+  pub readonly amendment: Frozen<Amendment>,
+}
+  claim if @base.is_sound() {
+    validity.is_worked_out(@amendment.value, @base.value, @changes)
+  }
+
+pub fn Draft.new(base: Frozen<Codebook>, proposed: Frozen<List<Change>>) -> Draft {
+  revised = changes.revise(base.value, proposed.value)
+  Draft { base, changes: proposed, amendment: Frozen.of(amendments.between(base.value, revised)) }
+}
+
+pub fn Draft.amendment_for(self, base: Codebook) -> Frozen<Amendment> {
+  claim if base.is_sound() { validity.is_faithful(result.value, base, @changes) }
+
+  if base != @base.value { panic("a draft is for the edition that it was made from") }
+
+  prove if base.is_sound() { @base.is_sound() }
+  @amendment
+}

@@ -1,0 +1,72 @@
+// What's true of all the stored rows. It's proved of a new store and of every change, and nothing
+// tests it as the server runs.
+import ./amendments { Amendment }
+import ./changes { Change }
+import ./codebook { Codebook }
+import ./state { Proposal, State }
+
+// Editions are numbered from 1 and have sound lists, and each proposal is faithful.
+pub spec fn is_valid(state: State) -> Bool {
+  (every number: Int {
+    (state.editions.row(number) is not none) == (1 <= number <= state.editions.size())
+  })
+    and (every number: Int {
+      if state.editions.row(number) is some(edition) { edition.codebook.is_sound() }
+    })
+    and every id: Text {
+      if state.proposals.row(id) is some(proposal) { has_faithful_base(state, proposal) }
+    }
+}
+
+pub spec fn has_faithful_base(state: State, proposal: Proposal) -> Bool {
+  proposal.edition > 1
+    and state.editions.row(proposal.edition - 1) is some(base)
+    and is_faithful(proposal.amendment.value, base.codebook.value, proposal.changes)
+}
+
+pub proof fn a_new_state_is_valid() { claim is_valid(State {}) }
+
+// Reviewers read a proposal's `changes`, but its `amendment` decides who they are and what's
+// adopted. It was worked out before the write, from a codebook that's equal to the stored one.
+pub spec fn is_faithful(
+  amendment: Amendment,
+  base: Codebook,
+  proposed: Frozen<List<Change>>,
+) -> Bool {
+  opaque
+  any seen: Codebook { seen == base and is_worked_out(amendment, seen, proposed) }
+}
+
+pub spec fn is_worked_out(
+  amendment: Amendment,
+  base: Codebook,
+  proposed: Frozen<List<Change>>,
+) -> Bool {
+  changes.revise(base, proposed.value) returns _
+    and if changes.revise(base, proposed.value) returns revised {
+      amendment.is_between(base, revised)
+    }
+}
+
+pub spec fn is_proposed(state: State, id: Text, base: Codebook, amendment: Amendment) -> Bool {
+  state.proposals.row(id) is some(proposal)
+    and identical(proposal.amendment.value, amendment)
+    and is_faithful(amendment, base, proposal.changes)
+}
+
+pub proof fn a_proposal_fits(state: State, id: Text, base: Codebook, amendment: Amendment) {
+  require base.is_sound(), is_proposed(state, id, base, amendment)
+  claim amendment.fits(base)
+
+  proposal = state.proposals.row(id) else return
+  prove every seen: Codebook {
+    if seen == base and is_worked_out(amendment, seen, proposal.changes) { amendment.fits(base) }
+  } by {
+    prove seen.is_sound()
+    if changes.revise(seen, proposal.changes.value) returns revised {
+      amendments.a_revision_fits(amendment, seen, revised)
+    }
+
+    amendments.fits_an_equal_codebook(amendment, seen, base)
+  }
+}
