@@ -3,7 +3,7 @@
 part proofs/amendments
 
 import ./ambiguity { NameUse }
-import ./changes
+import ./changes { Change }
 import ./codebook { Category, Codebook }
 import ./names { Answer, Code }
 
@@ -239,6 +239,11 @@ fn recounted_categories(base: Codebook, revised: Codebook) -> Set<Code> {
 
 pub fn Amendment.is_empty(self) -> Bool { @categories.is_empty() and @listings.is_empty() }
 
+pub spec fn Amendment.only_renames(self, base: Codebook) -> Bool {
+  (every answer: Answer { not @listings.has(answer) })
+    and every code, changed in @categories { changed is not none and base.categories.has(code) }
+}
+
 pub fn Amendment.is_pure_renaming(self) -> Bool { @listings.is_empty() and @recounted.is_empty() }
 
 // Two amendments that concern one category or one name could together do what neither does alone.
@@ -338,7 +343,7 @@ pub fn adopt(base: Codebook, amendments: [Frozen<Amendment>]) -> Codebook {
   next
 }
 
-spec fn Amendment.is_made_in(self, codebook: Codebook) -> Bool {
+pub spec fn Amendment.is_made_in(self, codebook: Codebook) -> Bool {
   (every code, category in @categories { codebook.categories.get(code) == category })
     and every answer, codes in @listings {
       codebook.listed_under(answer) == codes and codebook.listings.has(answer) == (codes.size > 0)

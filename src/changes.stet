@@ -20,6 +20,8 @@ pub data Merged { code: Code, name: Name, community: Code }
 // Afterward, just these categories list the answer. With none or several, it's unresolved.
 pub data Assign { answer: Name, to: List<Code> }
 
+pub spec fn are_renamings(changes: [Change]) -> Bool { changes.all(change => change is :rename(_)) }
+
 // Whether the codebook has the categories that this change makes, with their true origins.
 pub spec fn Change.is_recorded_in(self, codebook: Codebook) -> Bool {
   match self {
@@ -52,7 +54,7 @@ pub fn carried_forward(base: Codebook) -> Codebook {
 // Returns the next edition's codebook if these changes are made, in order.
 pub fn revise(base: Codebook, changes: [Change]) -> Codebook {
   // Renaming moves no answer, and neither makes nor retires a category.
-  claim if succeeds and changes.all(change => change is :rename(_)) {
+  claim if succeeds and are_renamings(changes) {
     identical(result.listings, base.listings)
       and every code: Code { result.categories.has(code) == base.categories.has(code) }
   }

@@ -45,6 +45,13 @@ pub spec fn Codebook.follows(self, base: Codebook) -> Bool {
     }
 }
 
+// It has the same categories and listings as `base`, whatever they're now called.
+pub spec fn Codebook.is_renaming_of(self, base: Codebook) -> Bool {
+  (every answer: Answer { @listed_under(answer) == base.listed_under(answer) })
+    and (every code: Code { @categories.has(code) == base.categories.has(code) })
+    and every code, category in @categories { category.origins == [code] }
+}
+
 // The category is as it was and came from itself, or else neither codebook has it.
 pub spec fn Codebook.carries(self, base: Codebook, code: Code) -> Bool {
   kept = base.categories.get(code) else return not @categories.has(code)

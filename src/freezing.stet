@@ -1,5 +1,8 @@
 // Makes the next edition out of reviewed proposals.
-import ./amendments
+part proofs/freezing
+
+import ./amendments { Amendment }
+import ./changes { Change }
 import ./codebook { Codebook }
 import ./names { Code }
 import ./refusals
@@ -13,7 +16,7 @@ pub fn next_codebook(state: State, ids: [Text]) -> Codebook {
     every id in ids { is_fully_reviewed(state, id) }
   }
 
-  claim if succeeds and is_valid(state) { result.is_sound() }
+  claim if succeeds and is_valid(state) { is_rightly_made(state, ids, result) }
 
   base = refusals.latest_edition(state).codebook
   adopted = ids.map(id => refusals.open_proposal(state, id).amendment)
@@ -29,20 +32,64 @@ pub fn next_codebook(state: State, ids: [Text]) -> Codebook {
   for id in ids { require_reviews(state, id) }
 
   next = amendments.adopt(base.value, adopted) catch refusal { fail refusals.error_for(refusal) }
-  prove if is_valid(state) { next.is_sound() } by {
+  prove if is_valid(state) { is_rightly_made(state, ids, next) } by {
     prove every at, id in ids {
       validity.is_proposed(state, id, base.value, adopted[at].value)
     }
 
-    prove every at, id in ids { adopted[at].fits(base.value) } by {
-      validity.a_proposal_fits(state, id, base.value, adopted[at].value)
-    }
-
-    amendments.fitting_amendments_are_apart(base.value, adopted)
-    amendments.adopting_together(base.value, adopted, next)
+    adopting_reviewed_proposals(state, ids, base.value, adopted, next)
   }
 
   next
+}
+
+// What an edition promises, in terms of its list, the one before and the changes that were
+// proposed.
+pub spec fn is_rightly_made(state: State, ids: [Text], next: Codebook) -> Bool {
+  opaque
+  previous = state.editions.row(state.editions.size()) else return false
+  base = previous.codebook.value
+  next.is_sound()
+    and next.follows(base)
+    and is_agreed(state, ids, base, next)
+    and carries_out(state, ids, base, next)
+}
+
+// No category is made, renamed, retired or recounted without a review for its community. If it's
+// retired or recounted, there's one from the owner of each series that has it too.
+spec fn is_agreed(state: State, ids: [Text], base: Codebook, next: Codebook) -> Bool {
+  (every code, category in next.categories {
+    base.categories.get(code)?.name == category.name
+      or was_heard(state, ids, :adviser(category.community))
+  })
+    and every code, category in base.categories {
+      if amendments.is_recounted(base, next, code) {
+        was_heard(state, ids, :adviser(category.community)) and every series_code: Code {
+          if state.series.row(series_code) is some(series) and series.categories.has(code) {
+            was_heard(state, ids, :owner(series_code))
+          }
+        }
+      }
+    }
+}
+
+spec fn was_heard(state: State, ids: [Text], seat: Seat) -> Bool {
+  any id in ids {
+    state.proposals.row(id) is some(proposal) and seats.is_reviewed(state, id, proposal, seat)
+  }
+}
+
+// Each split and merge is recorded in its categories' origins, and renamings alone move nothing.
+spec fn carries_out(state: State, ids: [Text], base: Codebook, next: Codebook) -> Bool {
+  (every id in ids {
+    every change in changes_of(state, id) { change.is_recorded_in(next) }
+  })
+    and if ids.all(id => changes.are_renamings(changes_of(state, id))) { next.is_renaming_of(base) }
+}
+
+spec fn changes_of(state: State, id: Text) -> [Change] {
+  proposal = state.proposals.row(id) else return []
+  proposal.changes.value
 }
 
 pub spec fn is_fully_reviewed(state: State, id: Text) -> Bool {

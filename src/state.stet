@@ -127,6 +127,15 @@ pub State is saved_state.Stored {
     // guarded.
     if not tx.skips_proof {
       proved require if validity.is_valid(before) { validity.is_valid(after) }
+      proved require every number: Int {
+        if validity.is_valid(before)
+            and number > 1
+            and before.editions.row(number) is none
+            and editions.row(number) is some(edition) {
+          number == before.editions.size() + 1
+            and freezing.is_rightly_made(before, edition.adopted, edition.codebook.value)
+        }
+      }
     }
 
     tx.guard_rule(

@@ -4,6 +4,7 @@ import ./amendments { Amendment }
 import ./changes { Change }
 import ./codebook { Codebook }
 import ./state { Proposal, State }
+import ./names
 
 // Editions are numbered from 1 and have sound lists, and each proposal is faithful.
 pub spec fn is_valid(state: State) -> Bool {
@@ -68,5 +69,45 @@ pub proof fn a_proposal_fits(state: State, id: Text, base: Codebook, amendment: 
     }
 
     amendments.fits_an_equal_codebook(amendment, seen, base)
+  }
+}
+
+pub proof fn renamings_only_rename(
+  amendment: Amendment,
+  base: Codebook,
+  proposed: Frozen<List<Change>>,
+) {
+  require is_faithful(amendment, base, proposed), changes.are_renamings(proposed.value)
+  claim amendment.only_renames(base)
+
+  prove every seen: Codebook {
+    if seen == base and is_worked_out(amendment, seen, proposed) { amendment.only_renames(base) }
+  } by {
+    prove every code: names.Code { seen.categories.has(code) == base.categories.has(code) }
+    if changes.revise(seen, proposed.value) returns revised {
+      prove amendment.is_difference(seen, revised) and identical(revised.listings, seen.listings)
+    }
+  }
+}
+
+pub proof fn changes_are_recorded(
+  amendment: Amendment,
+  base: Codebook,
+  proposed: Frozen<List<Change>>,
+  next: Codebook,
+) {
+  require is_faithful(amendment, base, proposed), amendment.is_made_in(next)
+  claim every change in proposed.value { change.is_recorded_in(next) }
+
+  prove every seen: Codebook {
+    if is_worked_out(amendment, seen, proposed) {
+      every change in proposed.value { change.is_recorded_in(next) }
+    }
+  } by {
+    if changes.revise(seen, proposed.value) returns revised {
+      prove every change in proposed.value { change.is_recorded_in(next) } by {
+        amendments.stays_recorded(amendment, seen, revised, next, change)
+      }
+    }
   }
 }

@@ -95,3 +95,23 @@ pub proof fn adopting_together(base: Codebook, amendments: [Frozen<Amendment>], 
   claim next.is_sound()
   claim account_for(amendments, base, next)
 }
+
+// A category that an amendment makes has the same origins in any edition that adopts it.
+pub proof fn stays_recorded(
+  amendment: Amendment,
+  base: Codebook,
+  revised: Codebook,
+  next: Codebook,
+  change: Change,
+) {
+  require amendment.is_between(base, revised),
+    amendment.is_made_in(next),
+    change.is_recorded_in(revised)
+  claim change.is_recorded_in(next)
+}
+
+pub proof fn adopting_renamings(base: Codebook, amendments: [Frozen<Amendment>], next: Codebook) {
+  require is_adoption(base, amendments, next)
+  require every amendment in amendments { amendment.fits(base) and amendment.only_renames(base) }
+  claim next.is_renaming_of(base)
+}
