@@ -7,7 +7,7 @@ import ./codebook { Codebook }
 import ./names { Code }
 import ./refusals
 import ./seats { Seat }
-import ./state { Series, State }
+import ./state { is_carried_forward, Series, State }
 import ./validity { is_valid }
 
 // Returns the codebook that adopting these proposals gives, or fails if they can't be adopted.
@@ -117,14 +117,42 @@ fn require_reviews(state: State, id: Text) {
 // Moves each series on to the categories that came from its own, so that its owner is asked about
 // later changes to those too.
 pub fn carry_series_forward(edit state: State, codebook: Codebook) {
-  var successors = Map<Code, List<Code>>()
-  for code, category in codebook.categories {
-    for origin in category.origins { successors.get_or_insert(origin, []).push(code) }
+  claim identical(state, State { ..old state, series: state.series })
+  claim every code: Code {
+    if (old state).series.row(code) is some(series) {
+      state.series.row(code) is some(moved) and is_carried_forward(series, moved, codebook)
+    }
   }
 
-  for (code, series) in state.series.all().to_list() {
-    if series.categories.all(category => codebook.categories.has(category)) { continue }
-    categories = Set.of(series.categories.keys().flat_map(category => successors[category]))
+  spec before = state.series
+  rows = state.series.all().to_list()
+  for done, (code, series) in rows {
+    invariant every at in 0..done {
+      state.series.row(rows[at].0) is some(moved)
+        and is_carried_forward(rows[at].1, moved, codebook)
+    }
+
+    invariant every at in done..rows.size {
+      state.series.row(rows[at].0) is some(waiting) and identical(waiting, rows[at].1)
+    }
+
+    categories = successors(series.categories.value, codebook)
+    if categories == series.categories.value { continue }
     state.series.put(code, Series { ..series, categories: Frozen.of(categories) })
   }
+}
+
+fn successors(categories: Set<Code>, codebook: Codebook) -> Set<Code> {
+  claim every code: Code {
+    result.has(code)
+      == (codebook.categories.get(code) is some(category)
+        and category.origins.any(origin => categories.has(origin)))
+  }
+
+  var found = Set<Code>()
+  for code, category in codebook.categories {
+    if category.origins.any(origin => categories.has(origin)) { found.add(code) }
+  }
+
+  found
 }

@@ -50,6 +50,15 @@ pub ProposalIndexes is store.Indexes<Text, Proposal> {
 // A statistical series, which publishes counts for these categories of the latest edition.
 pub data Series { name: Name, owner_id: Text, owner: Text, categories: Frozen<Set<Code>> }
 
+// Whether the series has the same owner, and just the categories that came from its old ones.
+pub fn is_carried_forward(before: Series, after: Series, codebook: Codebook) -> Bool {
+  (after.name, after.owner_id, after.owner) == (before.name, before.owner_id, before.owner)
+    and after.categories.all(code => codebook.categories.has(code))
+    and codebook.categories.all((code, category) => {
+      after.categories.has(code) == category.origins.any(origin => before.categories.has(origin))
+    })
+}
+
 pub type Verdict = approve | dissent
 
 // `seats` are those that the reviewer held on the proposal at the time.
@@ -95,7 +104,7 @@ pub State is saved_state.Stored {
     // A new table won't compile until it's listed here.
     State { panel, editions, proposals, withdrawals, series, reviews } = after
 
-    // The first four are proved for every route, including any that's added later.
+    // The first ones are proved for every route, including any that's added later.
     kept_editions = tx.keeps_rule(
       "a frozen edition never changes",
       editions.all_old_rows(before.editions, _ => false),
@@ -113,6 +122,20 @@ pub State is saved_state.Stored {
       reviews.all_old_rows(before.reviews, _ => false),
     )
     proved require kept_reviews
+
+    // This looks at every series, since one that's left with a retired category loses its say too.
+    series_follow = editions.all_changes(before.editions, (number, _, frozen) => {
+      number == 1
+        or (frozen is some(edition) and before.series.all().to_list().all(((code, was)) => {
+          series.get(code) is some(moved) and is_carried_forward(was, moved, edition.codebook.value)
+        }))
+    })
+
+    kept_series = tx.keeps_rule(
+      "a freeze moves each series on to the categories that came from its own",
+      series_follow,
+    )
+    proved require kept_series
 
     // No proposal is adopted without every review that it needs.
     if not tx.skips_proof {

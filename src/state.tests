@@ -171,3 +171,47 @@ test "a freeze can't change who owns a series" {
     state.series.put("asia", series("stan", ["zho"]))
   })
 }
+
+// Whether Stan may freeze the split, and leave Lena's series with these categories.
+fn may_leave_series(categories: List<Code>?) -> Bool {
+  var before = proposed()
+  communities: List<Code> = ["chinese", "mandarin", "cantonese"]
+  before.panel.put("lena", Person { ..linguist(), advises: Frozen.of(Set.of(communities)) })
+  before.series.put("asia", series("lena", ["zho", "ton"]))
+  held = communities.map(community => Seat.adviser(community)) + [Seat.linguist, Seat.owner("asia")]
+  before.reviews.put(("split", "1"), Review { ..review("lena", :linguist, :approve), seats: held })
+
+  split = Frozen.of(changes.revise(sample_codebook(), [split_chinese()]))
+  is_allowed(before, "stan", state => {
+    state.editions.put(2, Edition { ..edition("2021"), codebook: split, adopted: ["split"] })
+    if categories is some(codes) {
+      state.series.put("asia", series("lena", codes))
+    } else {
+      state.series.remove("asia")
+    }
+  })
+}
+
+test "a freeze moves each series on to the categories that came from its own" {
+  expect may_leave_series(["cmn", "yue", "ton"])
+  expect not may_leave_series(["zho", "ton"])
+  expect not may_leave_series(["cmn", "ton"])
+  expect not may_leave_series(["cmn", "yue"])
+  expect not may_leave_series(["cmn", "yue", "ton", "ron"])
+  expect not may_leave_series(["cmn", "yue", "ton", "zho"])
+  expect not may_leave_series([])
+  expect not may_leave_series(none)
+}
+
+test "a freeze leaves a series alone if its categories are kept, and nobody else may edit one" {
+  var before = office()
+  before.series.put("asia", series("lena", ["zho"]))
+  expect is_allowed(before, "stan", state => state.editions.put(2, edition("2021")))
+  expect not is_allowed(before, "stan", state => state.series.put("asia", series("lena", ["ron"])))
+  for edited in [series("lena", ["ron"]), Series { ..series("lena", ["zho"]), name: "Another" }] {
+    expect not is_allowed(before, "stan", state => {
+      state.editions.put(2, edition("2021"))
+      state.series.put("asia", edited)
+    })
+  }
+}

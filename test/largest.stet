@@ -1,5 +1,5 @@
-// Takes the largest list and table that the service allows through a merge and a split, on the
-// built server, and checks that the editions outlast a kill.
+// Takes the largest list, table and series that the service allows through a merge and a split, on
+// the built server, and checks that the editions outlast a kill.
 import exec
 import json { Json }
 import settings
@@ -7,6 +7,7 @@ import web
 
 const category_count = 10_000
 const answers_each = 5
+const series_count = 100
 const largest_count = 10_000_000_000
 const total = category_count * answers_each * largest_count
 const password: Str = "a long password"
@@ -86,13 +87,12 @@ fn main() {
   baseline =
     json.object().put("title", "First").put("categories", definitions(1)).put("counts", rows())
   _ = call(stan, "POST", "/baseline", baseline.finish())
-  series = json.object().put("name", "Series").put("owner", "ada")
-  _ = call(
-    admin,
-    "PUT",
-    "/series/one",
-    series.put("categories", List.filled_by(1_000, number => code(1, number))).finish(),
-  )
+  series = json.object()
+    .put("name", "Series")
+    .put("owner", "ada")
+    .put("categories", List.filled_by(1_000, number => code(1, number)))
+    .finish()
+  for number in 0..series_count { _ = call(admin, "PUT", "/series/s{number}", series) }
 
   merge = json.object()
     .put("kind", "merge")
@@ -105,6 +105,9 @@ fn main() {
     3,
     json.object().put("kind", "split").put("code", "all").put("into", definitions(3)).finish(),
   )
+
+  // Every series now has every category, which is the most that a freeze's rules have to check.
+  _ = call(stan, "POST", "/editions/4/freeze", `{"title":"Unchanged","adopt":[]}`)
 
   _ = exec.stop(server, :kill, 0s)
   server = start()
