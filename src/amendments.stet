@@ -386,6 +386,7 @@ fn Amendment.make_in(self, edit codebook: Codebook) {
 // Whether this is the amendment for a revision of `base`.
 pub spec fn Amendment.is_between(self, base: Codebook, revised: Codebook) -> Bool {
   revised.follows(base)
+    and revised.succeeds_all_of(base)
     and revised.is_sound()
     and @is_difference(base, revised)
     and @leaves_nobody_out(base, revised)

@@ -60,7 +60,7 @@ pub fn revise(base: Codebook, changes: [Change]) -> Codebook {
   }
 
   // Each category's origins are what the changes say, and no retired code comes back.
-  claim if succeeds { result.follows(base) }
+  claim if succeeds { result.follows(base) and result.succeeds_all_of(base) }
   claim if succeeds and base.is_sound() { result.is_sound() }
   claim if succeeds {
     every change in changes { change.is_recorded_in(result) }
@@ -69,6 +69,7 @@ pub fn revise(base: Codebook, changes: [Change]) -> Codebook {
   var next = carried_forward(base)
   for done, change in changes {
     invariant next.follows(base)
+    invariant next.succeeds_all_of(base)
     invariant if base.is_sound() { next.is_sound() }
     invariant every earlier in changes[..done] { earlier.is_recorded_in(next) }
 
@@ -82,6 +83,11 @@ pub fn revise(base: Codebook, changes: [Change]) -> Codebook {
 
     prove keeps_what_was_made(before, next)
     prove change.is_recorded_in(next)
+    prove next.succeeds_all_of(before)
+    prove every origin: Code {
+      if before.has_successor(origin) { next.has_successor(origin) }
+    }
+
     prove every earlier in changes[..done] { earlier.is_recorded_in(next) } by {
       stays_recorded(earlier, before, next)
     }
@@ -98,6 +104,7 @@ fn apply_rename(edit codebook: Codebook, rename: Rename) {
 }
 
 fn apply_split(edit codebook: Codebook, split: Split) {
+  claim if succeeds { codebook.has_successor(split.code) }
   claim if succeeds and (old codebook).is_sound() { codebook.is_sound() }
   claim if succeeds { replaces(old codebook, codebook, [split.code]) }
   claim if succeeds {
@@ -156,6 +163,10 @@ fn unlist(edit listings: Map<Answer, List<Code>>, source: Code) {
 }
 
 fn apply_merge(edit codebook: Codebook, merge: Merge) {
+  claim if succeeds {
+    every source in merge.codes { codebook.has_successor(source) }
+  }
+
   claim if succeeds and (old codebook).is_sound() { codebook.is_sound() }
   claim if succeeds { replaces(old codebook, codebook, merge.codes.sorted()) }
   claim if succeeds {

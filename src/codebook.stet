@@ -45,6 +45,15 @@ pub spec fn Codebook.follows(self, base: Codebook) -> Bool {
     }
 }
 
+// Each old category is kept or has something that came from it, so no series is left with nothing.
+pub spec fn Codebook.succeeds_all_of(self, base: Codebook) -> Bool {
+  every origin, _ in base.categories { @categories.has(origin) or @has_successor(origin) }
+}
+
+pub spec fn Codebook.has_successor(self, origin: Code) -> Bool {
+  any code, category in @categories { code != origin and category.origins.has(origin) }
+}
+
 // It has the same categories and listings as `base`, whatever they're now called.
 pub spec fn Codebook.is_renaming_of(self, base: Codebook) -> Bool {
   (every answer: Answer { @listed_under(answer) == base.listed_under(answer) })

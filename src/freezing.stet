@@ -51,6 +51,7 @@ pub spec fn is_rightly_made(state: State, ids: [Text], next: Codebook) -> Bool {
   base = previous.codebook.value
   next.is_sound()
     and next.follows(base)
+    and next.succeeds_all_of(base)
     and is_agreed(state, ids, base, next)
     and carries_out(state, ids, base, next)
 }

@@ -30,6 +30,7 @@ spec fn Amendment.category_fits(self, base: Codebook, code: Code) -> Bool {
       and renamed.origins == [code]
     (some(was), none) => @communities.has(was.community)
       and @recounted.has(code)
+      and (any _, changed in @categories { changed is some(made) and made.origins.has(code) })
       and every answer: Answer { @listings.has(answer) or not base.lists(answer, code) }
     (none, some(made)) => @communities.has(made.community)
       and not base.retired.has(code)
@@ -92,8 +93,38 @@ pub proof fn adopting_together(base: Codebook, amendments: [Frozen<Amendment>], 
   require base.is_sound(), none_overlap(amendments), is_adoption(base, amendments, next)
   require every amendment in amendments { amendment.fits(base) }
   claim next.follows(base)
+  claim next.succeeds_all_of(base)
   claim next.is_sound()
   claim account_for(amendments, base, next)
+
+  prove every answer, codes in next.listings {
+    codes.size > 0 and every code in codes { next.categories.has(code) }
+  } by {
+    stays_sound(base, amendments, next, answer)
+  }
+}
+
+proof fn stays_sound(
+  base: Codebook,
+  amendments: [Frozen<Amendment>],
+  next: Codebook,
+  answer: Answer,
+) {
+  require base.is_sound(), none_overlap(amendments), is_adoption(base, amendments, next)
+  require every amendment in amendments { amendment.fits(base) }
+  claim if next.listings.get(answer) is some(codes) {
+    codes.size > 0 and every code in codes { next.categories.has(code) }
+  }
+
+  if amendments.find_where(amendment => amendment.listings.has(answer)) is some(at) {
+    prove amendments[at].listing_fits(base, answer)
+    prove every code in next.listed_under(answer) { next.categories.has(code) } by {
+      prove amendments[at].concerned.has(code)
+      prove every other, amendment in amendments {
+        other == at or not amendment.categories.has(code)
+      }
+    }
+  }
 }
 
 // A category that an amendment makes has the same origins in any edition that adopts it.

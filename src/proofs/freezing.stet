@@ -14,7 +14,7 @@ proof fn adopting_reviewed_proposals(
   }
 
   require if amendments.are_apart(adopted) { amendments.is_adoption(base, adopted, next) }
-  claim next.is_sound() and next.follows(base)
+  claim next.is_sound() and next.follows(base) and next.succeeds_all_of(base)
   claim is_agreed(state, ids, base, next)
   claim carries_out(state, ids, base, next)
 
