@@ -1,7 +1,8 @@
 // Traces one category's count back through earlier editions, for as long as it really has one.
+import ./changes { Change, Split }
 import ./codebook { Codebook }
 import ./names { Answer, Code }
-import ./recoding { Tally }
+import ./recoding { counted_in, Tally }
 
 // A category's count in some edition: the whole of these categories, and any of its answers that
 // were unresolved then.
@@ -16,10 +17,35 @@ pub fn figures(
   require codebooks.size == tallies.size, codebooks.size > 0
   claim result.size == codebooks.size
 
-  // A category that came from a split has no count in any edition before the split.
+  // There's no count from before a split that the category has only some of the parts of.
   claim every edition in 0..codebooks.size {
     if was_split_off(codebooks, edition, code) {
       every earlier in 0..edition { result[earlier] is none }
+    }
+  }
+
+  // Each count is of the people in that edition's table who gave one of the category's answers.
+  claim every edition in 0..codebooks.size {
+    if result[edition] is some(figure) {
+      figure.count == counted_in(latest(codebooks), code, tallies[edition].entry_list())
+    }
+  }
+
+  // It's made up of the category's ancestors, each of them whole, so nothing is ever apportioned.
+  claim every edition in 0..codebooks.size {
+    if result[edition] is some(figure) {
+      are_ancestors(figure.categories, codebooks, edition, code)
+        and is_whole(codebooks, edition, code)
+    }
+  }
+
+  // No count is withheld for any other reason.
+  claim result[codebooks.size - 1] is not none
+  claim every edition in 1..codebooks.size {
+    if result[edition] is not none
+        and not was_split_off(codebooks, edition, code)
+        and is_whole(codebooks, edition - 1, code) {
+      result[edition - 1] is not none
     }
   }
 
@@ -28,48 +54,137 @@ pub fn figures(
   for edition in reverse 0..codebooks.size {
     invariant found.size == codebooks.size
     invariant every earlier in 0..edition { found[earlier] is none }
-    invariant if is_carried_forward(codebooks, edition, code) {
-      every other: Code { codes.has(other) == (other == code) }
+    invariant edition == 0 or is_whole(codebooks, edition - 1, code)
+    invariant edition == 0 or every other: Code {
+      codes.has(other) == is_ancestor(codebooks, edition - 1, other, code)
     }
 
     invariant every later in max(edition, 1)..codebooks.size {
       not was_split_off(codebooks, later, code)
     }
 
-    count = answers.filter_map(answer => tallies[edition].get(answer)).sum()
+    invariant every later in edition..codebooks.size {
+      found[later] is some(figure)
+        and figure.count == counted_in(latest(codebooks), code, tallies[later].entry_list())
+        and are_ancestors(figure.categories, codebooks, later, code)
+        and is_whole(codebooks, later, code)
+    }
+
+    count = count_of(answers, tallies[edition].value)
+    prove count == counted_in(latest(codebooks), code, tallies[edition].entry_list())
+    prove are_ancestors(codes.keys().sorted(), codebooks, edition, code)
     found[edition] = Figure { categories: codes.keys().sorted(), count }
     if edition == 0 { break }
+    prove shares_an_origin(codebooks[edition].value, codes)
+      == was_split_off(codebooks, edition, code)
     codes = whole_origins(codebooks[edition].value, codes) else break
+    prove every other: Code {
+      codes.has(other) == is_ancestor(codebooks, edition - 1, other, code)
+    }
+
     if not holds_just(codebooks[edition - 1].value, codes, answers) { break }
   }
 
   found
 }
 
-// Whether the category shares an origin with another in this edition, and has been kept since.
+spec fn latest(codebooks: [Frozen<Codebook>]) -> Codebook {
+  require codebooks.size > 0
+
+  codebooks[codebooks.size - 1].value
+}
+
+// Whether `code`, of the last edition, is this edition's `other` or descends from it.
+spec fn is_ancestor(codebooks: [Frozen<Codebook>], edition: Int, other: Code, code: Code) -> Bool {
+  decreases codebooks.size - edition
+
+  if edition < 0 or edition >= codebooks.size - 1 { return other == code }
+  any child, category in codebooks[edition + 1].categories {
+    category.origins.has(other) and is_ancestor(codebooks, edition + 1, child, code)
+  }
+}
+
+spec fn are_ancestors(
+  codes: [Code],
+  codebooks: [Frozen<Codebook>],
+  edition: Int,
+  code: Code,
+) -> Bool {
+  every other: Code {
+    codes.has(other) == is_ancestor(codebooks, edition, other, code)
+  }
+}
+
+// Whether one of the category's ancestors in this edition shares an origin with one that isn't.
 spec fn was_split_off(codebooks: [Frozen<Codebook>], edition: Int, code: Code) -> Bool {
-  0 <= edition < codebooks.size
-    and has_sibling(codebooks[edition].value, code)
-    and is_carried_forward(codebooks, edition + 1, code)
+  0 <= edition < codebooks.size and any ancestor, category in codebooks[edition].categories {
+    is_ancestor(codebooks, edition, ancestor, code)
+      and any other, sibling in codebooks[edition].categories {
+        not is_ancestor(codebooks, edition, other, code)
+          and sibling.origins.any(origin => category.origins.has(origin))
+      }
+  }
+}
+
+// Whether its ancestors in this edition count nothing but its answers, and no other category counts
+// any of them.
+spec fn is_whole(codebooks: [Frozen<Codebook>], edition: Int, code: Code) -> Bool {
+  0 <= edition < codebooks.size and every answer, codes in codebooks[edition].listings {
+    codes.size != 1
+      or is_ancestor(codebooks, edition, codes[0], code)
+        == latest(codebooks).counts_in(answer, code)
+  }
+}
+
+// A split is recorded in every edition that adopts it, so the claim on `figures` covers a part's
+// descendants unless they have all the other parts too.
+pub proof fn a_split_ends_a_history(
+  codebooks: [Frozen<Codebook>],
+  edition: Int,
+  split: Split,
+  code: Code,
+) {
+  require 0 <= edition < codebooks.size,
+    Change.split(split).is_recorded_in(codebooks[edition].value)
+  require any piece in split.into { is_ancestor(codebooks, edition, piece.code, code) }
+  require any piece in split.into { not is_ancestor(codebooks, edition, piece.code, code) }
+  claim was_split_off(codebooks, edition, code)
+}
+
+// So by the claims on `figures`, a count that reaches an edition of renamings reaches the one
+// before.
+pub proof fn a_renaming_ends_no_history(codebooks: [Frozen<Codebook>], edition: Int, code: Code) {
+  require 1 <= edition < codebooks.size, codebooks[edition].is_sound()
+  require codebooks[edition].is_renaming_of(codebooks[edition - 1].value),
+    is_whole(codebooks, edition, code)
+  claim not was_split_off(codebooks, edition, code) and is_whole(codebooks, edition - 1, code)
+
+  prove every other, _ in codebooks[edition].categories {
+    is_ancestor(codebooks, edition - 1, other, code) == is_ancestor(codebooks, edition, other, code)
+  }
 }
 
 spec fn came_from(codebook: Codebook, code: Code, origin: Code) -> Bool {
   codebook.categories.get(code) is some(category) and category.origins.has(origin)
 }
 
-spec fn has_sibling(codebook: Codebook, code: Code) -> Bool {
-  codebook.categories.get(code) is some(category) and any other, sibling in codebook.categories {
-    other != code and sibling.origins.any(origin => category.origins.has(origin))
+spec fn shares_an_origin(codebook: Codebook, codes: Set<Code>) -> Bool {
+  any code, category in codebook.categories {
+    codes.has(code) and any other, sibling in codebook.categories {
+      not codes.has(other) and sibling.origins.any(origin => category.origins.has(origin))
+    }
   }
 }
 
-spec fn is_carried_forward(codebooks: [Frozen<Codebook>], from: Int, code: Code) -> Bool {
-  every edition in max(from, 0)..codebooks.size {
-    codebooks[edition].categories.get(code)?.origins == [code]
-  }
+fn count_of(answers: Set<Answer>, tally: Tally) -> Int {
+  claim result == tally.entry_list().sum(row => if answers.has(row.key) { row.value } else { 0 })
+
+  tally.map((answer, count) => if answers.has(answer) { count } else { 0 }).sum()
 }
 
 fn answers_of(codebook: Codebook, code: Code) -> Set<Answer> {
+  claim every answer: Answer { result.has(answer) == codebook.counts_in(answer, code) }
+
   Set.of(codebook.listings.keys().filter(answer => codebook.category_of(answer) == code))
 }
 
@@ -81,11 +196,7 @@ fn whole_origins(codebook: Codebook, codes: Set<Code>) -> Set<Code>? {
     }
   }
 
-  claim if result is some(origins) {
-    every code, category in codebook.categories {
-      codes.has(code) or not category.origins.any(origin => origins.has(origin))
-    }
-  }
+  claim (result is none) == shares_an_origin(codebook, codes)
 
   var origins = Set<Code>()
   for code in codes {

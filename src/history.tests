@@ -26,6 +26,11 @@ test "a split's parts have no counts before it, until they're merged again" {
     == [900, 900, 900]
 }
 
+test "a part that's merged with another category still has no count before the split" {
+  mixed = merge("yue", "ron", "mixed", "cantonese")
+  expect counts("mixed", [[split_chinese()], [mixed], []]) == [none, 370, 370, 370]
+}
+
 test "nor does a part that takes every answer, or one that takes none" {
   parts = [
     definition("old", "Old", "sami", ["Sami", "Lappish"]),
@@ -34,11 +39,20 @@ test "nor does a part that takes every answer, or one that takes none" {
   split: Change = :split(Split { code: "sme", into: parts })
   expect counts("old", [[split]]) == [none, 9]
   expect counts("new", [[split]]) == [none, 0]
+  expect counts("mixed", [[split], [merge("old", "ron", "mixed", "sami")]]) == [none, 79, 79]
 }
 
 test "an answer that moves breaks the history of both categories" {
   expect counts("ron", [[assign("Moldovan", ["ron"])]]) == [none, 90]
   expect counts("mol", [[assign("Moldovan", ["ron"])]]) == [none, 0]
+}
+
+test "each edition's count comes from its own table" {
+  base = sample_codebook()
+  codebooks = [Frozen.of(base), Frozen.of(changes.revise(base, [assign("Vlach", ["ron"])]))]
+  later: Tally = Map.of_pairs([("romanian", 5), ("vlach", 2), ("moldovan", 30)])
+  found = figures(codebooks, [Frozen.of(sample_tally()), Frozen.of(later)], "ron")
+  expect found.map(figure => figure?.count) == [70, 7]
 }
 
 test "a category has a figure just when it's alone in its comparable group" (

@@ -80,6 +80,6 @@ fn zero_counts(codebook: Codebook) -> Map<Code, Int> {
   counts
 }
 
-spec fn counted_in(codebook: Codebook, code: Code, rows: [MapEntry<Answer, Int>]) -> Int {
-  rows.sum(row => if codebook.category_of(row.key) == code { row.value } else { 0 })
+pub spec fn counted_in(codebook: Codebook, code: Code, rows: [MapEntry<Answer, Int>]) -> Int {
+  rows.sum(row => if codebook.counts_in(row.key, code) { row.value } else { 0 })
 }
