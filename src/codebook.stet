@@ -160,6 +160,12 @@ pub fn Codebook.answers_by_category(self) -> Map<Code, List<Answer>> {
 
 pub fn Codebook.listing(self, answer: Answer) -> List<Code> { @listings.get(answer) else [] }
 
+pub fn Codebook.is_unresolved(self, answer: Answer) -> Bool {
+  claim result == (@listed_under(answer).size != 1)
+
+  @listings.get(answer) is not some([_])
+}
+
 // Returns none if the answer is unresolved, because no category lists it or because several do.
 pub fn Codebook.category_of(self, answer: Answer) -> Code? {
   claim if result is some(code) { @listings.get(answer) is some(codes) and codes == [code] }

@@ -12,24 +12,235 @@ pub data Group { categories: List<List<Code>>, unresolved_answers: List<Answer> 
 // The codebooks are those of consecutive editions. The groups are in the order of their first code
 // in the oldest. An answer that's unresolved in every edition is in none of them.
 pub fn groups(codebooks: [Frozen<Codebook>]) -> List<Group> {
+  claim any numbers: Partition {
+    is_smallest(codebooks, numbers) and are_listed(result, codebooks, numbers)
+  }
+
   numbers = group_numbers(codebooks)
+  var by_number = grouped_categories(codebooks, numbers)
+  add_unresolved_answers(edit by_number, codebooks, numbers)
+  found = by_number.values()
+  prove every at, group in found { group.is_number(by_number.key_at(at), codebooks, numbers) }
+  spec labels = by_number.keys()
+  prove labels.all_distinct(number => number)
+    and every at, group in found { group.is_number(labels[at], codebooks, numbers) }
+  prove is_smallest(codebooks, numbers) and are_listed(found, codebooks, numbers)
+  found
+}
+
+fn grouped_categories(codebooks: [Frozen<Codebook>], numbers: Partition) -> Map<Size, Group> {
+  claim every number, group in result {
+    group.has_categories(number, codebooks, numbers) and group.unresolved_answers.is_empty()
+  }
+
+  claim every codebook in codebooks {
+    every code, _ in codebook.categories {
+      numbers.get(:category(code)) is some(number) and result.has(number)
+    }
+  }
+
   empty = Group { categories: List.filled(codebooks.size, List<Code>()), unresolved_answers: [] }
   var by_number = Map<Size, Group>()
   for edition, codebook in codebooks {
-    for code in codebook.categories.keys().sorted() {
-      by_number.get_or_insert(numbers[:category(code)], empty).categories[edition].push(code)
+    invariant are_filled_up_to(by_number, codebooks, numbers, edition, [])
+
+    codes = codebook.categories.keys().sorted()
+    for done, code in codes {
+      invariant are_filled_up_to(by_number, codebooks, numbers, edition, codes[..done])
+
+      prove not codes[..done].has(code)
+      spec before = by_number
+      number = numbers[:category(code)]
+      by_number.get_or_insert(number, empty).categories[edition].push(code)
+      spec was = before.get(number) else empty
+      prove not was.categories[edition].has(code)
+        and was.categories[edition].all_distinct(other => other)
+      prove (was.categories[edition] + [code]).all_distinct(other => other)
+      prove by_number.get(number) is some(group)
+        and group.unresolved_answers.is_empty()
+        and group.categories
+          == was.categories.with_item_at(edition, was.categories[edition] + [code])
+      prove every other: Size { other == number or by_number.get(other) == before.get(other) }
+      prove every at in 0..codebooks.size {
+        every other: Code {
+          is_done(codebooks, edition, codes[..done + 1], at, other)
+            == (is_done(codebooks, edition, codes[..done], at, other)
+              or (at == edition and other == code))
+        }
+      }
     }
   }
 
-  for item, number in numbers {
-    if item is :answer(answer) and codebooks.any(codebook => codebook.category_of(answer) is none) {
-      by_number[number].unresolved_answers.push(answer)
+  by_number
+}
+
+spec fn is_done(
+  codebooks: [Frozen<Codebook>],
+  current: Int,
+  done: [Code],
+  edition: Int,
+  code: Code,
+) -> Bool {
+  0 <= edition < codebooks.size
+    and if edition < current {
+      codebooks[edition].categories.has(code)
+    } else {
+      edition == current and done.has(code)
+    }
+}
+
+spec fn are_filled_up_to(
+  by_number: Map<Size, Group>,
+  codebooks: [Frozen<Codebook>],
+  numbers: Partition,
+  current: Int,
+  done: [Code],
+) -> Bool {
+  (every number, group in by_number {
+    group.categories.size == codebooks.size
+      and group.unresolved_answers.is_empty()
+      and every edition, codes in group.categories {
+        codes.all_distinct(code => code) and every code: Code {
+          codes.has(code)
+            == (is_done(codebooks, current, done, edition, code)
+              and numbers.get(:category(code)) == number)
+        }
+      }
+  })
+    and every edition in 0..codebooks.size {
+      every code: Code {
+        if is_done(codebooks, current, done, edition, code) {
+          numbers.get(:category(code)) is some(number) and by_number.has(number)
+        }
+      }
+    }
+}
+
+fn add_unresolved_answers(
+  edit by_number: Map<Size, Group>,
+  codebooks: [Frozen<Codebook>],
+  numbers: Partition,
+) {
+  proved require every _, group in by_number { group.unresolved_answers.is_empty() }
+  claim by_number.keys() == (old by_number).keys()
+  claim every at in 0..by_number.size {
+    by_number.value_at(at).categories == (old by_number).value_at(at).categories
+      and by_number.value_at(at).has_answers(by_number.key_at(at), codebooks, numbers)
+  }
+
+  answers = unresolved_answers(codebooks, numbers).keys().sorted()
+  prove answers.all_distinct(answer => answer)
+  for done, answer in answers {
+    invariant by_number.keys() == (old by_number).keys()
+    invariant every at in 0..by_number.size {
+      by_number.value_at(at).categories == (old by_number).value_at(at).categories
+    }
+
+    invariant every at in 0..by_number.size {
+      by_number.value_at(at).unresolved_answers.all_distinct(other => other)
+    }
+
+    invariant every at in 0..by_number.size {
+      every other: Answer {
+        by_number.value_at(at).unresolved_answers.has(other)
+          == (answers[..done].has(other) and numbers.get(:answer(other)) == by_number.key_at(at))
+      }
+    }
+
+    prove not answers[..done].has(answer)
+    by_number[numbers[:answer(answer)]].unresolved_answers.push(answer)
+  }
+}
+
+fn unresolved_answers(codebooks: [Frozen<Codebook>], numbers: Partition) -> Set<Answer> {
+  claim every answer: Answer {
+    result.has(answer) == (numbers.has(:answer(answer)) and is_ever_unresolved(codebooks, answer))
+  }
+
+  var answers = Set<Answer>()
+  for item, _ in numbers {
+    invariant every answer: Answer {
+      answers.has(answer)
+        == (numbers.has(:answer(answer))
+          and not _rest.has(:answer(answer))
+          and is_ever_unresolved(codebooks, answer))
+    }
+
+    if item is :answer(answer) and codebooks.any(codebook => codebook.is_unresolved(answer)) {
+      answers.add(answer)
     }
   }
 
-  for _, edit group in by_number { group.unresolved_answers.sort() }
+  answers
+}
 
-  by_number.values()
+spec fn is_ever_unresolved(codebooks: [Frozen<Codebook>], answer: Answer) -> Bool {
+  any codebook in codebooks { codebook.listed_under(answer).size != 1 }
+}
+
+spec fn Group.has_categories(
+  self,
+  number: Size,
+  codebooks: [Frozen<Codebook>],
+  numbers: Partition,
+) -> Bool {
+  @categories.size == codebooks.size and every edition, codes in @categories {
+    codes.all_distinct(code => code) and every code: Code {
+      codes.has(code)
+        == (codebooks[edition].categories.has(code) and numbers.get(:category(code)) == number)
+    }
+  }
+}
+
+spec fn Group.has_answers(
+  self,
+  number: Size,
+  codebooks: [Frozen<Codebook>],
+  numbers: Partition,
+) -> Bool {
+  @unresolved_answers.all_distinct(answer => answer) and every answer: Answer {
+    @unresolved_answers.has(answer)
+      == (numbers.get(:answer(answer)) == number and is_ever_unresolved(codebooks, answer))
+  }
+}
+
+// Whether the group lists just the items that have this number, once each.
+pub spec fn Group.is_number(
+  self,
+  number: Size,
+  codebooks: [Frozen<Codebook>],
+  numbers: Partition,
+) -> Bool {
+  @has_categories(number, codebooks, numbers) and @has_answers(number, codebooks, numbers)
+}
+
+// Each group lists one number's items, and in each edition each category is in just one group.
+pub spec fn are_listed(found: [Group], codebooks: [Frozen<Codebook>], numbers: Partition) -> Bool {
+  any labels: List<Size> {
+    labels.size == found.size
+      and labels.all_distinct(number => number)
+      and (every at, group in found { group.is_number(labels[at], codebooks, numbers) })
+      and every codebook in codebooks {
+        every code, _ in codebook.categories {
+          numbers.get(:category(code)) is some(number) and labels.has(number)
+        }
+      }
+  }
+}
+
+// No other way of grouping is comparable unless each of its groups is made up of these.
+pub spec fn is_smallest(codebooks: [Frozen<Codebook>], numbers: Partition) -> Bool {
+  is_comparable(codebooks, numbers)
+    and (every other: Partition {
+      if is_comparable(codebooks, other) { partition.refines(numbers, other) }
+    })
+    and every answer: Answer {
+      if numbers.has(:answer(answer)) { is_ever_counted(codebooks, answer) }
+    }
+}
+
+pub spec fn is_ever_counted(codebooks: [Frozen<Codebook>], answer: Answer) -> Bool {
+  any codebook in codebooks { codebook.listed_under(answer).size == 1 }
 }
 
 // How many of the group's people were left unresolved in an edition.
@@ -63,15 +274,15 @@ spec fn is_respected(codebook: Codebook, is_oldest: Bool, numbers: Partition) ->
 }
 
 fn group_numbers(codebooks: [Frozen<Codebook>]) -> Partition {
-  claim is_comparable(codebooks, result)
-
-  // No other way of grouping is comparable unless each of its groups is made up of these.
-  claim every other: Partition {
-    if is_comparable(codebooks, other) { partition.refines(result, other) }
-  }
+  claim is_smallest(codebooks, result)
 
   var links = Set<Link>()  // Most links are the same in every edition.
   for edition, codebook in codebooks {
+    invariant every link in links {
+      link.to is :category(_)
+        and if link.from is :answer(answer) { is_ever_counted(codebooks, answer) }
+    }
+
     invariant every other: Partition {
       if is_comparable(codebooks, other) {
         every link in links { link.is_inside(other) }
@@ -87,6 +298,11 @@ fn group_numbers(codebooks: [Frozen<Codebook>]) -> Partition {
 fn links_of(codebook: Codebook, is_oldest: Bool) -> List<Link> {
   claim every numbers: Partition {
     result.all(link => link.is_inside(numbers)) == is_respected(codebook, is_oldest, numbers)
+  }
+
+  claim every link in result {
+    link.to is :category(_)
+      and if link.from is :answer(answer) { codebook.listed_under(answer).size == 1 }
   }
 
   var links = List<Link>()

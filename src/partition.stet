@@ -23,6 +23,7 @@ pub spec fn refines(fine: Partition, coarse: Partition) -> Bool {
 
 pub fn smallest(links: [Link]) -> Partition {
   claim every link in links { link.is_inside(result) }
+  claim every item, _ in result { links.any(link => link.from == item or link.to == item) }
   claim every other: Partition {
     if links.all(link => link.is_inside(other)) { refines(result, other) }
   }
@@ -61,6 +62,7 @@ pub fn smallest(links: [Link]) -> Partition {
 // Returns every item that a link names, all in one group.
 fn linked_items(links: [Link]) -> Partition {
   claim every link in links { result.has(link.from) and result.has(link.to) }
+  claim every item, _ in result { links.any(link => link.from == item or link.to == item) }
 
   var items = Partition()
   for link in links {
