@@ -1,13 +1,62 @@
 // Builds the smallest groups whose counts can be compared across editions. The groups depend on the
 // codebooks alone, so they hold for any table, even one in which nobody gave an answer that moved.
+part proofs/comparability
+
 import ./codebook { Codebook }
 import ./names { Answer, Code }
 import ./partition { Link, Partition }
-import ./recoding { Recoded }
+import ./recoding { Recoded, Tally }
 
 // `categories` has the group's categories in each edition, from the oldest. `unresolved_answers`
 // belong to one of those in some editions, and are unresolved in the others.
 pub data Group { categories: List<List<Code>>, unresolved_answers: List<Answer> }
+
+// Whether one of the group's categories counts this answer in some edition.
+pub spec fn Group.holds(self, codebooks: [Frozen<Codebook>], answer: Answer) -> Bool {
+  any edition in 0..min(codebooks.size, @categories.size) {
+    any code in @categories[edition] { codebooks[edition].counts_in(answer, code) }
+  }
+}
+
+// Whether what the group lists for each edition covers all the answers that it holds, once each,
+// and no others.
+pub spec fn Group.is_steady(self, codebooks: [Frozen<Codebook>]) -> Bool {
+  @categories.size == codebooks.size
+    and @unresolved_answers.all_distinct(answer => answer)
+    and every edition, codes in @categories {
+      codes.all_distinct(code => code) and every answer: Answer {
+        listed = codebooks[edition].listed_under(answer)
+        @holds(codebooks, answer)
+          == if listed.size == 1 { codes.has(listed[0]) } else { @unresolved_answers.has(answer) }
+      }
+    }
+}
+
+// Each answer that's ever counted in a category is held by exactly one of the groups.
+pub spec fn share_out_answers(found: [Group], codebooks: [Frozen<Codebook>]) -> Bool {
+  every answer: Answer {
+    is_ever_counted(codebooks, answer) == found.any(group => group.holds(codebooks, answer))
+      and every at, group in found {
+        every earlier in 0..at {
+          not (group.holds(codebooks, answer) and found[earlier].holds(codebooks, answer))
+        }
+      }
+  }
+}
+
+pub spec fn are_sound(codebooks: [Frozen<Codebook>]) -> Bool {
+  every codebook in codebooks { codebook.is_sound() }
+}
+
+// How many people in this table gave one of the group's answers.
+pub spec fn Group.people_in(self, codebooks: [Frozen<Codebook>], tally: Tally) -> Int {
+  tally.entry_list().sum(row => if @holds(codebooks, row.key) { row.value } else { 0 })
+}
+
+// How many gave an answer that's unresolved in every edition.
+pub spec fn in_no_group(codebooks: [Frozen<Codebook>], tally: Tally) -> Int {
+  tally.entry_list().sum(row => if is_ever_counted(codebooks, row.key) { 0 } else { row.value })
+}
 
 // The codebooks are those of consecutive editions. The groups are in the order of their first code
 // in the oldest. An answer that's unresolved in every edition is in none of them.
@@ -16,15 +65,24 @@ pub fn groups(codebooks: [Frozen<Codebook>]) -> List<Group> {
     is_smallest(codebooks, numbers) and are_listed(result, codebooks, numbers)
   }
 
+  claim if are_sound(codebooks) {
+    (every group in result { group.is_steady(codebooks) }) and share_out_answers(result, codebooks)
+  }
+
   numbers = group_numbers(codebooks)
   var by_number = grouped_categories(codebooks, numbers)
   add_unresolved_answers(edit by_number, codebooks, numbers)
   found = by_number.values()
   prove every at, group in found { group.is_number(by_number.key_at(at), codebooks, numbers) }
   spec labels = by_number.keys()
-  prove labels.all_distinct(number => number)
-    and every at, group in found { group.is_number(labels[at], codebooks, numbers) }
+  prove have_labels(found, labels, codebooks, numbers)
   prove is_smallest(codebooks, numbers) and are_listed(found, codebooks, numbers)
+  prove if are_sound(codebooks) {
+    (every group in found { group.is_steady(codebooks) }) and share_out_answers(found, codebooks)
+  } by {
+    listed_groups_are_steady(found, labels, codebooks, numbers)
+  }
+
   found
 }
 
@@ -216,16 +274,23 @@ pub spec fn Group.is_number(
 
 // Each group lists one number's items, and in each edition each category is in just one group.
 pub spec fn are_listed(found: [Group], codebooks: [Frozen<Codebook>], numbers: Partition) -> Bool {
-  any labels: List<Size> {
-    labels.size == found.size
-      and labels.all_distinct(number => number)
-      and (every at, group in found { group.is_number(labels[at], codebooks, numbers) })
-      and every codebook in codebooks {
-        every code, _ in codebook.categories {
-          numbers.get(:category(code)) is some(number) and labels.has(number)
-        }
+  any labels: List<Size> { have_labels(found, labels, codebooks, numbers) }
+}
+
+spec fn have_labels(
+  found: [Group],
+  labels: [Size],
+  codebooks: [Frozen<Codebook>],
+  numbers: Partition,
+) -> Bool {
+  labels.size == found.size
+    and labels.all_distinct(number => number)
+    and (every at, group in found { group.is_number(labels[at], codebooks, numbers) })
+    and every codebook in codebooks {
+      every code, _ in codebook.categories {
+        numbers.get(:category(code)) is some(number) and labels.has(number)
       }
-  }
+    }
 }
 
 // No other way of grouping is comparable unless each of its groups is made up of these.
@@ -245,12 +310,21 @@ pub spec fn is_ever_counted(codebooks: [Frozen<Codebook>], answer: Answer) -> Bo
 
 // How many of the group's people were left unresolved in an edition.
 pub fn Group.unresolved_count(self, recoded: Recoded) -> Int {
-  @unresolved_answers.filter_map(answer => recoded.unresolved.get(answer)).sum()
+  @unresolved_answers.sum(answer => recoded.unresolved.get(answer) else 0)
 }
 
 // The group's count is a sum of figures that the edition published. Nothing is ever apportioned.
 pub fn Group.count(self, edition: Size, recoded: Recoded) -> Int {
+  claim result == @published_in(edition, recoded)
+  claim edition < @categories.size
+    and every code in @categories[edition] { recoded.counts.has(code) }
+
   @categories[edition].sum(code => recoded.counts[code]) + @unresolved_count(recoded)
+}
+
+pub spec fn Group.published_in(self, edition: Int, recoded: Recoded) -> Int {
+  (@categories.get(edition) else []).sum(code => recoded.counts.get(code) else 0)
+    + @unresolved_answers.sum(answer => recoded.unresolved.get(answer) else 0)
 }
 
 // Each answer is in the group of any category that it's ever counted in, so no answer crosses

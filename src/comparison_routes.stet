@@ -4,10 +4,9 @@ import json { Json }
 import server/http { Request, SignedIn }
 import server/verbs { Verbs }
 import ./access
-import ./comparability
+import ./comparisons { Comparison }
 import ./history
-import ./names { Answer, Code }
-import ./recoding
+import ./names { Code }
 import ./state { database, Edition, State }
 
 pub fn add_routes(edit router: http.Router<Text>) {
@@ -22,14 +21,6 @@ const max_editions_compared = 20
 
 data Span is http.Query { from: Int, to: Int }
 
-// `count` includes `unresolved`.
-data GroupCount { edition: Int, categories: List<Code>, unresolved: Int, count: Int }
-data GroupView { counts: List<GroupCount>, unresolved_answers: List<Answer> }
-
-// `in_no_group` counts the answers that are unresolved in every edition that's compared.
-data EditionTotal { edition: Int, counts_from: Int, in_no_group: Int, total: Int }
-data Comparison is Json { editions: List<EditionTotal>, groups: List<GroupView> }
-
 fn compare(caller: SignedIn<Text>, request: Request, span: Span) -> Comparison {
   database.read(request, state => {
     access.require_reader(state, caller)
@@ -38,7 +29,7 @@ fn compare(caller: SignedIn<Text>, request: Request, span: Span) -> Comparison {
       fail error.bad_request("compare at most {max_editions_compared} editions at once")
     }
 
-    comparison(span.from, editions)
+    comparisons.across(span.from, editions)
   })
 }
 
@@ -46,37 +37,6 @@ fn editions_in(state: State, first: Int, last: Int) -> List<Edition> {
   if not state.editions.has(first) or not state.editions.has(last) { fail error.not_found() }
   if first > last { fail error.bad_request("from can't be after to") }
   state.editions.all().from(first).through(last).values()
-}
-
-fn comparison(first: Int, editions: [Edition]) -> Comparison {
-  groups = comparability.groups(editions.map(edition => copy edition.codebook))
-  var views =
-    groups.map(group => GroupView { counts: [], unresolved_answers: group.unresolved_answers })
-  var totals = List<EditionTotal>()
-  for at, edition in editions {
-    recoded = recoding.recode(edition.codebook.value, edition.tally.value)
-    var in_no_group = recoded.unresolved.values().sum()
-    for position, group in groups {
-      unresolved = group.unresolved_count(recoded)
-      in_no_group -= unresolved
-      views[position].counts.push(GroupCount {
-        edition: first + at,
-        categories: group.categories[at],
-        unresolved,
-        count: group.count(at, recoded),
-      })
-    }
-
-    total = edition.tally.values().sum()
-    totals.push(EditionTotal {
-      edition: first + at,
-      counts_from: edition.counts_from,
-      in_no_group,
-      total,
-    })
-  }
-
-  Comparison { editions: totals, groups: views }
 }
 
 // `count` is null where the category has none. Otherwise it's made up of `categories`.

@@ -24,21 +24,21 @@ pub fn tally_of(rows: [Row]) -> Tally {
 // What an edition publishes: a count for each category, and each unresolved answer's own count.
 pub data Recoded { counts: Map<Code, Int>, unresolved: Tally }
 
+pub spec fn Recoded.is_recoding(self, codebook: Codebook, tally: Tally) -> Bool {
+  // Each category has a count, which is that of the answers that it alone lists.
+  (every code: Code { @counts.has(code) == codebook.categories.has(code) })
+    and (every code, count in @counts { count == counted_in(codebook, code, tally.entry_list()) })
+    // Every other answer is shown as unresolved, with its whole count.
+    and every answer: Answer {
+      @unresolved.get(answer)
+        == if codebook.listed_under(answer).size != 1 { tally.get(answer) } else { none }
+    }
+}
+
 pub fn recode(codebook: Codebook, tally: Tally) -> Recoded {
   // The total never changes.
   claim result.counts.values().sum() + result.unresolved.values().sum() == tally.values().sum()
-
-  // Each category has a count, which is that of the answers that it alone lists.
-  claim every code: Code { result.counts.has(code) == codebook.categories.has(code) }
-  claim every code, count in result.counts {
-    count == counted_in(codebook, code, tally.entry_list())
-  }
-
-  // Every other answer is shown as unresolved, with its whole count.
-  claim every answer: Answer {
-    result.unresolved.get(answer)
-      == if codebook.category_of(answer) is none { tally.get(answer) } else { none }
-  }
+  claim result.is_recoding(codebook, tally)
 
   var counts = zero_counts(codebook), unresolved = Tally()
   spec rows = tally.entry_list()

@@ -1,0 +1,180 @@
+// Why a group counts the same answers in every edition, and why the groups add up.
+part of comparability
+
+proof fn listed_groups_are_steady(
+  found: [Group],
+  labels: [Size],
+  codebooks: [Frozen<Codebook>],
+  numbers: Partition,
+) {
+  require are_sound(codebooks),
+    is_smallest(codebooks, numbers),
+    have_labels(found, labels, codebooks, numbers)
+  claim every group in found { group.is_steady(codebooks) }
+  claim share_out_answers(found, codebooks)
+
+  prove every at, group in found {
+    group.is_steady(codebooks) and every answer: Answer {
+      group.holds(codebooks, answer) == (numbers.get(:answer(answer)) == labels[at])
+    }
+  } by {
+    holds_its_numbers_answers(group, labels[at], codebooks, numbers)
+  }
+
+  prove every answer: Answer {
+    if is_ever_counted(codebooks, answer) { found.any(group => group.holds(codebooks, answer)) }
+  } by {
+    if codebooks.find_where(codebook => codebook.listed_under(answer).size == 1) is some(edition) {
+      code = codebooks[edition].listed_under(answer)[0]
+      prove codebooks[edition].categories.has(code)
+        and numbers.get(:answer(answer)) == numbers.get(:category(code))
+      if numbers.get(:category(code)) is some(number) and labels.find(number) is some(at) {
+        prove found[at].holds(codebooks, answer)
+      }
+    }
+  }
+}
+
+proof fn holds_its_numbers_answers(
+  group: Group,
+  number: Size,
+  codebooks: [Frozen<Codebook>],
+  numbers: Partition,
+) {
+  require are_sound(codebooks),
+    is_smallest(codebooks, numbers),
+    group.is_number(number, codebooks, numbers)
+  claim every answer: Answer {
+    group.holds(codebooks, answer) == (numbers.get(:answer(answer)) == number)
+  }
+
+  claim group.is_steady(codebooks)
+
+  prove every edition, codebook in codebooks {
+    every answer: Answer {
+      listed = codebook.listed_under(answer)
+      if listed.size == 1 {
+        group.categories[edition].has(listed[0]) == (numbers.get(:answer(answer)) == number)
+      }
+    }
+  }
+
+  prove every answer: Answer {
+    group.holds(codebooks, answer) == (numbers.get(:answer(answer)) == number)
+  }
+}
+
+pub proof fn a_group_counts_its_people(
+  group: Group,
+  codebooks: [Frozen<Codebook>],
+  edition: Int,
+  tally: Tally,
+  recoded: Recoded,
+) {
+  require group.is_steady(codebooks), 0 <= edition < codebooks.size
+  require recoded.is_recoding(codebooks[edition].value, tally)
+  require every code in group.categories[edition] { recoded.counts.has(code) }
+  claim group.published_in(edition, recoded) == group.people_in(codebooks, tally)
+
+  (codebook, codes, rows) =
+    (codebooks[edition].value, group.categories[edition], tally.entry_list())
+  sum_of_categories(codes, codebook, tally, recoded)
+  sum_of_unresolved(group.unresolved_answers, codebook, tally, recoded)
+  prove every row in rows {
+    (if group.holds(codebooks, row.key) { row.value } else { 0 })
+      == (if is_counted_in(codebook, codes, row.key) { row.value } else { 0 })
+        + (if group.unresolved_answers.has(row.key) and codebook.listed_under(row.key).size != 1 {
+          row.value
+        } else {
+          0
+        })
+  }
+}
+
+spec fn is_counted_in(codebook: Codebook, codes: [Code], answer: Answer) -> Bool {
+  listed = codebook.listed_under(answer)
+  listed.size == 1 and codes.has(listed[0])
+}
+
+proof fn sum_of_categories(codes: [Code], codebook: Codebook, tally: Tally, recoded: Recoded) {
+  require codes.all_distinct(code => code), recoded.is_recoding(codebook, tally)
+  require every code in codes { recoded.counts.has(code) }
+  claim codes.sum(code => recoded.counts.get(code) else 0)
+    == tally.entry_list()
+      .sum(row => if is_counted_in(codebook, codes, row.key) { row.value } else { 0 })
+
+  last = codes.last() else return
+  rest = codes[..codes.size - 1]
+  sum_of_categories(rest, codebook, tally, recoded)
+  prove every row in tally.entry_list() {
+    (if is_counted_in(codebook, codes, row.key) { row.value } else { 0 })
+      == (if is_counted_in(codebook, rest, row.key) { row.value } else { 0 })
+        + (if codebook.counts_in(row.key, last) { row.value } else { 0 })
+  }
+}
+
+proof fn sum_of_unresolved(answers: [Answer], codebook: Codebook, tally: Tally, recoded: Recoded) {
+  require answers.all_distinct(answer => answer), recoded.is_recoding(codebook, tally)
+  claim answers.sum(answer => recoded.unresolved.get(answer) else 0)
+    == tally.entry_list()
+      .sum(row => if answers.has(row.key) and codebook.listed_under(row.key).size != 1 {
+        row.value
+      } else {
+        0
+      })
+
+  last = answers.last() else return
+  rest = answers[..answers.size - 1]
+  sum_of_unresolved(rest, codebook, tally, recoded)
+  sum_of_one_answer(tally, last)
+  prove not rest.has(last)
+  prove every row in tally.entry_list() {
+    (if answers.has(row.key) and codebook.listed_under(row.key).size != 1 { row.value } else { 0 })
+      == (if rest.has(row.key) and codebook.listed_under(row.key).size != 1 {
+        row.value
+      } else {
+        0
+      }) + (if row.key == last and codebook.listed_under(last).size != 1 { row.value } else { 0 })
+  }
+}
+
+proof fn sum_of_one_answer(tally: Tally, answer: Answer) {
+  claim (tally.get(answer) else 0)
+    == tally.entry_list().sum(row => if row.key == answer { row.value } else { 0 })
+}
+
+// The groups together have everyone whose answer is ever counted in a category.
+pub proof fn the_groups_add_up(found: [Group], codebooks: [Frozen<Codebook>], tally: Tally) {
+  require share_out_answers(found, codebooks)
+  claim found.sum(group => group.people_in(codebooks, tally)) + in_no_group(codebooks, tally)
+    == tally.values().sum()
+
+  rows = tally.entry_list()
+  prove every row in rows {
+    found.sum(group => if group.holds(codebooks, row.key) { row.value } else { 0 })
+      == if is_ever_counted(codebooks, row.key) { row.value } else { 0 }
+  } by {
+    held_once(found, codebooks, row.key, row.value)
+  }
+
+  sum_by_rows_or_columns(
+    found,
+    rows,
+    (group, row) => if group.holds(codebooks, row.key) { row.value } else { 0 },
+    group => group.people_in(codebooks, tally),
+    row => if is_ever_counted(codebooks, row.key) { row.value } else { 0 },
+  )
+}
+
+proof fn held_once(found: [Group], codebooks: [Frozen<Codebook>], answer: Answer, count: Int) {
+  require every at, group in found {
+    every earlier in 0..at {
+      not (group.holds(codebooks, answer) and found[earlier].holds(codebooks, answer))
+    }
+  }
+
+  claim found.sum(group => if group.holds(codebooks, answer) { count } else { 0 })
+    == if found.any(group => group.holds(codebooks, answer)) { count } else { 0 }
+
+  if found.size > 0 { held_once(found[..found.size - 1], codebooks, answer, count) }
+}
