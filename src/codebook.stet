@@ -50,6 +50,10 @@ pub spec fn Codebook.succeeds_all_of(self, base: Codebook) -> Bool {
   every origin, _ in base.categories { @categories.has(origin) or @has_successor(origin) }
 }
 
+pub spec fn Codebook.came_from(self, code: Code, origin: Code) -> Bool {
+  @categories.get(code) is some(category) and category.origins.has(origin)
+}
+
 pub spec fn Codebook.has_successor(self, origin: Code) -> Bool {
   any code, category in @categories { code != origin and category.origins.has(origin) }
 }

@@ -4,7 +4,7 @@ part proofs/comparability
 
 import ./codebook { Codebook }
 import ./names { Answer, Code }
-import ./partition { Link, Partition }
+import ./partition { Item, Link, Partition }
 import ./recoding { Recoded, Tally }
 
 // `categories` has the group's categories in each edition, from the oldest. `unresolved_answers`
@@ -277,7 +277,7 @@ pub spec fn are_listed(found: [Group], codebooks: [Frozen<Codebook>], numbers: P
   any labels: List<Size> { have_labels(found, labels, codebooks, numbers) }
 }
 
-spec fn have_labels(
+pub spec fn have_labels(
   found: [Group],
   labels: [Size],
   codebooks: [Frozen<Codebook>],

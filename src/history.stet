@@ -164,10 +164,6 @@ pub proof fn a_renaming_ends_no_history(codebooks: [Frozen<Codebook>], edition: 
   }
 }
 
-spec fn came_from(codebook: Codebook, code: Code, origin: Code) -> Bool {
-  codebook.categories.get(code) is some(category) and category.origins.has(origin)
-}
-
 spec fn shares_an_origin(codebook: Codebook, codes: Set<Code>) -> Bool {
   any code, category in codebook.categories {
     codes.has(code) and any other, sibling in codebook.categories {
@@ -192,7 +188,7 @@ fn answers_of(codebook: Codebook, code: Code) -> Set<Answer> {
 fn whole_origins(codebook: Codebook, codes: Set<Code>) -> Set<Code>? {
   claim if result is some(origins) {
     every origin: Code {
-      origins.has(origin) == any code in codes { came_from(codebook, code, origin) }
+      origins.has(origin) == any code in codes { codebook.came_from(code, origin) }
     }
   }
 
@@ -201,12 +197,12 @@ fn whole_origins(codebook: Codebook, codes: Set<Code>) -> Set<Code>? {
   var origins = Set<Code>()
   for code in codes {
     invariant every origin in origins {
-      any done in codes { came_from(codebook, done, origin) }
+      any done in codes { codebook.came_from(done, origin) }
     }
 
     invariant every done in codes {
       _rest.has(done) or every origin: Code {
-        if came_from(codebook, done, origin) { origins.has(origin) }
+        if codebook.came_from(done, origin) { origins.has(origin) }
       }
     }
 

@@ -79,3 +79,23 @@ test "the report foretells the counts and the histories of the next edition" (
   expect amendments.between(base, revised).recounted
     == Set.of(report.comparable_groups.flat_map(group => group.before.categories))
 }
+
+// The generated counts show just which answers are in a sum, so equal sums have the same answers.
+test "an old category is discontinued unless the new edition's figures give its count" (
+  earlier: List<List<Step>>,
+  steps: List<Step>,
+) {
+  (base, tally) = (generated.codebook_after(earlier), generated.tally())
+  made = generated.changes_for(steps, base, "x")
+  revised = changes.revise(base, made)
+  (before, after) = (recoding.recode(base, tally), recoding.recode(revised, tally))
+  discontinued = before.counts.keys().sorted().filter(code => {
+    heirs = revised.categories.filter((_, category) => category.origins.has(code))
+    left_over = after.unresolved.filter((answer, _) => base.category_of(answer) == code)
+    heirs.any((_, heir) => heir.origins != [code])
+      or heirs.keys().sum(heir => after.counts[heir]) + left_over.values().sum()
+        != before.counts[code]
+  })
+
+  expect impact_on(base, made, tally).lost_comparisons.discontinued == discontinued
+}

@@ -178,3 +178,62 @@ proof fn held_once(found: [Group], codebooks: [Frozen<Codebook>], answer: Answer
 
   if found.size > 0 { held_once(found[..found.size - 1], codebooks, answer, count) }
 }
+
+// If no answer and no origin crosses the edge of some set of items, then no group does.
+pub proof fn no_group_crosses(
+  codebooks: [Frozen<Codebook>],
+  numbers: Partition,
+  is_in: fn(Item) -> Bool,
+) {
+  require is_smallest(codebooks, numbers)
+  require every codebook in codebooks {
+    every answer, codes in codebook.listings {
+      codes.size != 1 or is_in(:answer(answer)) == is_in(:category(codes[0]))
+    }
+  }
+
+  require every edition in 1..codebooks.size {
+    every code, category in codebooks[edition].categories {
+      every origin in category.origins { is_in(:category(origin)) == is_in(:category(code)) }
+    }
+  }
+
+  claim every first, first_group in numbers {
+    every second, second_group in numbers {
+      first_group != second_group or is_in(first) == is_in(second)
+    }
+  }
+
+  sides = two_sides(numbers, is_in)
+  prove every item, _ in numbers {
+    sides.get(item) == if is_in(item) { 1 } else { 0 }
+  }
+
+  prove every edition, codebook in codebooks {
+    is_respected(codebook.value, edition == 0, sides)
+  } by {
+    prove is_respected(codebook.value, edition == 0, numbers)
+  }
+
+  prove is_comparable(codebooks, sides)
+  prove partition.refines(numbers, sides)
+}
+
+spec fn two_sides(numbers: Partition, is_in: fn(Item) -> Bool) -> Partition {
+  claim result.keys() == numbers.keys()
+  claim every at in 0..result.size {
+    result.value_at(at) == if is_in(numbers.key_at(at)) { 1 } else { 0 }
+  }
+
+  var sides = numbers
+  for at in 0..numbers.size {
+    invariant sides.keys() == numbers.keys()
+    invariant every done in 0..at {
+      sides.value_at(done) == if is_in(numbers.key_at(done)) { 1 } else { 0 }
+    }
+
+    sides.value_at(at) = if is_in(numbers.key_at(at)) { 1 } else { 0 }
+  }
+
+  sides
+}
