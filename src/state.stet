@@ -215,6 +215,7 @@ pub State is saved_state.Stored {
           and review.reviewer_id == tx.user_id
           and before.status(id) == :open
           and before.proposals.get(id) is some(proposal)
+          and review.edition == proposal.edition  // or a dissent would be missing from its edition
           and review.seats.all(seat => access.holds(before, tx.user_id, proposal, seat))
       }),
     )

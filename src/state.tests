@@ -140,6 +140,8 @@ test "people review an open proposal in their own name, and in seats that they h
   expect not is_allowed(proposed(), "stan", state => state.reviews.put(key, approval))
   as_adviser = review("lena", :adviser("chinese"), :approve)
   expect not is_allowed(proposed(), "lena", state => state.reviews.put(key, as_adviser))
+  misfiled = Review { ..review("lena", :linguist, :dissent), edition: 1 }
+  expect not is_allowed(proposed(), "lena", state => state.reviews.put(key, misfiled))
 
   var withdrawn = proposed()
   withdrawn.withdrawals.put("split", Moment.epoch())
