@@ -119,7 +119,6 @@ fn apply_split(edit codebook: Codebook, split: Split) {
   retire(edit codebook, split.code)
   unlist(edit codebook.listings, split.code)
   for done, piece in split.into {
-    invariant if (old codebook).is_sound() { codebook.is_sound() }
     invariant only_unlists(old codebook, codebook, split.code)
 
     invariant replaces(old codebook, codebook, [split.code])
@@ -182,10 +181,6 @@ fn apply_merge(edit codebook: Codebook, merge: Merge) {
 
   Merged { code, name, community } = merge.into
   codebook.define(Definition { code, name, community, answers: [] }, origins: merge.codes.sorted())
-  prove identical(codebook.listings, (old codebook).listings)
-  prove every other, _ in (old codebook).categories {
-    merge.codes.has(other) or codebook.categories.has(other)
-  }
 
   relist(edit codebook.listings, Set.of(merge.codes), code)
 }
@@ -197,13 +192,6 @@ fn relist(edit listings: Map<Answer, List<Code>>, sources: Set<Code>, merged: Co
   }
 
   for at in 0..listings.size {
-    invariant listings.keys() == (old listings).keys()
-    invariant every i in 0..at {
-      is_relisted((old listings).value_at(i), listings.value_at(i), sources, merged)
-    }
-
-    invariant every i in at..listings.size { listings.value_at(i) == (old listings).value_at(i) }
-
     edit listing = listings.value_at(at)
     if listing.any(other => sources.has(other)) {
       listing.retain(other => not sources.has(other))

@@ -73,10 +73,8 @@ pub fn groups(codebooks: [Frozen<Codebook>]) -> List<Group> {
   var by_number = grouped_categories(codebooks, numbers)
   add_unresolved_answers(edit by_number, codebooks, numbers)
   found = by_number.values()
-  prove every at, group in found { group.is_number(by_number.key_at(at), codebooks, numbers) }
   spec labels = by_number.keys()
   prove have_labels(found, labels, codebooks, numbers)
-  prove is_smallest(codebooks, numbers) and are_listed(found, codebooks, numbers)
   prove if are_sound(codebooks) {
     (every group in found { group.is_steady(codebooks) }) and share_out_answers(found, codebooks)
   } by {
@@ -118,7 +116,6 @@ fn grouped_categories(codebooks: [Frozen<Codebook>], numbers: Partition) -> Map<
         and group.unresolved_answers.is_empty()
         and group.categories
           == was.categories.with_item_at(edition, was.categories[edition] + [code])
-      prove every other: Size { other == number or by_number.get(other) == before.get(other) }
       prove every at in 0..codebooks.size {
         every other: Code {
           is_done(codebooks, edition, codes[..done + 1], at, other)

@@ -41,16 +41,9 @@ pub fn across(first: Int, editions: [Edition]) -> Comparison {
   var totals = List<EditionTotal>()
   for at, edition in editions {
     invariant totals.size == at and views.size == groups.size
-    invariant every view in views { view.counts.size == at }
     invariant every done in 0..at {
       totals[done].total == editions[done].tally.values().sum()
         and views.sum(view => count_at(view, done)) + totals[done].in_no_group == totals[done].total
-    }
-
-    invariant if comparability.are_sound(codebooks) {
-      every done in 0..at {
-        totals[done].in_no_group == comparability.in_no_group(codebooks, editions[done].tally.value)
-      }
     }
 
     counts = group_counts(groups, codebooks, at, edition.tally.value, first + at)
@@ -100,11 +93,6 @@ fn group_counts(
   var counts = List<GroupCount>()
   for done, group in groups {
     invariant counts.size == done
-    invariant every position in 0..done {
-      if groups[position].is_steady(codebooks) {
-        counts[position].count == groups[position].people_in(codebooks, tally)
-      }
-    }
 
     count = group.count(at, recoded)
     prove if group.is_steady(codebooks) { count == group.people_in(codebooks, tally) } by {
@@ -140,18 +128,5 @@ fn add_column(edit views: List<GroupView>, counts: [GroupCount], at: Size) {
     views.sum(view => count_at(view, done)) == (old views).sum(view => count_at(view, done))
   }
 
-  for position, counted in counts {
-    invariant views.size == counts.size
-    invariant every i in 0..position { views[i].counts == (old views)[i].counts + [counts[i]] }
-    invariant every i in position..views.size { views[i].counts == (old views)[i].counts }
-
-    views[position].counts.push(counted)
-  }
-
-  prove views.map(view => count_at(view, at)) == counts.map(counted => counted.count)
-  prove every done in 0..at {
-    views.sum(view => count_at(view, done)) == (old views).sum(view => count_at(view, done))
-  } by {
-    prove views.map(view => count_at(view, done)) == (old views).map(view => count_at(view, done))
-  }
+  for position, counted in counts { views[position].counts.push(counted) }
 }

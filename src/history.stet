@@ -158,10 +158,6 @@ pub proof fn a_renaming_ends_no_history(codebooks: [Frozen<Codebook>], edition: 
   require codebooks[edition].is_renaming_of(codebooks[edition - 1].value),
     is_whole(codebooks, edition, code)
   claim not was_split_off(codebooks, edition, code) and is_whole(codebooks, edition - 1, code)
-
-  prove every other, _ in codebooks[edition].categories {
-    is_ancestor(codebooks, edition - 1, other, code) == is_ancestor(codebooks, edition, other, code)
-  }
 }
 
 spec fn shares_an_origin(codebook: Codebook, codes: Set<Code>) -> Bool {

@@ -184,11 +184,7 @@ fn lost_categories(groups: [Group], edition: Size, codebook: Codebook) -> List<C
   claim every code: Code { result.has(code) == is_lost(groups, edition, codebook, code) }
 
   var lost = List<Code>()
-  for done, group in groups {
-    invariant every code: Code {
-      lost.has(code) == any at in 0..done { loses(groups[at], edition, codebook, code) }
-    }
-
+  for group in groups {
     if not is_one_category(group, edition, codebook) { lost.extend(group.categories[edition]) }
   }
 

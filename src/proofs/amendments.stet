@@ -79,8 +79,6 @@ pub proof fn fits_an_equal_codebook(amendment: Amendment, seen: Codebook, base: 
   }
 
   prove every answer: Answer { seen.listings.get(answer) == base.listings.get(answer) }
-  prove every code, _ in amendment.categories { amendment.category_fits(base, code) }
-  prove every answer, _ in amendment.listings { amendment.listing_fits(base, answer) }
 }
 
 pub proof fn fitting_amendments_are_apart(base: Codebook, amendments: [Frozen<Amendment>]) {
@@ -120,9 +118,6 @@ proof fn stays_sound(
     prove amendments[at].listing_fits(base, answer)
     prove every code in next.listed_under(answer) { next.categories.has(code) } by {
       prove amendments[at].concerned.has(code)
-      prove every other, amendment in amendments {
-        other == at or not amendment.categories.has(code)
-      }
     }
   }
 }

@@ -58,10 +58,6 @@ proof fn holds_its_numbers_answers(
       }
     }
   }
-
-  prove every answer: Answer {
-    group.holds(codebooks, answer) == (numbers.get(:answer(answer)) == number)
-  }
 }
 
 pub proof fn a_group_counts_its_people(
@@ -80,15 +76,6 @@ pub proof fn a_group_counts_its_people(
     (codebooks[edition].value, group.categories[edition], tally.entry_list())
   sum_of_categories(codes, codebook, tally, recoded)
   sum_of_unresolved(group.unresolved_answers, codebook, tally, recoded)
-  prove every row in rows {
-    (if group.holds(codebooks, row.key) { row.value } else { 0 })
-      == (if is_counted_in(codebook, codes, row.key) { row.value } else { 0 })
-        + (if group.unresolved_answers.has(row.key) and codebook.listed_under(row.key).size != 1 {
-          row.value
-        } else {
-          0
-        })
-  }
 }
 
 spec fn is_counted_in(codebook: Codebook, codes: [Code], answer: Answer) -> Bool {
@@ -126,21 +113,7 @@ proof fn sum_of_unresolved(answers: [Answer], codebook: Codebook, tally: Tally, 
   last = answers.last() else return
   rest = answers[..answers.size - 1]
   sum_of_unresolved(rest, codebook, tally, recoded)
-  sum_of_one_answer(tally, last)
   prove not rest.has(last)
-  prove every row in tally.entry_list() {
-    (if answers.has(row.key) and codebook.listed_under(row.key).size != 1 { row.value } else { 0 })
-      == (if rest.has(row.key) and codebook.listed_under(row.key).size != 1 {
-        row.value
-      } else {
-        0
-      }) + (if row.key == last and codebook.listed_under(last).size != 1 { row.value } else { 0 })
-  }
-}
-
-proof fn sum_of_one_answer(tally: Tally, answer: Answer) {
-  claim (tally.get(answer) else 0)
-    == tally.entry_list().sum(row => if row.key == answer { row.value } else { 0 })
 }
 
 // The groups together have everyone whose answer is ever counted in a category.
@@ -150,12 +123,6 @@ pub proof fn the_groups_add_up(found: [Group], codebooks: [Frozen<Codebook>], ta
     == tally.values().sum()
 
   rows = tally.entry_list()
-  prove every row in rows {
-    found.sum(group => if group.holds(codebooks, row.key) { row.value } else { 0 })
-      == if is_ever_counted(codebooks, row.key) { row.value } else { 0 }
-  } by {
-    held_once(found, codebooks, row.key, row.value)
-  }
 
   sum_by_rows_or_columns(
     found,
@@ -164,19 +131,6 @@ pub proof fn the_groups_add_up(found: [Group], codebooks: [Frozen<Codebook>], ta
     group => group.people_in(codebooks, tally),
     row => if is_ever_counted(codebooks, row.key) { row.value } else { 0 },
   )
-}
-
-proof fn held_once(found: [Group], codebooks: [Frozen<Codebook>], answer: Answer, count: Int) {
-  require every at, group in found {
-    every earlier in 0..at {
-      not (group.holds(codebooks, answer) and found[earlier].holds(codebooks, answer))
-    }
-  }
-
-  claim found.sum(group => if group.holds(codebooks, answer) { count } else { 0 })
-    == if found.any(group => group.holds(codebooks, answer)) { count } else { 0 }
-
-  if found.size > 0 { held_once(found[..found.size - 1], codebooks, answer, count) }
 }
 
 // If no answer and no origin crosses the edge of some set of items, then no group does.
@@ -214,9 +168,6 @@ pub proof fn no_group_crosses(
   } by {
     prove is_respected(codebook.value, edition == 0, numbers)
   }
-
-  prove is_comparable(codebooks, sides)
-  prove partition.refines(numbers, sides)
 }
 
 spec fn two_sides(numbers: Partition, is_in: fn(Item) -> Bool) -> Partition {

@@ -260,8 +260,6 @@ proof fn only_item(codes: [Code], code: Code) {
     codes.all_distinct(other => other),
     every other in codes { other == code }
   claim codes.size == 1
-
-  if codes.size > 1 { prove codes[0] == code and codes[1] == code }
 }
 
 proof fn a_renaming_loses_nothing(
