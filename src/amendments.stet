@@ -191,13 +191,6 @@ fn changed_names(base: Codebook, revised: Codebook) -> (Set<Answer>, Set<Code>) 
   (names, sharing)
 }
 
-spec fn has_users(codes: Set<Code>, found: NameUse?) -> Bool {
-  use = found else return true
-  every code: Code {
-    codes.has(code) or not (use.name_of.has(code) or use.listed_under.has(code))
-  }
-}
-
 fn communities_of(codebook: Codebook, codes: Set<Code>) -> Set<Code> {
   claim has_communities(result, codebook, codes)
 
@@ -232,6 +225,12 @@ fn recounted_categories(base: Codebook, revised: Codebook) -> Set<Code> {
   moved = moved_answers(base, revised)
   losers = Set.of(moved.filter_map(answer => base.category_of(answer)))
   gainers = Set.of(moved.filter_map(answer => revised.category_of(answer)))
+  prove every code: Code {
+    (losers.has(code) or gainers.has(code)) == any answer: Answer {
+      base.counts_in(answer, code) != revised.counts_in(answer, code)
+    }
+  }
+
   Set.of(base.categories.keys().filter(code => {
     not revised.categories.has(code) or losers.has(code) or gainers.has(code)
   }))

@@ -1,4 +1,6 @@
 // The changes that a proposal can make, and the codebook that they lead to.
+part proofs/changes
+
 import json { Json }
 import ./codebook { add_in_order, Category, Codebook, Definition, Refusal }
 import ./names { Answer, answer_of, Code, Name }
@@ -181,7 +183,6 @@ fn apply_merge(edit codebook: Codebook, merge: Merge) {
 
   Merged { code, name, community } = merge.into
   codebook.define(Definition { code, name, community, answers: [] }, origins: merge.codes.sorted())
-
   relist(edit codebook.listings, Set.of(merge.codes), code)
 }
 
@@ -197,14 +198,6 @@ fn relist(edit listings: Map<Answer, List<Code>>, sources: Set<Code>, merged: Co
       listing.retain(other => not sources.has(other))
       add_in_order(edit listing, merged)
     }
-  }
-}
-
-spec fn is_relisted(before: [Code], after: [Code], sources: Set<Code>, merged: Code) -> Bool {
-  (before.size == 0 or after.size > 0) and every code: Code {
-    after.has(code)
-      == ((before.has(code) and not sources.has(code))
-        or (code == merged and before.any(other => sources.has(other))))
   }
 }
 
@@ -229,36 +222,6 @@ fn retire(edit codebook: Codebook, code: Code) {
   if category.origins != [code] { fail Refusal.just_made(code) }
   codebook.categories.swap_remove(code)
   codebook.retired.add(code)
-}
-
-// The sources were carried forward and are now retired, and any new category came from just them.
-spec fn replaces(before: Codebook, after: Codebook, sources: [Code]) -> Bool {
-  every code: Code {
-    after.retired.has(code) == (before.retired.has(code) or sources.has(code))
-      and if sources.has(code) {
-        before.categories.get(code)?.origins == [code] and not after.categories.has(code)
-      } else if before.categories.has(code) {
-        after.categories.get(code) == before.categories.get(code)
-      } else {
-        if after.categories.get(code) is some(made) {
-          made.origins == sources and not before.retired.has(code)
-        }
-      }
-  }
-}
-
-spec fn keeps_what_was_made(before: Codebook, after: Codebook) -> Bool {
-  every code, made in before.categories {
-    made.origins == [code]
-      or (after.categories.get(code) is some(kept)
-        and kept.community == made.community
-        and kept.origins == made.origins)
-  }
-}
-
-proof fn stays_recorded(change: Change, before: Codebook, after: Codebook) {
-  require change.is_recorded_in(before), keeps_what_was_made(before, after)
-  claim change.is_recorded_in(after)
 }
 
 // Of the old categories, `source` lists nothing now, and the others list just what they did.

@@ -61,10 +61,12 @@ pub spec fn in_no_group(codebooks: [Frozen<Codebook>], tally: Tally) -> Int {
 // The codebooks are those of consecutive editions. The groups are in the order of their first code
 // in the oldest. An answer that's unresolved in every edition is in none of them.
 pub fn groups(codebooks: [Frozen<Codebook>]) -> List<Group> {
+  // They're the smallest groups that are comparable.
   claim any numbers: Partition {
     is_smallest(codebooks, numbers) and are_listed(result, codebooks, numbers)
   }
 
+  // Each has the same answers in every edition, and no answer is in two of them.
   claim if are_sound(codebooks) {
     (every group in result { group.is_steady(codebooks) }) and share_out_answers(result, codebooks)
   }
@@ -127,48 +129,6 @@ fn grouped_categories(codebooks: [Frozen<Codebook>], numbers: Partition) -> Map<
   }
 
   by_number
-}
-
-spec fn is_done(
-  codebooks: [Frozen<Codebook>],
-  current: Int,
-  done: [Code],
-  edition: Int,
-  code: Code,
-) -> Bool {
-  0 <= edition < codebooks.size
-    and if edition < current {
-      codebooks[edition].categories.has(code)
-    } else {
-      edition == current and done.has(code)
-    }
-}
-
-spec fn are_filled_up_to(
-  by_number: Map<Size, Group>,
-  codebooks: [Frozen<Codebook>],
-  numbers: Partition,
-  current: Int,
-  done: [Code],
-) -> Bool {
-  (every number, group in by_number {
-    group.categories.size == codebooks.size
-      and group.unresolved_answers.is_empty()
-      and every edition, codes in group.categories {
-        codes.all_distinct(code => code) and every code: Code {
-          codes.has(code)
-            == (is_done(codebooks, current, done, edition, code)
-              and numbers.get(:category(code)) == number)
-        }
-      }
-  })
-    and every edition in 0..codebooks.size {
-      every code: Code {
-        if is_done(codebooks, current, done, edition, code) {
-          numbers.get(:category(code)) is some(number) and by_number.has(number)
-        }
-      }
-    }
 }
 
 fn add_unresolved_answers(

@@ -69,7 +69,8 @@ spec fn is_revision(base: Codebook, revised: Codebook) -> Bool {
   base.is_sound() and revised.is_sound() and revised.follows(base) and revised.succeeds_all_of(base)
 }
 
-// Every stored proposal's amendment fits its edition's codebook, which is sound.
+// By src/validity.stet, a stored proposal's amendment fits the codebook that it amends, which is
+// sound.
 pub fn assess(base: Frozen<Codebook>, amendment: Frozen<Amendment>, tally: Tally) -> Impact {
   claim result.before.total == tally.values().sum() and result.after.total == result.before.total
 

@@ -146,8 +146,8 @@ pub State is saved_state.Stored {
       }
     }
 
-    // Working an amendment out again would hold up other writers for seconds, so this isn't
-    // guarded.
+    // A proposal's amendment is the one for its changes, so each new edition keeps its promises.
+    // These aren't guarded, since working an amendment out again would hold up other writers.
     if not tx.skips_proof {
       proved require if validity.is_valid(before) { validity.is_valid(after) }
       proved require every number: Int {

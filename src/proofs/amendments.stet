@@ -141,3 +141,10 @@ pub proof fn adopting_renamings(base: Codebook, amendments: [Frozen<Amendment>],
   require every amendment in amendments { amendment.fits(base) and amendment.only_renames(base) }
   claim next.is_renaming_of(base)
 }
+
+spec fn has_users(codes: Set<Code>, found: NameUse?) -> Bool {
+  use = found else return true
+  every code: Code {
+    codes.has(code) or not (use.name_of.has(code) or use.listed_under.has(code))
+  }
+}

@@ -188,3 +188,45 @@ spec fn two_sides(numbers: Partition, is_in: fn(Item) -> Bool) -> Partition {
 
   sides
 }
+
+spec fn is_done(
+  codebooks: [Frozen<Codebook>],
+  current: Int,
+  done: [Code],
+  edition: Int,
+  code: Code,
+) -> Bool {
+  0 <= edition < codebooks.size
+    and if edition < current {
+      codebooks[edition].categories.has(code)
+    } else {
+      edition == current and done.has(code)
+    }
+}
+
+spec fn are_filled_up_to(
+  by_number: Map<Size, Group>,
+  codebooks: [Frozen<Codebook>],
+  numbers: Partition,
+  current: Int,
+  done: [Code],
+) -> Bool {
+  (every number, group in by_number {
+    group.categories.size == codebooks.size
+      and group.unresolved_answers.is_empty()
+      and every edition, codes in group.categories {
+        codes.all_distinct(code => code) and every code: Code {
+          codes.has(code)
+            == (is_done(codebooks, current, done, edition, code)
+              and numbers.get(:category(code)) == number)
+        }
+      }
+  })
+    and every edition in 0..codebooks.size {
+      every code: Code {
+        if is_done(codebooks, current, done, edition, code) {
+          numbers.get(:category(code)) is some(number) and by_number.has(number)
+        }
+      }
+    }
+}

@@ -1,0 +1,34 @@
+// What the claims on `figures` mean for a split and for a renaming.
+part of history
+
+// A split is recorded in every edition that adopts it, so the claim on `figures` covers a part's
+// descendants unless they have all the other parts too.
+pub proof fn a_split_ends_a_history(
+  codebooks: [Frozen<Codebook>],
+  edition: Int,
+  split: Split,
+  code: Code,
+) {
+  require 0 <= edition < codebooks.size,
+    Change.split(split).is_recorded_in(codebooks[edition].value)
+  require any piece in split.into { is_ancestor(codebooks, edition, piece.code, code) }
+  require any piece in split.into { not is_ancestor(codebooks, edition, piece.code, code) }
+  claim was_split_off(codebooks, edition, code)
+}
+
+// So by the claims on `figures`, a count that reaches an edition of renamings reaches the one
+// before.
+pub proof fn a_renaming_ends_no_history(codebooks: [Frozen<Codebook>], edition: Int, code: Code) {
+  require 1 <= edition < codebooks.size, codebooks[edition].is_sound()
+  require codebooks[edition].is_renaming_of(codebooks[edition - 1].value),
+    is_whole(codebooks, edition, code)
+  claim not was_split_off(codebooks, edition, code) and is_whole(codebooks, edition - 1, code)
+}
+
+spec fn shares_an_origin(codebook: Codebook, codes: Set<Code>) -> Bool {
+  any code, category in codebook.categories {
+    codes.has(code) and any other, sibling in codebook.categories {
+      not codes.has(other) and sibling.origins.any(origin => category.origins.has(origin))
+    }
+  }
+}
