@@ -16,6 +16,8 @@ SPEC.md is silent on these. Each says what the service does for now.
 5. No proposal gets into an edition until a linguist, each relevant adviser and the owner of each affected series have reviewed it.
 6. Dissent is never edited or removed.
 7. A frozen edition never changes, and nor does a proposal once it's been submitted.
+8. A proposal's reviewers, its report and what's adopted all come from the changes that were submitted.
+9. After a freeze, each series has the same owner, and just the categories that came from its old ones.
 
 ## Other rules
 **Answers and categories**
@@ -30,6 +32,7 @@ SPEC.md is silent on these. Each says what the service does for now.
 **Comparisons**
 - Comparability depends on the lists and not on the counts, so moving an answer that nobody gave still breaks a comparison.
 - A split's parts are only compared together, even if one takes every answer.
+- A merge's sources are only compared together too, even if one had no answers.
 - A historical count is a sum of what the older edition showed: whole categories, and answers that were unresolved then. So a merged category has one, and so does a category that gains an unresolved answer.
 - A comparison covers every edition in its span, so an answer that moves away and back still ties two categories together.
 - A freeze without `counts` recodes the previous table, and `counts_from` says which edition that table came with. A proposal's impact uses the table of the edition that it amends.
@@ -40,7 +43,6 @@ SPEC.md is silent on these. Each says what the service does for now.
 - Two proposals overlap if they concern the same category, name or answer. They can't go into one edition, unless they're resubmitted as one proposal.
 - Proposals that an edition doesn't adopt lapse, and can't be reviewed or adopted later. An edition may adopt none.
 - A series is affected if one of its categories is split or merged, or gains or loses an answer. That includes a series that's registered after the proposal.
-- After a split or a merge, a series follows the new categories.
 - A review speaks for each seat that its author holds on the proposal: linguist, adviser or owner. It only counts while they still hold that seat, but stays on record.
 - A proposal's author can't be its linguist or its adviser, but does review it for a series that they own.
 - A dissent needs a comment. A later approval doesn't replace it.
