@@ -5,6 +5,7 @@ import server/access_test { Customer }
 import server/request_search
 import server/scenarios { Reply, TestClient, anonymous, as_user, kill, start }
 import ./changes { Change }
+import ./recoding { Row }
 import ./samples { assign, merge, rename, split_chinese, split_chitonga }
 
 with scenarios
@@ -214,6 +215,23 @@ test "a pure renaming awaits its adviser, and no series owner" {
     expect put_series(admin, "europe", "lena", ["sme"]).status() == 200
     expect awaits(stan, propose(stan, [rename("sme", "Northern Sámi")]))
       == `["linguist","adviser:sami"]`
+  })
+}
+
+// Text that's pasted from a web page or a spreadsheet often has such characters.
+test "an invisible character doesn't hide a name from its community, or an answer from its category" {
+  with_server(() => {
+    Office { stan, .. } = open_office()
+    id = propose(stan, [rename("mol", "Romanian\u{200e}")])
+    expect awaits(stan, id) == `["linguist","adviser:moldovan","adviser:romanian"]`
+    expect stan.get("/proposals/{id}/impact").json_at("ambiguous_names")
+      == `[{"name":"romanian","name_of":["mol","ron"],"listed_under":["ron"]}]`
+    expect submit(stan, [rename("mol", "\u{200b}")]).text_at("error") == "blank"
+
+    rows = [Row { answer: "\u{feff}Romanian", count: 70 }]
+    body = json.object().put("title", "Next").put("adopt", List<Text>()).put("counts", rows)
+    expect stan.post("/editions/2/freeze", body.finish()).status() == 201
+    expect stan.get("/editions/2").int_at("unresolved.count") == 0
   })
 }
 
