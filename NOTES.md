@@ -21,7 +21,7 @@ SPEC.md is silent on these. Each says what the service does for now.
 
 ## Other rules
 **Answers and categories**
-- Answers are matched, stored and shown without regard to case or spacing. Accents and punctuation count. Rows of a table that are the same answer are added up.
+- Answers are matched, stored and shown without regard to case, spacing or invisible characters, such as direction marks and joiners. Accents and punctuation count. Names are compared in the same way, and a list takes no name or answer that's then blank. Rows of a table that are the same answer are added up.
 - An answer is unresolved if no category lists it, or if several do. The unresolved group shows each answer's own count.
 - A name is ambiguous if more than one category has it as its name or lists it as an answer. That's reported, and doesn't stop a proposal.
 - A split or a merge makes categories with new codes, and a retired code is never used again. One proposal can't make a category and then split or merge it.

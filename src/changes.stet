@@ -2,8 +2,8 @@
 part proofs/changes
 
 import json { Json }
-import ./codebook { add_in_order, Category, Codebook, Definition, Refusal }
-import ./names { Answer, answer_of, Code, Name }
+import ./codebook { add_in_order, Category, Codebook, Definition, nonblank_answer, Refusal }
+import ./names { Answer, Code, Name }
 
 pub type Change = rename(Rename) | split(Split) | merge(Merge) | assign(Assign)
 pub Change is Json { tag = :member("kind") }
@@ -102,6 +102,7 @@ pub fn revise(base: Codebook, changes: [Change]) -> Codebook {
 fn apply_rename(edit codebook: Codebook, rename: Rename) {
   edit category =
     codebook.categories.get(rename.code) else fail Refusal.unknown_category(rename.code)
+  _ = nonblank_answer(rename.name)
   category.name = rename.name
 }
 
@@ -208,7 +209,7 @@ fn apply_assign(edit codebook: Codebook, assign: Assign) {
     if not codebook.categories.has(code) { fail Refusal.unknown_category(code) }
   }
 
-  answer = answer_of(assign.answer)
+  answer = nonblank_answer(assign.answer)
   if assign.to.is_empty() {
     codebook.listings.swap_remove(answer)
   } else {

@@ -87,7 +87,7 @@ pub spec fn Codebook.lists(self, answer: Answer, code: Code) -> Bool {
 pub const max_categories = 10_000
 pub const max_listed_answers = 50_000
 
-pub type Refusal = code_taken(Code) | unknown_category(Code) | just_made(Code) | too_large
+pub type Refusal = code_taken(Code) | unknown_category(Code) | just_made(Code) | blank | too_large
 
 pub fn Codebook.of(definitions: [Definition]) -> Codebook {
   claim if succeeds { result.is_sound() }
@@ -124,13 +124,22 @@ pub fn Codebook.define(edit self, definition: Definition, origins: [Code]) {
   Definition { code, name, community, answers } = definition
   if @categories.has(code) or @retired.has(code) { fail Refusal.code_taken(code) }
   if @categories.size >= max_categories { fail Refusal.too_large }
+  _ = nonblank_answer(name)
   @categories[code] = Category { name, community, origins: copy origins }
   for written in answers {
     invariant if (old self).is_sound() { @is_sound() }
 
-    edit listing = @listings.get_or_insert(answer_of(written), [])
+    edit listing = @listings.get_or_insert(nonblank_answer(written), [])
     add_in_order(edit listing, code)
   }
+}
+
+// A Name may be nothing but invisible characters. Listing that would count the people who wrote
+// nothing.
+pub fn nonblank_answer(name: Name) -> Answer {
+  answer = answer_of(name)
+  if answer.is_empty() { fail Refusal.blank }
+  answer
 }
 
 pub fn add_in_order(edit codes: List<Code>, code: Code) {

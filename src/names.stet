@@ -23,9 +23,12 @@ pub type Written = Text where it.size <= 200, "can't be over 200 bytes"
 // this form.
 pub type Answer = Text
 
-// Case and spacing are ignored. Accents and punctuation count, since they can be all that tells two
-// languages apart, as with Bare and Baré.
-pub fn answer_of(written: Str) -> Answer { unicode.name_key(unicode.words(written).join(" ")) }
+// Case, spacing and invisible characters are ignored. Accents and punctuation count, since they can
+// be all that tells two languages apart, as with Bare and Baré.
+pub fn answer_of(written: Str) -> Answer {
+  visible = unicode.split_where(written, unicode.is_default_ignorable).join("")
+  unicode.name_key(unicode.words(visible).join(" "))
+}
 
 expect answer_of("  Te   Reo\u{a0}MĀORI ") == "te reo māori"
 expect answer_of("Ma\u{304}ori") == answer_of("Māori")

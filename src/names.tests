@@ -44,7 +44,7 @@ fn respelled(name: Str, respellings: [Respelling]) -> Text {
       :capitals => unicode.upper(text)
       :decomposed => unicode.nfd(text)
       :padded(pick) => spaces[pick % spaces.size] + text + " "
-      :respaced(pick) => text.replace(" ", spaces[pick % spaces.size].repeat(2))
+      :respaced(pick) => text.replace(" ", spaces[pick % spaces.size] + "\t")
       :hidden(pick, place) => {
         start = text.first_bytes(place % (text.size + 1))
         start + unseen[pick % unseen.size] + text[start.size..]

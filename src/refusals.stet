@@ -17,6 +17,7 @@ pub fn error_for(refusal: Refusal) -> error.Error {
       about(422, "unknown_category", `There is no category {subject}.`, code)
     :just_made(code) =>
       about(422, "just_made", `A proposal can't make {subject} and then split or merge it.`, code)
+    :blank => error.new(422, "a name or an answer has only invisible characters", code: "blank")
     :too_large => error.new(
       422,
       "a list may have {max_categories} categories and {max_listed_answers} listed answers",
