@@ -382,6 +382,26 @@ test "a series follows its categories, so its owner reviews later changes to the
   })
 }
 
+test "a series that a split has grown can be handed to a new owner, whole" {
+  with_server(() => {
+    admin = log_in("admin")
+    stan = appoint(admin, "stan", `{"statistician":true}`)
+    ada = appoint(admin, "ada", `{"linguist":true,"advises":["chinese","mandarin","cantonese"]}`)
+    others: List<Text> = List.filled_by(999, number => "c{number}")
+    categories = (others + ["zho"]).map(code => samples.definition(code, code, "chinese", []))
+    first = json.object().put("title", "First").put("categories", categories)
+    expect stan.post("/baseline", first.put("counts", samples.rows()).finish()).status() == 201
+    expect put_series(admin, "all", "ada", others + ["zho"]).status() == 200
+    id = propose(stan, [split_chinese()])
+    expect approve(ada, id).status() == 201 and freeze(stan, 2, [id]).status() == 201
+
+    expect put_series(admin, "all", "stan", others + ["cmn", "yue"]).status() == 200
+    shown = stan.get("/series")
+    expect shown.text_at("series.0.owner") == "stan"
+      and shown.int_at("series.0.categories.size") == 1_001
+  })
+}
+
 test "after a split and a new census, only the whole group is compared with the old one" {
   with_server(() => {
     office = open_office()
