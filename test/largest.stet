@@ -77,6 +77,16 @@ fn amend(stan: web.Client, ada: web.Client, edition: Int, change: Str) {
   _ = call(stan, "POST", "/editions/{edition}/freeze", freeze)
 }
 
+// Whatever the freezes have made of a series, the admin can send it back with another owner.
+fn hand_over_series(admin: web.Client, owner: Str) {
+  for shown in call(admin, "GET", "/series").at("series").items() {
+    categories = shown.at("categories").decode<List<Text>>()
+    series = json.object().put("name", "Series").put("owner", owner).put("categories", categories)
+    saved = call(admin, "PUT", "/series/{shown.at("code").text()}", series.finish())
+    if saved.at("categories").decode<List<Text>>() != categories { panic("a series has changed") }
+  }
+}
+
 fn main() {
   var server = start()
   (admin, stan, ada) =
@@ -108,6 +118,7 @@ fn main() {
 
   // Every series now has every category, which is the most that a freeze's rules have to check.
   _ = call(stan, "POST", "/editions/4/freeze", `{"title":"Unchanged","adopt":[]}`)
+  hand_over_series(admin, "stan")
 
   _ = exec.stop(server, :kill, 0s)
   server = start()
