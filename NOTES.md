@@ -52,5 +52,5 @@ SPEC.md is silent on these. Each says what the service does for now.
 - A list has up to 10,000 categories and 50,000 listed answers. A table has up to 50,000 rows, each with a count of up to ten billion.
 - A code is 1 to 32 lower-case letters, digits, hyphens or underscores. A name or an answer has up to 200 bytes, and a reason or a comment up to 8,000.
 - An edition may have 500 proposals, of up to 1,000 changes each. One person may review a proposal 20 times.
-- There may be 100 series, each registered with up to 1,000 categories.
+- There may be 100 series, and each may have every category in the list.
 - A comparison spans up to 20 editions.

@@ -5,20 +5,24 @@ import json { Json }
 import server/http { Request, Response, SignedIn, Staff }
 import server/verbs { Verbs }
 import ./access
+import ./codebook { max_categories }
 import ./names { Code, Name }
 import ./refusals
 import ./state { database, Series }
 
 pub fn add_routes(edit router: http.Router<Text>) {
   router.read("GET /series", list)
-  router.write("PUT /series/:code", register)
   router.write("DELETE /series/:code", remove)
+  router.with(http.Options { max_body: 1 << 20 }, group => {
+    group.write("PUT /series/:code", register)
+  })
 }
 
 // One freeze may have to rewrite them all, and splits can give each of them every category.
 const max_series = 100
 
-type Categories = List<Code> where 1 <= it.size <= 1_000, "needs 1 to 1,000 categories"
+// However far a series has grown, the admin has to be able to send it back with a new owner.
+type Categories = List<Code> where 1 <= it.size <= max_categories, "needs 1 to 10,000 categories"
 data NewSeries is Json { name: Name, owner: Name, categories: Categories }
 
 data SeriesView is Json { code: Code, name: Text, owner: Text, categories: List<Code> }

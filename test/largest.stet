@@ -100,7 +100,7 @@ fn main() {
   series = json.object()
     .put("name", "Series")
     .put("owner", "ada")
-    .put("categories", List.filled_by(1_000, number => code(1, number)))
+    .put("categories", List.filled_by(category_count, number => code(1, number)))
     .finish()
   for number in 0..series_count { _ = call(admin, "PUT", "/series/s{number}", series) }
 
