@@ -451,6 +451,21 @@ test "a comparison spans up to 20 frozen editions, in order" {
   })
 }
 
+test "a proposal that's sent again after its edition froze gets its first reply" {
+  with_server(() => {
+    office = open_office()
+    (stan, ada) = (office.stan, appoint_adviser(office.admin))
+    retrying = stan.with_header("idempotency-key", "hakka")
+    id = propose(retrying, [assign("Hakka", ["zho"])])
+    expect freeze(stan, 2, [approved(office, ada, [split_chinese()])]).status() == 201
+
+    again = submit(retrying, [assign("Hakka", ["zho"])])
+    expect again.status() == 201 and again.text_at("id") == id
+    new = submit(stan.with_header("idempotency-key", "another"), [assign("Hakka", ["zho"])])
+    expect new.text_at("message") == "There is no category zho."
+  })
+}
+
 // With `only: []` there are no faults, and just the order of the server's tasks changes.
 test "of two freezes at once, one makes the edition" {
   with_server(() => {
