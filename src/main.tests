@@ -103,10 +103,16 @@ fn open_office() -> Office {
   Office { admin, stan, lena: appoint(admin, "lena", `{"linguist":true}`) }
 }
 
+fn proposal(made: List<Change>) -> Text {
+  json.object()
+    .put("title", "A proposal")
+    .put("reason", "Speakers asked.")
+    .put("changes", made)
+    .finish()
+}
+
 fn submit(author: TestClient, made: List<Change>) -> Reply {
-  body =
-    json.object().put("title", "A proposal").put("reason", "Speakers asked.").put("changes", made)
-  author.post("/proposals", body.finish())
+  author.post("/proposals", proposal(made))
 }
 
 // Returns the new proposal's id.
@@ -463,6 +469,58 @@ test "a proposal that's sent again after its edition froze gets its first reply"
     expect again.status() == 201 and again.text_at("id") == id
     new = submit(stan.with_header("idempotency-key", "another"), [assign("Hakka", ["zho"])])
     expect new.text_at("message") == "There is no category zho."
+  })
+}
+
+data Sent { client: TestClient, method: Text, path: Text, body: Text, reply: Reply }
+data Writes { sent: List<Sent> = [] }
+
+// Makes a write under a new idempotency key, and then repeats every write so far.
+fn Writes.add(
+  edit self,
+  writer: TestClient,
+  method: Str,
+  path: Str,
+  body: Str = "",
+) -> ignorable Reply {
+  client = writer.with_header("idempotency-key", "write-{@sent.size}")
+  reply = client.call(method, path, body)
+  expect reply.status() < 300
+  @sent.push(Sent { client, method, path, body, reply })
+  for earlier in @sent {
+    again = earlier.client.call(earlier.method, earlier.path, earlier.body)
+    expect (again.status(), again.body) == (earlier.reply.status(), earlier.reply.body)
+  }
+
+  reply
+}
+
+// This has each write to the census's tables, and ends with a state in which none of the
+// statistician's or the reviewer's could be made afresh.
+test "a write that's repeated gets its first reply, whatever has been written since" {
+  with_server(() => {
+    (admin, stan, ada) = (log_in("admin"), sign_up("stan"), sign_up("ada"))
+    var writes = Writes {}
+    writes.add(admin, "PUT", "/panel/stan", `{"statistician":true}`)
+    roles = `{"linguist":true,"advises":["chinese","mandarin","cantonese","sami"]}`
+    writes.add(admin, "PUT", "/panel/ada", roles)
+    writes.add(stan, "POST", "/baseline", baseline())
+    writes.add(admin, "PUT", "/series/asia", `{"name":"Asia","owner":"ada","categories":["zho"]}`)
+
+    hakka = writes.add(stan, "POST", "/proposals", proposal([assign("Hakka", ["zho"])]))
+    writes.add(stan, "POST", "/proposals/{hakka.text_at("id")}/withdraw")
+    for at, change in [rename("sme", "Northern Sámi"), split_chinese()] {
+      id = writes.add(stan, "POST", "/proposals", proposal([change])).text_at("id")
+      writes.add(ada, "POST", "/proposals/{id}/reviews", `{"verdict":"approve"}`)
+      next = json.object().put("title", "Next").put("adopt", [id]).finish()
+      writes.add(stan, "POST", "/editions/{at + 2}/freeze", next)
+    }
+
+    _ = appoint(admin, "lena", `{}`)
+    writes.add(admin, "DELETE", "/panel/lena")
+    writes.add(admin, "DELETE", "/series/asia")
+    expect stan.get("/editions/2/proposals").int_at("proposals.size") == 2
+      and stan.get("/series").int_at("series.size") == 0
   })
 }
 
