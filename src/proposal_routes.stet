@@ -6,6 +6,7 @@ import server/http { Created, Later, Reply, Request, Response, SignedIn }
 import server/verbs { Verbs }
 import ./access
 import ./changes { Change }
+import ./codebook { Codebook }
 import ./drafts { Draft }
 import ./impact { Impact }
 import ./names { Name, Remark }
@@ -34,10 +35,10 @@ fn submit(caller: SignedIn<Text>, request: Request, body: Later<NewProposal>) ->
   saved = database.state()
   (edition, base) = (saved.next_edition(), refusals.latest_edition(saved).codebook)
   proposed: Frozen<List<Change>> = Frozen.of(new.changes)
-  draft =
-    request.compute(() => Draft(base, proposed) catch refusal { fail refusals.error_for(refusal) })
-  if draft.amendment.is_empty() {
-    fail error.new(422, "the proposal changes nothing", code: "no_change")
+  draft = request.compute(() => draft_of(base, proposed)) catch refusal {
+    // This may repeat a proposal that was saved before a freeze. Only a write can tell, and it then
+    // gives the first reply in place of this refusal.
+    return database.write(request, caller, (_, _) => fail refusal)
   }
 
   database.write(request, caller, (state, tx) => {
@@ -66,6 +67,15 @@ fn submit(caller: SignedIn<Text>, request: Request, body: Later<NewProposal>) ->
     state.proposals.insert(id, proposal)
     Created(summary(state, id, proposal)).respond()
   })
+}
+
+fn draft_of(base: Frozen<Codebook>, proposed: Frozen<List<Change>>) -> Draft {
+  draft = Draft(base, proposed) catch refusal { fail refusals.error_for(refusal) }
+  if draft.amendment.is_empty() {
+    fail error.new(422, "the proposal changes nothing", code: "no_change")
+  }
+
+  draft
 }
 
 fn withdraw(caller: SignedIn<Text>, request: Request, id: Str) -> Response {
