@@ -26,8 +26,13 @@ pub type Answer = Text
 // Case, spacing and invisible characters are ignored. Accents and punctuation count, since they can
 // be all that tells two languages apart, as with Bare and Baré.
 pub fn answer_of(written: Str) -> Answer {
-  visible = unicode.split_where(written, unicode.is_default_ignorable).join("")
+  visible = unicode.split_where(written, is_invisible).join("")
   unicode.name_key(unicode.words(visible).join(" "))
+}
+
+// A tab or a line break is a control character too, but it parts two words.
+fn is_invisible(char: Char) -> Bool {
+  unicode.is_default_ignorable(char) or (unicode.category(char) is :control and not char.is_space())
 }
 
 expect answer_of("  Te   Reo\u{a0}MĀORI ") == "te reo māori"

@@ -4,24 +4,26 @@ import ./changes { Split }
 import ./codebook { Codebook }
 import ./samples { assign, definition, merge, rename, sample_codebook }
 
-// What a reader can't see: direction marks, joiners, a zero-width space, a byte order mark, a soft
-// hyphen, a variation selector, a filler and a tag.
 const unseen: List<Text> = [
-  "\u{200e}",
+  "\u{200e}",  // direction marks
   "\u{200f}",
   "\u{61c}",
   "\u{202b}",
   "\u{2069}",
-  "\u{200c}",
+  "\u{200c}",  // joiners
   "\u{200d}",
   "\u{2060}",
   "\u{34f}",
-  "\u{200b}",
-  "\u{feff}",
-  "\u{ad}",
-  "\u{fe0f}",
-  "\u{3164}",
-  "\u{e0001}",
+  "\u{0}",  // control characters
+  "\u{1a}",
+  "\u{7f}",
+  "\u{9d}",
+  "\u{200b}",   // a zero-width space
+  "\u{feff}",   // a byte order mark
+  "\u{ad}",     // a soft hyphen
+  "\u{fe0f}",   // a variation selector
+  "\u{3164}",   // a filler
+  "\u{e0001}",  // a tag
 ]
 
 const spaces: List<Text> = [" ", "\t", "\n", "\u{a0}", "\u{3000}"]
