@@ -373,6 +373,15 @@ test "an edition adopts proposals that don't overlap, and the rest lapse" {
   })
 }
 
+test "a withdrawn proposal can't be adopted, even with every review" {
+  with_server(() => {
+    office = open_office()
+    id = approved(office, appoint_adviser(office.admin), [split_chinese()])
+    expect office.stan.post("/proposals/{id}/withdraw", "").status() == 204
+    expect freeze(office.stan, 2, [id]).text_at("error") == "not_open"
+  })
+}
+
 test "a series follows its categories, so its owner reviews later changes to them" {
   with_server(() => {
     office = open_office()
