@@ -7,6 +7,11 @@ SPEC.md is silent on these. Each says what the service does for now.
 - **Does a pure renaming need the linguist?** Yes, as every proposal does. It needs no series owner.
 - **Who is the "relevant" adviser?** One for the community of each category that the proposal changes, retires or creates, and of each category that shares a name or a written answer whose use it changes. A community that has no adviser isn't skipped: the proposal waits for one.
 - **Is a category's name also a written answer?** No. Only the answers that are listed under a category are counted in it, which is why a renaming can't move anybody. To count the new name too, assign it, and the proposal is then no longer a pure renaming.
+- **May one person fill every seat?** Yes. Someone who is the linguist, the adviser and a series' owner settles all three with one review. The alternative is to require different people.
+- **How far is the admin trusted?** Wholly. They may appoint themselves, and may remove a series or change its owner just before a freeze, so that its owner is never asked. The edition doesn't record that.
+- **Does a change that's already true hold others back?** No. If a proposal assigns an answer to the category that already has it, one that moves that answer doesn't overlap it. An edition may adopt both, and the answer moves, with its usual reviews.
+- **Which other spellings are the same?** No others. A straight and a curly apostrophe differ, as do full-width and ordinary letters, and look-alikes from two alphabets. Case follows Unicode's default rules and not Turkish ones, so "İNGİLİZCE" isn't "İngilizce". Such an answer is unresolved until it's listed, and such a name isn't reported as ambiguous.
+- **Should a report look back past the last edition?** It doesn't. It names the comparisons that are lost with the edition that it amends, and not the older ones that depend on those.
 
 ## What must always hold
 1. Every answer lands in exactly one category or in the unresolved group, so the total never changes.
@@ -22,6 +27,7 @@ SPEC.md is silent on these. Each says what the service does for now.
 ## Other rules
 **Answers and categories**
 - Answers are matched, stored and shown without regard to case, spacing or invisible characters, such as direction marks and joiners. Accents and punctuation count. Names are compared in the same way, and a list takes no name or answer that's then blank. Rows of a table that are the same answer are added up.
+- An answer is shown in the form that it's matched in, so "Weißrussisch" is shown as "weissrussisch".
 - An answer is unresolved if no category lists it, or if several do. The unresolved group shows each answer's own count.
 - A name is ambiguous if more than one category has it as its name or lists it as an answer. That's reported, and doesn't stop a proposal.
 - A split or a merge makes categories with new codes, and a retired code is never used again. One proposal can't make a category and then split or merge it.
@@ -51,6 +57,6 @@ SPEC.md is silent on these. Each says what the service does for now.
 **Limits**
 - A list has up to 10,000 categories and 50,000 listed answers. A table has up to 50,000 rows, each with a count of up to ten billion.
 - A code is 1 to 32 lower-case letters, digits, hyphens or underscores. A name or an answer has up to 200 bytes, and a reason or a comment up to 8,000.
-- An edition may have 500 proposals, of up to 1,000 changes each. One person may review a proposal 20 times.
+- An edition may have 500 proposals, counting withdrawn ones, of up to 1,000 changes each. One person may review a proposal 20 times, even if they then gain a seat on it.
 - There may be 100 series, and each may have every category in the list.
 - A comparison spans up to 20 editions.
