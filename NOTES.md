@@ -1,17 +1,7 @@
 # Notes
 
 ## Open questions
-SPEC.md is silent on these. Each says what the service does for now.
-
-- **Does dissent block a freeze?** No. The spec asks for a review and a record, and gives nobody a veto. So a dissent counts as that person's review, and is kept with the edition.
-- **Does a pure renaming need the linguist?** Yes, as every proposal does. It needs no series owner.
-- **Who is the "relevant" adviser?** One for the community of each category that the proposal changes, retires or creates, and of each category that shares a name or a written answer whose use it changes. A community that has no adviser isn't skipped: the proposal waits for one.
-- **Is a category's name also a written answer?** No. Only the answers that are listed under a category are counted in it, which is why a renaming can't move anybody. To count the new name too, assign it, and the proposal is then no longer a pure renaming.
-- **May one person fill every seat?** Yes. Someone who is the linguist, the adviser and a series' owner settles all three with one review. The alternative is to require different people.
-- **How far is the admin trusted?** Wholly. They may appoint themselves, and may remove a series or change its owner just before a freeze, so that its owner is never asked. The edition doesn't record that.
-- **Does a change that's already true hold others back?** No. If a proposal assigns an answer to the category that already has it, one that moves that answer doesn't overlap it. An edition may adopt both, and the answer moves, with its usual reviews.
-- **Which other spellings are the same?** No others. A straight and a curly apostrophe differ, as do full-width and ordinary letters, and look-alikes from two alphabets. Case follows Unicode's default rules and not Turkish ones, so "İNGİLİZCE" isn't "İngilizce". Such an answer is unresolved until it's listed, and such a name isn't reported as ambiguous.
-- **Should a report look back past the last edition?** It doesn't. It names the comparisons that are lost with the edition that it amends, and not the older ones that depend on those.
+None.
 
 ## What must always hold
 1. Every answer lands in exactly one category or in the unresolved group, so the total never changes.
@@ -23,11 +13,18 @@ SPEC.md is silent on these. Each says what the service does for now.
 7. A frozen edition never changes, and nor does a proposal once it's been submitted.
 8. A proposal's reviewers, its report and what's adopted all come from the changes that were submitted.
 9. After a freeze, each series has the same owner, and just the categories that came from its old ones.
+10. Spellings that match, by the rules below, are one name or answer everywhere: in counts, moves, ambiguous names, overlaps and the reviews that are needed.
+11. A history's `count`, less its `unresolved`, is the sum of the counts that the same edition shows for the entry's `categories`.
 
 ## Other rules
 **Answers and categories**
-- Answers are matched, stored and shown without regard to case, spacing or invisible characters, such as direction marks and joiners. Accents and punctuation count. Names are compared in the same way, and a list takes no name or answer that's then blank. Rows of a table that are the same answer are added up.
-- An answer is shown in the form that it's matched in, so "Weißrussisch" is shown as "weissrussisch".
+- Answers are matched, stored and shown without regard to case, spacing or invisible characters, such as direction marks and joiners. Names are compared in the same way, and a list takes no name or answer that's then blank. Rows of a table that are the same answer are added up.
+- U+0060, U+00B4, U+02BB, U+02BC, U+2018, U+2019, U+A78B and U+A78C match the straight apostrophe. U+2010 to U+2015 and U+2212 match the plain hyphen. U+FF01 to U+FF5E match as the ASCII characters that they stand for do.
+- Those combine with the other rules, so "ŉ", whose capital is U+02BC and an N, matches "'n". U+1FEF and U+1FFD match the apostrophe too, since Unicode makes them the same characters as U+0060 and U+00B4.
+- Nothing else matches. Accents and other punctuation count, and so does having an apostrophe or a hyphen at all.
+- An answer is shown in the form that it's matched in, so "Weißrussisch" is shown as "weissrussisch", and "K’iche’" as "k'iche'".
+- A category's name is kept and shown as it was submitted, so correcting just its apostrophes is a pure renaming.
+- A category's name isn't by itself a written answer. To count a new name too, assign it, and the proposal is then no longer a pure renaming.
 - An answer is unresolved if no category lists it, or if several do. The unresolved group shows each answer's own count.
 - A name is ambiguous if more than one category has it as its name or lists it as an answer. That's reported, and doesn't stop a proposal.
 - A split or a merge makes categories with new codes, and a retired code is never used again. One proposal can't make a category and then split or merge it.
@@ -40,6 +37,8 @@ SPEC.md is silent on these. Each says what the service does for now.
 - A split's parts are only compared together, even if one takes every answer.
 - A merge's sources are only compared together too, even if one had no answers.
 - A historical count is a sum of what the older edition showed: whole categories, and answers that were unresolved then. So a merged category has one, and so does a category that gains an unresolved answer.
+- A history's `unresolved` is how many of the people in its `count` were unresolved in that edition. It's 0 if there were none, and null just where `count` is.
+- A report only names the comparisons that are lost with the edition that it amends, and not the older ones that depend on those.
 - A comparison covers every edition in its span, so an answer that moves away and back still ties two categories together.
 - A freeze without `counts` recodes the previous table, and `counts_from` says which edition that table came with. A proposal's impact uses the table of the edition that it amends.
 
@@ -47,11 +46,16 @@ SPEC.md is silent on these. Each says what the service does for now.
 - Edition 1 is the list that's already in use, and isn't reviewed.
 - A proposal that changes nothing is refused. To alter one, withdraw it and submit another, which is reviewed afresh.
 - Two proposals overlap if they concern the same category, name or answer. They can't go into one edition, unless they're resubmitted as one proposal.
+- A change that's already true holds no other back. If a proposal assigns an answer to the category that already has it, one that moves that answer doesn't overlap it. An edition may adopt both, and the answer moves, with its usual reviews.
 - Proposals that an edition doesn't adopt lapse, and can't be reviewed or adopted later. An edition may adopt none.
+- A pure renaming needs the linguist and the adviser, and no series owner.
+- The relevant advisers are those for the community of each category that a proposal changes, retires or creates, and of each category that shares a name or a written answer whose use it changes. A community that has no adviser isn't skipped: the proposal waits for one.
 - A series is affected if one of its categories is split or merged, or gains or loses an answer. That includes a series that's registered after the proposal.
 - A review speaks for each seat that its author holds on the proposal: linguist, adviser or owner. It only counts while they still hold that seat, but stays on record.
+- One person may fill every seat, and then settles them all with one review.
 - A proposal's author can't be its linguist or its adviser, but does review it for a series that they own.
-- A dissent needs a comment. A later approval doesn't replace it.
+- A dissent is a review and no veto, and is kept with the edition. It needs a comment, and a later approval doesn't replace it.
+- The admin is wholly trusted. They may appoint themselves, and may remove a series or change its owner just before a freeze, so that its owner is never asked. The edition doesn't record that.
 - Accounts are never deleted, since the record names them. The admin is trusted to check whose an account is before appointing it.
 
 **Limits**
