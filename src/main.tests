@@ -96,10 +96,12 @@ test "a statistician loads the first edition, once" {
 // The admin, a statistician and a linguist, with the first edition loaded.
 data Office { admin: TestClient, stan: TestClient, lena: TestClient }
 
-fn open_office() -> Office {
+fn open_office() -> Office { open_office_with(baseline()) }
+
+fn open_office_with(first_edition: Str) -> Office {
   admin = log_in("admin")
   stan = appoint(admin, "stan", `{"statistician":true}`)
-  expect stan.post("/baseline", baseline()).status() == 201
+  expect stan.post("/baseline", first_edition).status() == 201
   Office { admin, stan, lena: appoint(admin, "lena", `{"linguist":true}`) }
 }
 
@@ -447,6 +449,109 @@ test "after a split and a new census, only the whole group is compared with the 
     expect ada.get("/editions/3/categories/both/history").json_at("history.0")
       == `{"edition":1,"counts_from":1,"categories":["mol","ron"],"count":90}`
     expect ada.get("/editions/1/categories/cmn/history").status() == 404
+  })
+}
+
+// A first edition whose table has several spellings of each name.
+fn spelled_baseline() -> Text {
+  categories = [
+    samples.definition("quc", "K'iche'", "maya", ["K'iche'"]),
+    samples.definition("acr", "Achi", "achi", ["Achi"]),
+    samples.definition("haw", "Hawaiian", "hawaiian", ["\u{2bb}Ōlelo Hawai\u{2bb}i"]),
+    samples.definition("hbs", "Serbo-Croatian", "balkan", ["Serbo-Croatian"]),
+    samples.definition("eng", "English", "english", ["English"]),
+  ]
+
+  rows = [
+    Row { answer: "K'iche'", count: 30 },
+    Row { answer: "K\u{2019}iche\u{2019}", count: 45 },
+    Row { answer: "K\u{b4}iche\u{b4}", count: 5 },
+    Row { answer: "Kiche", count: 4 },
+    Row { answer: "Achi", count: 20 },
+    Row { answer: "'Ōlelo Hawai'i", count: 7 },
+    Row { answer: "Serbo-Croatian", count: 10 },
+    Row { answer: "Serbo\u{2013}Croatian", count: 6 },
+    Row { answer: "Serbo Croatian", count: 2 },
+    Row { answer: "English", count: 90_000 },
+    Row { answer: "ＥＮＧＬＩＳＨ", count: 8 },
+    Row { answer: "Englsh", count: 3 },
+  ]
+
+  json.object().put("title", "First").put("categories", categories).put("counts", rows).finish()
+}
+
+// The scene gets the office, and an adviser for each of that edition's communities.
+fn with_spellings(scene: fn(Office, TestClient)) {
+  with_server(() => {
+    office = open_office_with(spelled_baseline())
+    roles = `{"advises":["maya","achi","hawaiian","balkan","english"]}`
+    scene(office, appoint(office.admin, "ada", roles))
+  })
+}
+
+test "an answer is counted however its apostrophes, hyphens and letters were typed" {
+  with_spellings((_, ada) => {
+    edition = ada.get("/editions/1")
+    expect edition.int_at("total") == 90_140 and edition.int_at("unresolved.count") == 9
+    for at, (code, count) in [("acr", 20), ("eng", 90_008), ("haw", 7), ("hbs", 16), ("quc", 80)] {
+      expect edition.text_at("categories.{at}.code") == code
+      expect edition.int_at("categories.{at}.count") == count
+    }
+
+    for at, (answer, count) in [("englsh", 3), ("kiche", 4), ("serbo croatian", 2)] {
+      expect edition.text_at("unresolved.answers.{at}.answer") == answer
+      expect edition.int_at("unresolved.answers.{at}.count") == count
+    }
+
+    expect edition.json_at("categories.2.answers") == `["'ōlelo hawai'i"]`
+  })
+}
+
+test "a curly apostrophe doesn't hide a name from its community" {
+  with_spellings((office, ada) => {
+    id = propose(office.stan, [rename("acr", "K\u{2019}iche\u{2019}")])
+    expect ada.get("/proposals/{id}").json_at("progress.needs")
+      == `["linguist","adviser:achi","adviser:maya"]`
+    expect ada.get("/proposals/{id}/impact").json_at("ambiguous_names")
+      == `[{"name":"k'iche'","name_of":["acr","quc"],"listed_under":["quc"]}]`
+  })
+}
+
+test "correcting a name's apostrophes is a pure renaming, and it's shown as it was submitted" {
+  with_spellings((office, ada) => {
+    id = approved(office, ada, [rename("quc", "K\u{2bc}iche\u{2bc}")])
+    (shown, impact) = (ada.get("/proposals/{id}"), ada.get("/proposals/{id}/impact"))
+    expect shown.json_at("pure_renaming") == "true"
+    expect shown.json_at("progress.needs") == `["linguist","adviser:maya"]`
+    expect impact.json_at("moves") == "[]" and impact.json_at("ambiguous_names") == "[]"
+
+    expect freeze(office.stan, 2, [id]).status() == 201
+    expect ada.get("/editions/2").text_at("categories.4.name") == "K\u{2bc}iche\u{2bc}"
+    past = ada.get("/editions/2/categories/quc/history")
+    expect past.int_at("history.0.count") == 80 and past.int_at("history.1.count") == 80
+  })
+}
+
+test "assigning one spelling of an answer assigns them all" {
+  with_spellings((office, ada) => {
+    unchanged = submit(office.stan, [assign("K\u{2019}iche\u{2019}", ["quc"])])
+    expect unchanged.status() == 422 and unchanged.text_at("error") == "no_change"
+
+    id = propose(office.stan, [assign("K\u{2019}iche\u{2019}", ["acr"])])
+    expect ada.get("/proposals/{id}/impact").json_at("moves")
+      == `[{"answer":"k'iche'","count":80,"from":"quc","to":"acr","listed_under":["acr"]}]`
+  })
+}
+
+test "proposals that assign two spellings of one answer overlap" {
+  with_spellings((office, ada) => {
+    plain = approved(office, ada, [assign("Ga'dang", ["acr"])])
+    wide = approved(office, ada, [assign("Ｇａ\u{ff40}ｄａｎｇ", ["haw"])])
+    expect ada.get("/proposals/{plain}").json_at("progress.overlaps") == json.encode([wide])
+    expect ada.get("/proposals/{wide}").json_at("progress.overlaps") == json.encode([plain])
+
+    refused = freeze(office.stan, 2, [plain, wide])
+    expect refused.status() == 409 and refused.text_at("error") == "overlap"
   })
 }
 

@@ -23,11 +23,32 @@ pub type Written = Text where it.size <= 200, "can't be over 200 bytes"
 // this form.
 pub type Answer = Text
 
-// Case, spacing and invisible characters are ignored. Accents and punctuation count, since they can
-// be all that tells two languages apart, as with Bare and Baré.
+// Case, spacing and invisible characters are ignored, and so is the way that an apostrophe, a
+// hyphen or a full-width form was typed. Accents and punctuation otherwise count, since they can be
+// all that tells two languages apart, as with Bare and Baré.
 pub fn answer_of(written: Str) -> Answer {
   visible = unicode.split_where(written, is_invisible).join("")
-  unicode.name_key(unicode.words(visible).join(" "))
+  key = unicode.name_key(unicode.words(visible).join(" "))
+
+  // Making a key can bring out an apostrophe, as from ŉ, so the plain forms come after it. A plain
+  // letter can then join an accent that its full-width form couldn't, so the key is made again.
+  var plain = ""
+  for char in key.chars { plain.push_char(plain_form(char)) }
+
+  if plain == key { key } else { unicode.name_key(plain) }
+}
+
+fn plain_form(char: Char) -> Char {
+  match ascii_if_full_width(char) {
+    '`' | '\u{b4}' | '\u{2bb}' | '\u{2bc}' | '\u{2018}' | '\u{2019}' | '\u{a78b}' | '\u{a78c}' =>
+      '\''
+    '\u{2010}'..='\u{2015}' | '\u{2212}' => '-'
+    other => other
+  }
+}
+
+fn ascii_if_full_width(char: Char) -> Char {
+  if char is '\u{ff01}'..='\u{ff5e}' { Char(u8(Int(char) - 0xff01 + 0x21)) } else { char }
 }
 
 // A tab or a line break is a control character too, but it parts two words.
