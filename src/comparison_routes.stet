@@ -39,8 +39,16 @@ fn editions_in(state: State, first: Int, last: Int) -> List<Edition> {
   state.editions.all().from(first).through(last).values()
 }
 
-// `count` is null where the category has none. Otherwise it's made up of `categories`.
-data PastCount { edition: Int, counts_from: Int, categories: List<Code>, count: Int? }
+// `count` and `unresolved` are null where the category has no count. Otherwise it's made up of
+// `categories` and `unresolved`.
+data PastCount {
+  edition: Int,
+  counts_from: Int,
+  categories: List<Code>,
+  unresolved: Int?,
+  count: Int?,
+}
+
 PastCount is Json { writes_null = true }
 data History is Json { history: List<PastCount> }
 
@@ -60,6 +68,7 @@ fn show_history(caller: SignedIn<Text>, request: Request, number: Int, code: Cod
         edition: at + 1,
         counts_from: editions[at].counts_from,
         categories: figures[at]?.categories else [],
+        unresolved: figures[at]?.unresolved,
         count: figures[at]?.count,
       }),
     }

@@ -7,8 +7,8 @@ import ./names { Answer, Code }
 import ./recoding { counted_in, Tally }
 
 // A category's count in some edition: the whole of these categories, and any of its answers that
-// were unresolved then.
-pub data Figure { categories: List<Code>, count: Int }
+// were unresolved then. `count` includes `unresolved`, which is how many people gave those.
+pub data Figure { categories: List<Code>, unresolved: Int, count: Int }
 
 // Returns a figure or none for each of these consecutive editions. The category is in the last one.
 pub fn figures(
@@ -72,10 +72,10 @@ pub fn figures(
         and is_whole(codebooks, later, code)
     }
 
-    count = count_of(answers, tallies[edition].value)
+    (count, unresolved) = count_of(answers, codebooks[edition].value, tallies[edition].value)
     prove count == counted_in(latest(codebooks), code, tallies[edition].entry_list())
     prove are_ancestors(codes.keys().sorted(), codebooks, edition, code)
-    found[edition] = Figure { categories: codes.keys().sorted(), count }
+    found[edition] = Figure { categories: codes.keys().sorted(), unresolved, count }
     if edition == 0 { break }
     prove shares_an_origin(codebooks[edition].value, codes)
       == was_split_off(codebooks, edition, code)
@@ -138,10 +138,18 @@ spec fn is_whole(codebooks: [Frozen<Codebook>], edition: Int, code: Code) -> Boo
   }
 }
 
-fn count_of(answers: Set<Answer>, tally: Tally) -> Int {
-  claim result == tally.entry_list().sum(row => if answers.has(row.key) { row.value } else { 0 })
+// Returns how many people gave these answers, and how many of them the codebook leaves unresolved.
+fn count_of(answers: Set<Answer>, codebook: Codebook, tally: Tally) -> (Int, Int) {
+  claim result.0 == tally.entry_list().sum(row => if answers.has(row.key) { row.value } else { 0 })
 
-  tally.map((answer, count) => if answers.has(answer) { count } else { 0 }).sum()
+  var count = 0, unresolved = 0
+  for answer, people in tally {
+    if not answers.has(answer) { continue }
+    count += people
+    if codebook.is_unresolved(answer) { unresolved += people }
+  }
+
+  (count, unresolved)
 }
 
 fn answers_of(codebook: Codebook, code: Code) -> Set<Answer> {

@@ -3,15 +3,23 @@ import ./generated { Step }
 import ./samples { assign, definition, merge, rename, sample_codebook, sample_tally, split_chinese }
 import ./comparability
 
-// A category's counts in the sample, and in an edition for each list of changes.
-fn counts(code: Code, editions: [List<Change>]) -> List<Int?> {
+// A category's figures in the sample, and in an edition for each list of changes.
+fn sample_figures(code: Code, editions: [List<Change>]) -> List<Figure?> {
   var codebooks: List<Frozen<Codebook>> = [Frozen.of(sample_codebook())]
   for at, made in editions {
     codebooks.push(Frozen.of(changes.revise(codebooks[at].value, made)))
   }
 
   tallies = List.filled(codebooks.size, Frozen.of(sample_tally()))
-  figures(codebooks, tallies, code).map(figure => figure?.count)
+  figures(codebooks, tallies, code)
+}
+
+fn counts(code: Code, editions: [List<Change>]) -> List<Int?> {
+  sample_figures(code, editions).map(figure => figure?.count)
+}
+
+fn unresolved_counts(code: Code, editions: [List<Change>]) -> List<Int?> {
+  sample_figures(code, editions).map(figure => figure?.unresolved)
 }
 
 test "a renamed category keeps its history, and a merged one has the sum of its sources" {
@@ -47,12 +55,25 @@ test "an answer that moves breaks the history of both categories" {
   expect counts("mol", [[assign("Moldovan", ["ron"])]]) == [none, 0]
 }
 
+test "a figure has the people whose answer no category listed then, or several did" {
+  expect unresolved_counts("sme", [[], [assign("Davvisámegiella", ["sme"])]]) == [3, 3, 0]
+  expect unresolved_counts("both", [[merge("ton", "toi", "both", "tongan")]]) == [6, 0]
+  expect unresolved_counts("all", [[split_chinese()], [merge("cmn", "yue", "all", "chinese")]])
+    == [0, 100, 0]
+
+  // "Tonga" is still unresolved, so it's no part of Tongan's count.
+  expect unresolved_counts("ton", [[]]) == [0, 0]
+}
+
 test "each edition's count comes from its own table" {
   base = sample_codebook()
   codebooks = [Frozen.of(base), Frozen.of(changes.revise(base, [assign("Vlach", ["ron"])]))]
   later: Tally = Map.of_pairs([("romanian", 5), ("vlach", 2), ("moldovan", 30)])
   found = figures(codebooks, [Frozen.of(sample_tally()), Frozen.of(later)], "ron")
   expect found.map(figure => figure?.count) == [70, 7]
+
+  swapped = figures(codebooks, [Frozen.of(later), Frozen.of(sample_tally())], "ron")
+  expect swapped.map(figure => figure?.unresolved) == [2, 0]
 }
 
 test "a category has a figure just when it's alone in its comparable group" (
@@ -68,7 +89,11 @@ test "a category has a figure just when it's alone in its comparable group" (
       is_alone = codes.size == 1
         and group.unresolved_answers.all(answer => latest.category_of(answer) is not none)
       expected: Figure? = if is_alone {
-        Figure { categories: group.categories[0], count: group.count(0, recoded) }
+        Figure {
+          categories: group.categories[0],
+          unresolved: group.unresolved_count(recoded),
+          count: group.count(0, recoded),
+        }
       } else {
         none
       }

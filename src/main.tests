@@ -4,7 +4,7 @@ import tasks
 import server/access_test { Customer }
 import server/request_search
 import server/scenarios { Reply, TestClient, anonymous, as_user, kill, start }
-import ./changes { Change }
+import ./changes { Change, Split }
 import ./recoding { Row }
 import ./samples { assign, merge, rename, split_chinese, split_chitonga }
 
@@ -444,10 +444,10 @@ test "after a split and a new census, only the whole group is compared with the 
 
     mandarin = ada.get("/editions/3/categories/cmn/history")
     expect mandarin.json_at("history.0")
-      == `{"edition":1,"counts_from":1,"categories":[],"count":null}`
+      == `{"edition":1,"counts_from":1,"categories":[],"unresolved":null,"count":null}`
     expect mandarin.int_at("history.1.count") == 500 and mandarin.int_at("history.2.count") == 700
     expect ada.get("/editions/3/categories/both/history").json_at("history.0")
-      == `{"edition":1,"counts_from":1,"categories":["mol","ron"],"count":90}`
+      == `{"edition":1,"counts_from":1,"categories":["mol","ron"],"unresolved":0,"count":90}`
     expect ada.get("/editions/1/categories/cmn/history").status() == 404
   })
 }
@@ -552,6 +552,38 @@ test "proposals that assign two spellings of one answer overlap" {
 
     refused = freeze(office.stan, 2, [plain, wide])
     expect refused.status() == 409 and refused.text_at("error") == "overlap"
+  })
+}
+
+test "a past count says how many of its people were unresolved in that edition" {
+  with_spellings((office, ada) => {
+    id = approved(office, ada, [assign("Englsh", ["eng"])])
+    rows = [Row { answer: "English", count: 95_000 }, Row { answer: "Englsh", count: 5 }]
+    next = json.object().put("title", "Next").put("adopt", [id]).put("counts", rows)
+    expect office.stan.post("/editions/2/freeze", next.finish()).status() == 201
+
+    past = ada.get("/editions/2/categories/eng/history")
+    expect past.json_at("history.0")
+      == `{"edition":1,"counts_from":1,"categories":["eng"],"unresolved":3,"count":90011}`
+    expect past.json_at("history.1")
+      == `{"edition":2,"counts_from":2,"categories":["eng"],"unresolved":0,"count":95005}`
+  })
+}
+
+test "a split's part has neither a count nor any unresolved people before the split" {
+  with_spellings((office, ada) => {
+    into = [
+      samples.definition("srp", "Serbian", "balkan", ["Serbo\u{2014}Croatian"]),
+      samples.definition("hrv", "Croatian", "balkan", ["Serbo Croatian"]),
+    ]
+    id = approved(office, ada, [:split(Split { code: "hbs", into })])
+    expect freeze(office.stan, 2, [id]).status() == 201
+
+    past = ada.get("/editions/2/categories/srp/history")
+    expect past.json_at("history.0")
+      == `{"edition":1,"counts_from":1,"categories":[],"unresolved":null,"count":null}`
+    expect past.json_at("history.1")
+      == `{"edition":2,"counts_from":1,"categories":["srp"],"unresolved":0,"count":16}`
   })
 }
 
