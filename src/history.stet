@@ -33,6 +33,15 @@ pub fn figures(
     }
   }
 
+  // Its `unresolved` are those of them whose answer was unresolved in that edition. The rest are
+  // just the people whom the edition counts in the figure's categories.
+  claim every edition in 0..codebooks.size {
+    if result[edition] is some(figure) {
+      figure.unresolved == unresolved_in(codebooks, edition, code, tallies[edition].value)
+        and figure.agrees_with(codebooks[edition].value, tallies[edition].value)
+    }
+  }
+
   // It's made up of the category's ancestors, each of them whole, so nothing is ever apportioned.
   claim every edition in 0..codebooks.size {
     if result[edition] is some(figure) {
@@ -72,10 +81,22 @@ pub fn figures(
         and is_whole(codebooks, later, code)
     }
 
+    invariant every later in edition..codebooks.size {
+      found[later] is some(figure)
+        and figure.unresolved == unresolved_in(codebooks, later, code, tallies[later].value)
+        and figure.agrees_with(codebooks[later].value, tallies[later].value)
+    }
+
     (count, unresolved) = count_of(answers, codebooks[edition].value, tallies[edition].value)
     prove count == counted_in(latest(codebooks), code, tallies[edition].entry_list())
     prove are_ancestors(codes.keys().sorted(), codebooks, edition, code)
-    found[edition] = Figure { categories: codes.keys().sorted(), unresolved, count }
+    prove unresolved == unresolved_in(codebooks, edition, code, tallies[edition].value)
+    figure = Figure { categories: codes.keys().sorted(), unresolved, count }
+    prove figure.agrees_with(codebooks[edition].value, tallies[edition].value) by {
+      whole_ancestors_add_up(figure, codebooks, edition, code, tallies[edition].value)
+    }
+
+    found[edition] = figure
     if edition == 0 { break }
     prove shares_an_origin(codebooks[edition].value, codes)
       == was_split_off(codebooks, edition, code)
@@ -94,6 +115,28 @@ spec fn latest(codebooks: [Frozen<Codebook>]) -> Codebook {
   require codebooks.size > 0
 
   codebooks[codebooks.size - 1].value
+}
+
+// How many people in this table gave one of the category's answers that this edition leaves
+// unresolved.
+spec fn unresolved_in(
+  codebooks: [Frozen<Codebook>],
+  edition: Int,
+  code: Code,
+  tally: Tally,
+) -> Int {
+  require 0 <= edition < codebooks.size
+
+  tally.entry_list().sum(row => {
+    is_unresolved = codebooks[edition].listed_under(row.key).size != 1
+    if is_unresolved and latest(codebooks).counts_in(row.key, code) { row.value } else { 0 }
+  })
+}
+
+// `recode` is proved to give each category its `counted_in`, so these are the counts that the
+// edition shows.
+spec fn Figure.agrees_with(self, codebook: Codebook, tally: Tally) -> Bool {
+  @count - @unresolved == @categories.sum(code => counted_in(codebook, code, tally.entry_list()))
 }
 
 // Whether `code`, of the last edition, is this edition's `other` or descends from it.
@@ -141,6 +184,9 @@ spec fn is_whole(codebooks: [Frozen<Codebook>], edition: Int, code: Code) -> Boo
 // Returns how many people gave these answers, and how many of them the codebook leaves unresolved.
 fn count_of(answers: Set<Answer>, codebook: Codebook, tally: Tally) -> (Int, Int) {
   claim result.0 == tally.entry_list().sum(row => if answers.has(row.key) { row.value } else { 0 })
+  claim result.1 == tally.entry_list().sum(row => {
+    if answers.has(row.key) and codebook.listed_under(row.key).size != 1 { row.value } else { 0 }
+  })
 
   var count = 0, unresolved = 0
   for answer, people in tally {

@@ -83,3 +83,24 @@ fn zero_counts(codebook: Codebook) -> Map<Code, Int> {
 pub spec fn counted_in(codebook: Codebook, code: Code, rows: [MapEntry<Answer, Int>]) -> Int {
   rows.sum(row => if codebook.counts_in(row.key, code) { row.value } else { 0 })
 }
+
+pub spec fn is_counted_in(codebook: Codebook, codes: [Code], answer: Answer) -> Bool {
+  listed = codebook.listed_under(answer)
+  listed.size == 1 and codes.has(listed[0])
+}
+
+// Nobody is counted in two categories, so their counts can be added up.
+pub proof fn sum_of_categories(codes: [Code], codebook: Codebook, rows: [MapEntry<Answer, Int>]) {
+  require codes.all_distinct(code => code)
+  claim codes.sum(code => counted_in(codebook, code, rows))
+    == rows.sum(row => if is_counted_in(codebook, codes, row.key) { row.value } else { 0 })
+
+  last = codes.last() else return
+  rest = codes[..codes.size - 1]
+  sum_of_categories(rest, codebook, rows)
+  prove every row in rows {
+    (if is_counted_in(codebook, codes, row.key) { row.value } else { 0 })
+      == (if is_counted_in(codebook, rest, row.key) { row.value } else { 0 })
+        + (if codebook.counts_in(row.key, last) { row.value } else { 0 })
+  }
+}

@@ -74,30 +74,10 @@ pub proof fn a_group_counts_its_people(
 
   (codebook, codes, rows) =
     (codebooks[edition].value, group.categories[edition], tally.entry_list())
-  sum_of_categories(codes, codebook, tally, recoded)
+  recoding.sum_of_categories(codes, codebook, rows)
+  prove codes.sum(code => recoded.counts.get(code) else 0)
+    == codes.sum(code => recoding.counted_in(codebook, code, rows))
   sum_of_unresolved(group.unresolved_answers, codebook, tally, recoded)
-}
-
-spec fn is_counted_in(codebook: Codebook, codes: [Code], answer: Answer) -> Bool {
-  listed = codebook.listed_under(answer)
-  listed.size == 1 and codes.has(listed[0])
-}
-
-proof fn sum_of_categories(codes: [Code], codebook: Codebook, tally: Tally, recoded: Recoded) {
-  require codes.all_distinct(code => code), recoded.is_recoding(codebook, tally)
-  require every code in codes { recoded.counts.has(code) }
-  claim codes.sum(code => recoded.counts.get(code) else 0)
-    == tally.entry_list()
-      .sum(row => if is_counted_in(codebook, codes, row.key) { row.value } else { 0 })
-
-  last = codes.last() else return
-  rest = codes[..codes.size - 1]
-  sum_of_categories(rest, codebook, tally, recoded)
-  prove every row in tally.entry_list() {
-    (if is_counted_in(codebook, codes, row.key) { row.value } else { 0 })
-      == (if is_counted_in(codebook, rest, row.key) { row.value } else { 0 })
-        + (if codebook.counts_in(row.key, last) { row.value } else { 0 })
-  }
 }
 
 proof fn sum_of_unresolved(answers: [Answer], codebook: Codebook, tally: Tally, recoded: Recoded) {

@@ -1,4 +1,4 @@
-// What the claims on `figures` mean for a split and for a renaming.
+// What the claims on `figures` mean for a split and for a renaming, and why a figure adds up.
 part of history
 
 // A split is recorded in every edition that adopts it, so the claim on `figures` covers a part's
@@ -23,6 +23,23 @@ pub proof fn a_renaming_ends_no_history(codebooks: [Frozen<Codebook>], edition: 
   require codebooks[edition].is_renaming_of(codebooks[edition - 1].value),
     is_whole(codebooks, edition, code)
   claim not was_split_off(codebooks, edition, code) and is_whole(codebooks, edition - 1, code)
+}
+
+proof fn whole_ancestors_add_up(
+  figure: Figure,
+  codebooks: [Frozen<Codebook>],
+  edition: Int,
+  code: Code,
+  tally: Tally,
+) {
+  require is_whole(codebooks, edition, code),
+    are_ancestors(figure.categories, codebooks, edition, code)
+  require figure.categories.all_distinct(other => other)
+  require figure.count == counted_in(latest(codebooks), code, tally.entry_list()),
+    figure.unresolved == unresolved_in(codebooks, edition, code, tally)
+  claim figure.agrees_with(codebooks[edition].value, tally)
+
+  recoding.sum_of_categories(figure.categories, codebooks[edition].value, tally.entry_list())
 }
 
 spec fn shares_an_origin(codebook: Codebook, codes: Set<Code>) -> Bool {
