@@ -41,6 +41,8 @@ pub fn across(first: Int, editions: [Edition]) -> Comparison {
   var totals = List<EditionTotal>()
   for at, edition in editions {
     invariant totals.size == at and views.size == groups.size
+
+    // Each edition that's done adds up, and a later one's column leaves it alone.
     invariant every done in 0..at {
       totals[done].total == editions[done].tally.values().sum()
         and views.sum(view => count_at(view, done)) + totals[done].in_no_group == totals[done].total

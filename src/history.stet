@@ -100,11 +100,9 @@ pub fn figures(
     if edition == 0 { break }
     prove shares_an_origin(codebooks[edition].value, codes)
       == was_split_off(codebooks, edition, code)
-    codes = whole_origins(codebooks[edition].value, codes) else break
-    prove every other: Code {
-      codes.has(other) == is_ancestor(codebooks, edition - 1, other, code)
-    }
-
+    origins = whole_origins(codebooks[edition].value, codes) else break
+    proof origins_are_ancestors(codebooks, edition, code, codes, origins)
+    codes = origins
     if not holds_just(codebooks[edition - 1].value, codes, answers) { break }
   }
 

@@ -36,7 +36,6 @@ pub fn smallest(links: [Link]) -> Partition {
         == sets.smallest_in_set(position(items, earlier.to))
     }
 
-    invariant every at in 0..keys.size { 0 <= sets.smallest_in_set(at) <= at }
     invariant every other: Partition {
       if links.all(each_link => each_link.is_inside(other)) {
         every at in 0..keys.size {

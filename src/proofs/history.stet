@@ -25,6 +25,27 @@ pub proof fn a_renaming_ends_no_history(codebooks: [Frozen<Codebook>], edition: 
   claim not was_split_off(codebooks, edition, code) and is_whole(codebooks, edition - 1, code)
 }
 
+proof fn origins_are_ancestors(
+  codebooks: [Frozen<Codebook>],
+  edition: Int,
+  code: Code,
+  codes: Set<Code>,
+  origins: Set<Code>,
+) {
+  require 1 <= edition < codebooks.size
+  require every other: Code {
+    codes.has(other) == is_ancestor(codebooks, edition, other, code)
+  }
+
+  require every origin: Code {
+    origins.has(origin) == any other in codes { codebooks[edition].came_from(other, origin) }
+  }
+
+  claim every other: Code {
+    origins.has(other) == is_ancestor(codebooks, edition - 1, other, code)
+  }
+}
+
 proof fn whole_ancestors_add_up(
   figure: Figure,
   codebooks: [Frozen<Codebook>],
