@@ -76,6 +76,23 @@ test "each edition's count comes from its own table" {
   expect swapped.map(figure => figure?.unresolved) == [2, 0]
 }
 
+// These are stored as they were before apostrophes were made plain.
+test "an old spelling keeps its count, and new tables match once the plain one is assigned" {
+  var stored = Codebook.of([definition("quc", "K’iche’", "maya", [])])
+  stored.listings["k’iche’"] = ["quc"]
+  old_table: Tally = Map.of_pairs([("k’iche’", 45), ("k'iche'", 30)])
+  new_table = recoding.tally_of([recoding.Row { answer: "K’iche’", count: 80 }])
+  expect recoding.recode(stored, old_table).counts["quc"] == 45
+  expect recoding.recode(stored, new_table).counts["quc"] == 0
+
+  assigned = changes.revise(stored, [assign("K’iche’", ["quc"])])
+  codebooks = [Frozen.of(stored), Frozen.of(assigned)]
+  expect figures(codebooks, [Frozen.of(old_table), Frozen.of(new_table)], "quc") == [
+    Figure { categories: ["quc"], unresolved: 30, count: 75 },
+    Figure { categories: ["quc"], unresolved: 0, count: 80 },
+  ]
+}
+
 test "a category has a figure just when it's alone in its comparable group" (
   editions: List<List<Step>>,
 ) {
