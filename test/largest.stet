@@ -16,7 +16,7 @@ data Definition is Json { code: Text, name: Text, community: Text, answers: List
 data Row is Json { answer: Text, count: Int }
 
 fn code(edition: Int, number: Int) -> Text { "{edition}-{number}-".pad_end(32, fill: 'c') }
-fn answer(number: Int) -> Text { "{number}-".pad_end(200, fill: 'a') }
+fn answer(number: Int) -> Text { "{number}'".pad_end(200, fill: 'a') }
 
 fn definitions(edition: Int) -> List<Definition> {
   List.filled_by(category_count, number => Definition {
@@ -27,9 +27,10 @@ fn definitions(edition: Int) -> List<Definition> {
   })
 }
 
+// Each row has another apostrophe than the list does, so every one has to be made plain.
 fn rows() -> List<Row> {
   List.filled_by(category_count * answers_each, number => Row {
-    answer: answer(number),
+    answer: answer(number).replace("'", "`"),
     count: largest_count,
   })
 }
@@ -131,6 +132,13 @@ fn main() {
   history = call(ada, "GET", "/editions/3/categories/{code(3, 0)}/history")
   if history.at("history").item(1).at("count").opt_int() is not none {
     panic("a count is invented")
+  }
+
+  merged = call(ada, "GET", "/editions/2/categories/all/history")
+  for past in merged.at("history").items() {
+    if (past.at("count").int(), past.at("unresolved").int()) != (total, 0) {
+      panic("the merged category doesn't hold everyone")
+    }
   }
 
   if exec.stop(server, :term, 10s) is not :exited(0) { panic("the server didn't stop cleanly") }
