@@ -1,7 +1,7 @@
 # Notes
 
 ## Open questions
-None.
+- Should a release match an answer that its edition's list stores in an old spelling, such as "k’iche’"? Today it doesn't, since nothing that's stored is respelled and a frozen list can't be given the plain spelling. So a release leaves those people unresolved in that edition, even if it repeats the old table. Its report shows that, and `as_of` still gives the old counts. Only lists from before apostrophes were made plain can have such an answer.
 
 ## What must always hold
 1. Every answer lands in exactly one category or in the unresolved group, so the total never changes.
@@ -10,11 +10,14 @@ None.
 4. A pure renaming moves no answer and loses no comparison, but still needs the community adviser's review.
 5. No proposal gets into an edition until a linguist, each relevant adviser and the owner of each affected series have reviewed it.
 6. Dissent is never edited or removed.
-7. A frozen edition never changes, and nor does a proposal once it's been submitted.
+7. A frozen edition never changes, except that a release may give it another table to show. Nor does a proposal, once it's been submitted.
 8. A proposal's reviewers, its report and what's adopted all come from the changes that were submitted.
 9. After a freeze, each series has the same owner, and just the categories that came from its old ones.
 10. Spellings that match, by the rules below, are one name or answer everywhere: in counts, moves, ambiguous names, overlaps and the reviews that are needed.
-11. A history's `count`, less its `unresolved`, is the sum of the counts that the same edition shows for the entry's `categories`.
+11. A history's `count`, less its `unresolved`, is the sum of the counts that the same edition shows for the entry's `categories`, with the same `as_of`.
+12. A published figure can always be reproduced. No release is ever changed or removed, and nor is a table that came with a freeze or the baseline. A successful reply with `as_of`, or a release's report, stays the same whatever is loaded or frozen later.
+13. A release changes only counts. Lists, comparable groups, the nulls in a history, lost comparisons, and each proposal's status and needed reviews stay as they were.
+14. A release accounts for everyone. The changes in its `revisions`, plus the change in the unresolved count, add up to the change in the total.
 
 ## Other rules
 **Answers and categories**
@@ -40,7 +43,15 @@ None.
 - A history's `unresolved` is how many of the people in its `count` were unresolved in that edition. It's 0 if there were none, and null just where `count` is.
 - A report only names the comparisons that are lost with the edition that it amends, and not the older ones that depend on those.
 - A comparison covers every edition in its span, so an answer that moves away and back still ties two categories together.
-- A freeze without `counts` recodes the previous table, and `counts_from` says which edition that table came with. A proposal's impact uses the table of the edition that it amends.
+
+**Tables and releases**
+- A statistician may release a whole table for any frozen edition. It needs no review, and may equal the last one. Releases are numbered from 1 across the service, and a refused one takes no number.
+- An edition shows its newest release, or else the table that came with its freeze or baseline, or else whatever the edition before it shows. An empty table is still a table.
+- `counts_from` is the edition that the table belongs to, and `release` is the table's number, or 0 if it came with a freeze or the baseline.
+- A proposal's impact, open or closed, uses the table that the edition it amends shows.
+- `as_of=N` answers as if only releases 1 to N had been loaded. Any other integer than 0 or a release's number is 404, even a negative or a huge one. Anything else is 400, including an empty value.
+- A review still counts after a release. Its `as_of` is the newest release's number when it was given, whichever edition that was for, or 0.
+- A release's report compares what its own edition showed just before and just after it, even if the table before was borrowed. It doesn't list the later editions that the release reaches.
 
 **Proposals and reviews**
 - Edition 1 is the list that's already in use, and isn't reviewed.
@@ -62,5 +73,6 @@ None.
 - A list has up to 10,000 categories and 50,000 listed answers. A table has up to 50,000 rows, each with a count of up to ten billion.
 - A code is 1 to 32 lower-case letters, digits, hyphens or underscores. A name or an answer has up to 200 bytes, and a reason or a comment up to 8,000.
 - An edition may have 500 proposals, counting withdrawn ones, of up to 1,000 changes each. One person may review a proposal 20 times, even if they then gain a seat on it.
+- An edition may have 20 releases.
 - There may be 100 series, and each may have every category in the list.
 - A comparison spans up to 20 editions.
