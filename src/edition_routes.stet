@@ -9,7 +9,7 @@ import ./codebook { Definition }
 import ./drafts { FirstList }
 import ./freezing
 import ./names { Answer, Code, Name }
-import ./recoding { Row }
+import ./recoding { Rows }
 import ./refusals
 import ./state { database, Edition }
 
@@ -22,7 +22,6 @@ pub fn add_routes(edit router: http.Router<Text>) {
   })
 }
 
-type Rows = List<Row> where it.size <= 50_000, "can't have over 50,000 rows"
 data Baseline is Json { title: Name, categories: List<Definition>, counts: Rows }
 
 // The first edition is the list that's already in use, so nobody reviews it.

@@ -18,6 +18,7 @@ import ./edition_routes
 import ./panel_routes
 import ./proposal_routes
 import ./refusals
+import ./release_routes
 import ./review_routes
 import ./series_routes
 import ./state { admin_role, database }
@@ -26,6 +27,7 @@ fn add_routes(edit router: http.Router<Text>) {
   accounts.add_routes(edit router)
   panel_routes.add_routes(edit router)
   edition_routes.add_routes(edit router)
+  release_routes.add_routes(edit router)
   proposal_routes.add_routes(edit router)
   series_routes.add_routes(edit router)
   review_routes.add_routes(edit router)

@@ -603,6 +603,101 @@ test "a comparison spans up to 20 frozen editions, in order" {
   })
 }
 
+fn table_of(counts: [(Str, Int)]) -> List<Row> {
+  counts.map(((answer, count)) => Row { answer, count })
+}
+
+fn new_release(rows: List<Row>) -> Text {
+  json.object().put("title", "Results").put("counts", rows).finish()
+}
+
+fn release(statistician: TestClient, edition: Int, rows: List<Row>) -> Reply {
+  statistician.post("/editions/{edition}/releases", new_release(rows))
+}
+
+test "a statistician releases a table for any frozen edition, and a refused one takes no number" {
+  with_server(() => {
+    early = appoint(log_in("admin"), "early", `{"statistician":true}`)
+    expect release(early, 1, samples.rows()).status() == 404
+
+    Office { admin, stan, lena } = open_office()
+    expect freeze(stan, 2, []).status() == 201 and lena.get("/releases").json_at("releases") == "[]"
+    first = release(stan, 2, table_of([("Sami", 7), ("SAMI", 2), ("Klingon", 1)]))
+    expect first.status() == 201
+    expect first.body
+      == `{"release":1,"edition":2,"title":"Results","loaded_by":"stan","loaded_at":`
+        + first.json_at("loaded_at")
+        + `,"total":10}`
+
+    expect release(lena, 2, []).status() == 403 and release(admin, 2, []).status() == 403
+    expect release(stan, 0, []).status() == 404 and release(stan, 3, []).status() == 404
+    for body in [
+      `{"title":"No table"}`,
+      `{"title":" ","counts":[]}`,
+      `{"title":"Too few","counts":[{"answer":"Sami","count":-1}]}`,
+      `{"title":"Too many","counts":[{"answer":"Sami","count":10000000001}]}`,
+      new_release(List.filled(50_001, Row { answer: "", count: 0 })),
+    ] {
+      expect stan.post("/editions/2/releases", body).status() == 400
+    }
+
+    kill()
+    start([])
+    second = release(stan, 1, [])
+    expect second.int_at("release") == 2 and second.int_at("total") == 0
+    expect admin.get("/releases").json_at("releases") == "[{first.body},{second.body}]"
+  })
+}
+
+test "each edition may have 20 releases, which may all be the same" {
+  with_server(() => {
+    Office { stan, .. } = open_office()
+    expect freeze(stan, 2, []).status() == 201
+    for number in 1..=20 {
+      expect release(stan, 1, samples.rows()).int_at("release") == number
+    }
+
+    refused = release(stan, 1, samples.rows())
+    expect refused.status() == 409 and refused.text_at("error") == "too_many"
+    expect release(stan, 2, samples.rows()).int_at("release") == 21
+  })
+}
+
+test "of three releases at once, two get an edition's last places, each with its own number" {
+  with_server(() => {
+    Office { stan, .. } = open_office()
+    for _ in 0..18 { expect release(stan, 1, []).status() == 201 }
+
+    replies = simulate(only: [], () => {
+      tasks.map_index(3, at => release(stan, 1, table_of([("Sami", at)])))
+    })
+
+    expect replies.map(reply => reply.status()).sorted() == [201, 201, 409]
+    listed = stan.get("/releases")
+    expect listed.int_at("releases.size") == 20
+    for at, reply in replies {
+      if reply.status() == 201 {
+        expect listed.int_at("releases.{reply.int_at("release") - 1}.total") == at
+      }
+    }
+  })
+}
+
+// This runs many times, with a crash, a power loss, a full disk or a failed sync at each write.
+test "whatever fails, a release that's retried is kept once" {
+  set_time_limit(5m)
+  with_server(() => {
+    Office { stan, .. } = open_office()
+    retrying = stan.with_header("idempotency-key", "release")
+    loaded = simulate(() => release(retrying, 1, table_of([("Sami", 7)])))
+    if loaded.end is :status(201) { expect stan.get("/releases").int_at("releases.size") == 1 }
+
+    expect release(retrying, 1, table_of([("Sami", 7)])).int_at("release") == 1
+    listed = stan.get("/releases")
+    expect listed.int_at("releases.size") == 1 and listed.int_at("releases.0.total") == 7
+  })
+}
+
 test "a proposal that's sent again after its edition froze gets its first reply" {
   with_server(() => {
     office = open_office()
@@ -642,7 +737,7 @@ fn Writes.add(
 }
 
 // This has each write to the census's tables, and ends with a state in which none of the
-// statistician's or the reviewer's could be made afresh.
+// statistician's or the reviewer's could be made afresh, except a release under another number.
 test "a write that's repeated gets its first reply, whatever has been written since" {
   with_server(() => {
     (admin, stan, ada) = (log_in("admin"), sign_up("stan"), sign_up("ada"))
@@ -660,6 +755,7 @@ test "a write that's repeated gets its first reply, whatever has been written si
       writes.add(ada, "POST", "/proposals/{id}/reviews", `{"verdict":"approve"}`)
       next = json.object().put("title", "Next").put("adopt", [id]).finish()
       writes.add(stan, "POST", "/editions/{at + 2}/freeze", next)
+      writes.add(stan, "POST", "/editions/{at + 2}/releases", new_release(samples.rows()))
     }
 
     _ = appoint(admin, "lena", `{}`)
@@ -751,6 +847,7 @@ fn set_up_customer(name: Str) -> Customer {
   expect dissent(ada, id).status() == 201
   next = stan.get("/editions").int_at("editions.size") + 1
   expect freeze(stan, next, [id]).status() == 201
+  expect release(stan, next, samples.rows()).status() == 201
   expect approve(ada, propose(stan, [assign(name, ["sme"])])).status() == 201
   _ = propose(stan, [split_chinese()])
   _ = propose(stan, [merge("ron", "mol", "both", "romanian")])

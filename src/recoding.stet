@@ -7,6 +7,7 @@ import ./names { Answer, answer_of, Code, Written }
 pub type Count = Int where 0 <= it <= 10_000_000_000
 
 pub data Row is Json { answer: Written, count: Count }
+pub type Rows = List<Row> where it.size <= 50_000, "can't have over 50,000 rows"
 
 // How many people gave each answer.
 pub type Tally = Map<Answer, Int>

@@ -28,6 +28,21 @@ pub data Edition {
   counts_from: Int,  // the edition that `tally` was loaded with
 }
 
+// A whole table of counts for a frozen edition.
+pub data Release {
+  edition: Int,
+  title: Name,
+  loaded_by: Text,  // their name
+  loaded_at: Moment,
+  tally: Frozen<Tally>,
+}
+
+pub data ReleaseIndexes { edition: store.Index<Int> }
+
+pub ReleaseIndexes is store.Indexes<Int, Release> {
+  fn add_keys(edit self, _number: Int, release: Release) { @edition.add(release.edition) }
+}
+
 // A proposal is for `edition`, and amends the one before. It can't be edited, so a review is always
 // of the changes that would be adopted.
 pub data Proposal {
@@ -90,6 +105,9 @@ pub type State {
 
   // By proposal, and then in the order that they were given.
   pub reviews: store.Table<(Text, Text), Review, store.InMemory, ReviewIndexes> = store.Table(),
+
+  // Numbered from 1, whichever editions they're for.
+  pub releases: store.Table<Int, Release, store.InMemory, ReleaseIndexes> = store.Table(),
 }
 
 pub State is store.Tables
@@ -102,7 +120,7 @@ pub State is saved_state.Stored {
   // The routes refuse first, with their own messages. These are for the day that one has a bug.
   fn rules(before: State, after: State, edit tx: Tx) {
     // A new table won't compile until it's listed here.
-    State { panel, editions, proposals, withdrawals, series, reviews } = after
+    State { panel, editions, proposals, withdrawals, series, reviews, releases } = after
 
     // The first ones are proved for every route, including any that's added later.
     kept_editions = tx.keeps_rule(
@@ -122,6 +140,12 @@ pub State is saved_state.Stored {
       reviews.all_old_rows(before.reviews, _ => false),
     )
     proved require kept_reviews
+
+    kept_releases = tx.keeps_rule(
+      "a release is never changed or removed",
+      releases.all_old_rows(before.releases, _ => false),
+    )
+    proved require kept_releases
 
     // This looks at every series, since one that's left with a retired category loses its say too.
     series_follow = editions.all_changes(before.editions, (number, _, frozen) => {
@@ -193,6 +217,17 @@ pub State is saved_state.Stored {
     )
 
     tx.guard_rule(
+      "a statistician loads each release in their own name, in order, for a frozen edition",
+      releases.all_changes(before.releases, (number, _, loaded) => {
+        is_statistician
+          and number == before.newest_release() + 1
+          and loaded is some(release)
+          and before.panel.get(tx.user_id)?.name == release.loaded_by
+          and before.editions.has(release.edition)
+      }),
+    )
+
+    tx.guard_rule(
       "a statistician submits a proposal in their own name, for the next edition",
       proposals.all_changes(before.proposals, (_, _, proposal) => {
         is_statistician
@@ -231,6 +266,9 @@ fn State.leads_to(self, edition: Edition) -> Bool {
 pub fn State.next_edition(self) -> Int { @editions.size() + 1 }
 
 pub fn State.latest_edition(self) -> Edition? { @editions.get(@next_edition() - 1) }
+
+// The newest release's number, or 0 if there's none.
+pub fn State.newest_release(self) -> Int { @releases.size() }
 
 // A proposal has lapsed if its edition was frozen without it.
 pub type Status = open | withdrawn | adopted | lapsed

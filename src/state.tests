@@ -58,6 +58,37 @@ test "a statistician freezes each edition, in order" {
   expect not is_allowed(office(), "lena", state => state.editions.put(2, edition("2021")))
 }
 
+fn release(loader: Str, number: Int) -> Release {
+  Release {
+    edition: number,
+    title: "Final",
+    loaded_by: loader,
+    loaded_at: Moment.epoch(),
+    tally: Frozen.of(sample_tally()),
+  }
+}
+
+// Stan has released a table for the first edition.
+fn released() -> State {
+  var state = office()
+  state.releases.put(1, release("stan", 1))
+  state
+}
+
+test "a release is never changed or removed" {
+  emptied = Release { ..release("stan", 1), tally: Frozen.of(Tally()) }
+  expect not is_allowed(released(), "stan", state => state.releases.put(1, emptied))
+  expect not is_allowed(released(), "admin", state => state.releases.remove(1))
+}
+
+test "a statistician loads each release in their own name, in order, for a frozen edition" {
+  expect is_allowed(released(), "stan", state => state.releases.put(2, release("stan", 1)))
+  expect not is_allowed(released(), "lena", state => state.releases.put(2, release("lena", 1)))
+  expect not is_allowed(released(), "stan", state => state.releases.put(2, release("lena", 1)))
+  expect not is_allowed(released(), "stan", state => state.releases.put(3, release("stan", 1)))
+  expect not is_allowed(released(), "stan", state => state.releases.put(2, release("stan", 2)))
+}
+
 fn proposal(author: Str, number: Int) -> Proposal {
   made: List<Change> = [split_chinese()]
   amendment = amendments.between(sample_codebook(), changes.revise(sample_codebook(), made))

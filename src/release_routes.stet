@@ -1,0 +1,85 @@
+// Releasing a table of counts for a frozen edition, and the record of releases.
+import error
+import json { Json }
+import server/http { Created, Later, Reply, Request, Response, SignedIn }
+import server/verbs { Verbs }
+import ./access
+import ./names { Name }
+import ./recoding { Rows }
+import ./state { database, Release }
+
+pub fn add_routes(edit router: http.Router<Text>) {
+  router.read("GET /releases", list)
+  router.with(http.Options { max_body: 32 << 20, cpu: 10s }, group => {
+    group.write("POST /editions/:number/releases", load)
+  })
+}
+
+const max_releases_per_edition = 20
+
+data NewRelease is Json { title: Name, counts: Rows }
+
+fn load(
+  caller: SignedIn<Text>,
+  request: Request,
+  number: Int,
+  body: Later<NewRelease>,
+) -> Response {
+  _ = access.statistician(database.state(), caller.id)  // before a large body is parsed
+  new = body.read()
+  tally = request.compute(() => Frozen.of(recoding.tally_of(new.counts)))
+  database.write(request, caller, (state, tx) => {
+    person = access.statistician(state, tx.user_id)
+    if not state.editions.has(number) { fail error.not_found() }
+
+    if state.releases.count_by(it => it.edition, number) >= max_releases_per_edition {
+      fail error.conflict(
+        "an edition may have {max_releases_per_edition} releases",
+        code: "too_many",
+      )
+    }
+
+    next = state.newest_release() + 1
+    release = Release {
+      edition: number,
+      title: new.title,
+      loaded_by: person.name,
+      loaded_at: tx.now,
+      tally,
+    }
+
+    state.releases.insert(next, release)
+    Created(summary(next, release)).respond()
+  })
+}
+
+data Summary is Json {
+  release: Int,
+  edition: Int,
+  title: Text,
+  loaded_by: Text,
+  loaded_at: Moment,
+  total: Int,
+}
+
+data Summaries is Json { releases: List<Summary> }
+
+fn summary(number: Int, release: Release) -> Summary {
+  Summary {
+    release: number,
+    edition: release.edition,
+    title: release.title,
+    loaded_by: release.loaded_by,
+    loaded_at: release.loaded_at,
+    total: release.tally.values().sum(),
+  }
+}
+
+fn list(caller: SignedIn<Text>, request: Request) -> Summaries {
+  database.read(request, state => {
+    access.require_reader(state, caller)
+    Summaries {
+      releases: state.releases.all().to_list().map(((number, release)) => summary(number, release)),
+    }
+  })
+}
