@@ -7,7 +7,8 @@ import ./access
 import ./comparisons { Comparison }
 import ./history
 import ./names { Code }
-import ./state { database, Edition, State }
+import ./results { Results }
+import ./state { database, State }
 
 pub fn add_routes(edit router: http.Router<Text>) {
   // The memory is for the largest lists, with all of their answers replaced in each edition.
@@ -33,10 +34,13 @@ fn compare(caller: SignedIn<Text>, request: Request, span: Span) -> Comparison {
   })
 }
 
-fn editions_in(state: State, first: Int, last: Int) -> List<Edition> {
+fn editions_in(state: State, first: Int, last: Int) -> List<Results> {
   if not state.editions.has(first) or not state.editions.has(last) { fail error.not_found() }
   if first > last { fail error.bad_request("from can't be after to") }
-  state.editions.all().from(first).through(last).values()
+  List.filled_by(
+    last - first + 1,
+    at => results.of_edition(state, first + at, state.newest_release()),
+  )
 }
 
 // `count` and `unresolved` are null where the category has no count. Otherwise it's made up of
@@ -44,6 +48,7 @@ fn editions_in(state: State, first: Int, last: Int) -> List<Edition> {
 data PastCount {
   edition: Int,
   counts_from: Int,
+  release: Int,
   categories: List<Code>,
   unresolved: Int?,
   count: Int?,
@@ -67,6 +72,7 @@ fn show_history(caller: SignedIn<Text>, request: Request, number: Int, code: Cod
       history: List.filled_by(number, at => PastCount {
         edition: at + 1,
         counts_from: editions[at].counts_from,
+        release: editions[at].release,
         categories: figures[at]?.categories else [],
         unresolved: figures[at]?.unresolved,
         count: figures[at]?.count,

@@ -4,18 +4,18 @@ import ./codebook { Codebook }
 import ./comparability { Group }
 import ./names { Answer, Code }
 import ./recoding { Tally }
-import ./state { Edition }
+import ./results { Results }
 
 // `count` includes `unresolved`.
 data GroupCount { edition: Int, categories: List<Code>, unresolved: Int, count: Int }
 data GroupView { counts: List<GroupCount>, unresolved_answers: List<Answer> }
 
 // `in_no_group` counts the answers that are unresolved in every edition that's compared.
-data EditionTotal { edition: Int, counts_from: Int, in_no_group: Int, total: Int }
+data EditionTotal { edition: Int, counts_from: Int, release: Int, in_no_group: Int, total: Int }
 pub data Comparison is Json { editions: List<EditionTotal>, groups: List<GroupView> }
 
 // `first` is the number of the first of these editions.
-pub fn across(first: Int, editions: [Edition]) -> Comparison {
+pub fn across(first: Int, editions: [Results]) -> Comparison {
   // In each edition, the groups and `in_no_group` add up to everyone in its table.
   claim result.editions.size == editions.size
   claim every view in result.groups { view.counts.size == editions.size }
@@ -54,6 +54,7 @@ pub fn across(first: Int, editions: [Edition]) -> Comparison {
     totals.push(EditionTotal {
       edition: first + at,
       counts_from: edition.counts_from,
+      release: edition.release,
       in_no_group,
       total,
     })
@@ -64,7 +65,7 @@ pub fn across(first: Int, editions: [Edition]) -> Comparison {
   Comparison { editions: totals, groups: views }
 }
 
-spec fn codebooks_of(editions: [Edition]) -> [Frozen<Codebook>] {
+spec fn codebooks_of(editions: [Results]) -> [Frozen<Codebook>] {
   editions.map(edition => edition.codebook)
 }
 

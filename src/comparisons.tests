@@ -1,17 +1,14 @@
 import ./generated { Step, Word }
 
 // Each table has the generated counts times its edition's number, so that two can't be mixed up.
-fn edition_of(number: Int, codebook: Frozen<Codebook>) -> Edition {
-  Edition {
-    title: "Edition {number}",
-    frozen_by: "stan",
-    frozen_at: Moment.epoch(),
+fn edition_of(number: Int, codebook: Frozen<Codebook>) -> Results {
+  Results {
     codebook,
-    adopted: [],
     tally: Frozen.of(
       Map.of_pairs(generated.tally().map((answer, count) => (copy answer, count * number)))
     ),
     counts_from: number,
+    release: number + 10,
   }
 }
 
@@ -33,8 +30,14 @@ test "each person is in one group or in none, and in the same one in every editi
   for at, edition in editions {
     number = first + at
     in_no_group = never_counted.sum(word => edition.tally[word.name])
-    expect compared.editions[at]
-      == EditionTotal { edition: number, counts_from: number, in_no_group, total: 111_111 * number }
+    expect compared.editions[at] == EditionTotal {
+      edition: number,
+      counts_from: number,
+      release: number + 10,
+      in_no_group,
+      total: 111_111 * number,
+    }
+
     expect compared.groups.sum(group => group.counts[at].count) + in_no_group == 111_111 * number
 
     published = recoding.recode(edition.codebook.value, edition.tally.value)

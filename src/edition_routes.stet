@@ -11,6 +11,7 @@ import ./freezing
 import ./names { Answer, Code, Name }
 import ./recoding { Rows }
 import ./refusals
+import ./results { Results }
 import ./state { database, Edition }
 
 pub fn add_routes(edit router: http.Router<Text>) {
@@ -48,11 +49,11 @@ fn load_baseline(caller: SignedIn<Text>, request: Request, body: Later<Baseline>
     }
 
     state.editions.insert(1, edition)
-    Created(summary(1, edition)).respond()
+    Created(summary(1, edition, results.of_edition(state, 1, state.newest_release()))).respond()
   })
 }
 
-// Without `counts`, the previous edition's table is recoded.
+// Without `counts`, it recodes whichever table the previous edition shows.
 data Freeze is Json { title: Name, adopt: List<Name>, counts: Rows? }
 
 fn freeze(caller: SignedIn<Text>, request: Request, number: Int, body: Later<Freeze>) -> Response {
@@ -78,7 +79,8 @@ fn freeze(caller: SignedIn<Text>, request: Request, number: Int, body: Later<Fre
 
     state.editions.insert(number, edition)
     freezing.carry_series_forward(edit state, edition.codebook.value)
-    Created(summary(number, edition)).respond()
+    shown = results.of_edition(state, number, state.newest_release())
+    Created(summary(number, edition, shown)).respond()
   })
 }
 
@@ -89,18 +91,20 @@ data Summary is Json {
   frozen_at: Moment,
   adopted: List<Text>,
   counts_from: Int,
+  release: Int,
 }
 
 data Summaries is Json { editions: List<Summary> }
 
-fn summary(number: Int, edition: Edition) -> Summary {
+fn summary(number: Int, edition: Edition, shown: Results) -> Summary {
   Summary {
     number,
     title: edition.title,
     frozen_by: edition.frozen_by,
     frozen_at: edition.frozen_at,
     adopted: edition.adopted,
-    counts_from: edition.counts_from,
+    counts_from: shown.counts_from,
+    release: shown.release,
   }
 }
 
@@ -108,7 +112,9 @@ fn list(caller: SignedIn<Text>, request: Request) -> Summaries {
   database.read(request, state => {
     access.require_reader(state, caller)
     Summaries {
-      editions: state.editions.all().to_list().map(((number, edition)) => summary(number, edition)),
+      editions: state.editions.all().to_list().map(((number, edition)) => {
+        summary(number, edition, results.of_edition(state, number, state.newest_release()))
+      }),
     }
   })
 }
@@ -136,13 +142,14 @@ data EditionView is Json {
 fn show(caller: SignedIn<Text>, request: Request, number: Int) -> EditionView {
   database.read(request, state => {
     access.require_reader(state, caller)
-    view(number, error.found(state.editions.get(number)))
+    edition = error.found(state.editions.get(number))
+    view(number, edition, results.of_edition(state, number, state.newest_release()))
   })
 }
 
-fn view(number: Int, edition: Edition) -> EditionView {
-  codebook = edition.codebook.value
-  recoded = recoding.recode(codebook, edition.tally.value)
+fn view(number: Int, edition: Edition, shown: Results) -> EditionView {
+  codebook = shown.codebook.value
+  recoded = recoding.recode(codebook, shown.tally.value)
   answers = codebook.answers_by_category()
   categories = codebook.categories.keys().sorted().map(code => {
     category = codebook.categories[code]
@@ -165,8 +172,8 @@ fn view(number: Int, edition: Edition) -> EditionView {
   })
 
   EditionView {
-    edition: summary(number, edition),
-    total: edition.tally.values().sum(),
+    edition: summary(number, edition, shown),
+    total: shown.tally.values().sum(),
     categories,
     unresolved: UnresolvedGroup { count: recoded.unresolved.values().sum(), answers: unresolved },
     ambiguous_names: ambiguity.ambiguous_names(codebook),

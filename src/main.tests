@@ -432,9 +432,9 @@ test "after a split and a new census, only the whole group is compared with the 
 
     compared = ada.get("/comparison?from=1&to=3")
     expect compared.json_at("editions.1")
-      == `{"edition":2,"counts_from":1,"in_no_group":11,"total":1050}`
+      == `{"edition":2,"counts_from":1,"release":0,"in_no_group":11,"total":1050}`
     expect compared.json_at("editions.2")
-      == `{"edition":3,"counts_from":3,"in_no_group":0,"total":755}`
+      == `{"edition":3,"counts_from":3,"release":0,"in_no_group":0,"total":755}`
     expect compared.int_at("groups.size") == 5
     expect compared.json_at("groups.4.counts.0")
       == `{"edition":1,"categories":["zho"],"unresolved":0,"count":900}`
@@ -444,10 +444,10 @@ test "after a split and a new census, only the whole group is compared with the 
 
     mandarin = ada.get("/editions/3/categories/cmn/history")
     expect mandarin.json_at("history.0")
-      == `{"edition":1,"counts_from":1,"categories":[],"unresolved":null,"count":null}`
+      == `{"edition":1,"counts_from":1,"release":0,"categories":[],"unresolved":null,"count":null}`
     expect mandarin.int_at("history.1.count") == 500 and mandarin.int_at("history.2.count") == 700
     expect ada.get("/editions/3/categories/both/history").json_at("history.0")
-      == `{"edition":1,"counts_from":1,"categories":["mol","ron"],"unresolved":0,"count":90}`
+      == `{"edition":1,"counts_from":1,"release":0,"categories":["mol","ron"],"unresolved":0,"count":90}`
     expect ada.get("/editions/1/categories/cmn/history").status() == 404
   })
 }
@@ -564,9 +564,9 @@ test "a past count says how many of its people were unresolved in that edition" 
 
     past = ada.get("/editions/2/categories/eng/history")
     expect past.json_at("history.0")
-      == `{"edition":1,"counts_from":1,"categories":["eng"],"unresolved":3,"count":90011}`
+      == `{"edition":1,"counts_from":1,"release":0,"categories":["eng"],"unresolved":3,"count":90011}`
     expect past.json_at("history.1")
-      == `{"edition":2,"counts_from":2,"categories":["eng"],"unresolved":0,"count":95005}`
+      == `{"edition":2,"counts_from":2,"release":0,"categories":["eng"],"unresolved":0,"count":95005}`
   })
 }
 
@@ -581,9 +581,9 @@ test "a split's part has neither a count nor any unresolved people before the sp
 
     past = ada.get("/editions/2/categories/srp/history")
     expect past.json_at("history.0")
-      == `{"edition":1,"counts_from":1,"categories":[],"unresolved":null,"count":null}`
+      == `{"edition":1,"counts_from":1,"release":0,"categories":[],"unresolved":null,"count":null}`
     expect past.json_at("history.1")
-      == `{"edition":2,"counts_from":1,"categories":["srp"],"unresolved":0,"count":16}`
+      == `{"edition":2,"counts_from":1,"release":0,"categories":["srp"],"unresolved":0,"count":16}`
   })
 }
 
@@ -646,6 +646,55 @@ test "a statistician releases a table for any frozen edition, and a refused one 
     second = release(stan, 1, [])
     expect second.int_at("release") == 2 and second.int_at("total") == 0
     expect admin.get("/releases").json_at("releases") == "[{first.body},{second.body}]"
+  })
+}
+
+// Each edition's `counts_from` and `release`, as the list of editions gives them.
+fn sources(reader: TestClient) -> List<(Int, Int)> {
+  listed = reader.get("/editions")
+  List.filled_by(listed.int_at("editions.size"), at => {
+    (listed.int_at("editions.{at}.counts_from"), listed.int_at("editions.{at}.release"))
+  })
+}
+
+test "a release reaches the editions that borrow its table, and stops at one that has its own" {
+  with_server(() => {
+    Office { stan, .. } = open_office()
+    expect freeze(stan, 2, []).status() == 201 and freeze(stan, 3, []).status() == 201
+    expect stan.post("/editions/4/freeze", `{"title":"Empty","adopt":[],"counts":[]}`).status()
+      == 201
+    expect release(stan, 1, table_of([("Sami", 1)])).status() == 201
+    expect sources(stan) == [(1, 1), (1, 1), (1, 1), (4, 0)]
+
+    expect release(stan, 2, table_of([("Sami", 2)])).status() == 201
+    expect release(stan, 1, table_of([("Sami", 3)])).status() == 201
+    expect sources(stan) == [(1, 3), (2, 2), (2, 2), (4, 0)]
+    expect [1, 2, 3, 4].map(number => stan.get("/editions/{number}").int_at("total"))
+      == [3, 2, 2, 0]
+
+    expect release(stan, 4, table_of([("Sami", 4)])).status() == 201
+    frozen = freeze(stan, 5, [])
+    expect (frozen.int_at("counts_from"), frozen.int_at("release")) == (4, 4)
+    expect stan.get("/editions/5").json_at("edition") == frozen.body
+  })
+}
+
+test "a history, a comparison and a closed proposal's report use the released table" {
+  with_server(() => {
+    office = open_office()
+    (stan, ada) = (office.stan, appoint_adviser(office.admin))
+    id = approved(office, ada, [assign("Hakka", ["zho"])])
+    expect freeze(stan, 2, [id]).status() == 201
+    expect release(stan, 1, table_of([("Chinese", 50), ("Hakka", 4)])).status() == 201
+    expect release(stan, 2, table_of([("Chinese", 70), ("Hakka", 9)])).status() == 201
+
+    expect ada.get("/editions/2/categories/zho/history").json_at("history.0")
+      == `{"edition":1,"counts_from":1,"release":1,"categories":["zho"],"unresolved":4,"count":54}`
+    expect ada.get("/comparison?from=1&to=2").json_at("editions.1")
+      == `{"edition":2,"counts_from":2,"release":2,"in_no_group":0,"total":79}`
+    impact = ada.get("/proposals/{id}/impact")
+    expect (impact.int_at("counts_from"), impact.int_at("release")) == (1, 1)
+    expect impact.int_at("moves.0.count") == 4 and impact.int_at("before.total") == 54
   })
 }
 

@@ -11,6 +11,7 @@ import ./drafts { Draft }
 import ./impact { Impact }
 import ./names { Name, Remark }
 import ./refusals
+import ./results
 import ./seats
 import ./state { database, Proposal, State, Status }
 
@@ -162,11 +163,17 @@ fn progress(state: State, id: Text, proposal: Proposal) -> Progress {
   }
 }
 
-fn show_impact(caller: SignedIn<Text>, request: Request, id: Str) -> Impact {
+data ImpactView is Json { counts_from: Int, release: Int, impact: Flat<Impact> }
+
+fn show_impact(caller: SignedIn<Text>, request: Request, id: Str) -> ImpactView {
   database.read(request, state => {
     access.require_reader(state, caller)
     proposal = error.found(state.proposals.get(id))
-    base = state.base_of(proposal)
-    impact.assess(base.codebook, proposal.amendment, base.tally.value)
+    base = results.of_edition(state, proposal.edition - 1, state.newest_release())
+    ImpactView {
+      counts_from: base.counts_from,
+      release: base.release,
+      impact: Flat { value: impact.assess(base.codebook, proposal.amendment, base.tally.value) },
+    }
   })
 }

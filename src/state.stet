@@ -17,7 +17,8 @@ pub const admin_role = 1
 // A member of the panel. Everyone on it may read everything, even with none of these roles.
 pub data Person { name: Text, is_statistician: Bool, is_linguist: Bool, advises: Frozen<Set<Code>> }
 
-// An edition is only stored once it's frozen.
+// An edition is only stored once it's frozen. `tally` is the table that it would show if there were
+// no releases, so take its counts from `results.of_edition`.
 pub data Edition {
   title: Name,
   frozen_by: Text,  // their name
@@ -283,8 +284,4 @@ pub fn State.status(self, id: Str) -> Status? {
 
 pub fn State.proposals_for(self, edition: Int) -> List<(Text, Proposal)> {
   @proposals.all_with_key(it => it.edition, edition).to_list()
-}
-
-pub fn State.base_of(self, proposal: Proposal) -> Edition {
-  @editions.get(proposal.edition - 1) else panic("a proposal amends a frozen edition")
 }
