@@ -4,6 +4,7 @@ import json { Json }
 import server/http { Request, SignedIn }
 import server/verbs { Verbs }
 import ./access
+import ./as_of { AsOf }
 import ./comparisons { Comparison }
 import ./history
 import ./names { Code }
@@ -22,10 +23,10 @@ const max_editions_compared = 20
 
 data Span is http.Query { from: Int, to: Int }
 
-fn compare(caller: SignedIn<Text>, request: Request, span: Span) -> Comparison {
+fn compare(caller: SignedIn<Text>, request: Request, span: Span, wanted: AsOf) -> Comparison {
   database.read(request, state => {
     access.require_reader(state, caller)
-    editions = editions_in(state, span.from, span.to)
+    editions = editions_in(state, span.from, span.to, wanted.last_release(state))
     if editions.size > max_editions_compared {
       fail error.bad_request("compare at most {max_editions_compared} editions at once")
     }
@@ -34,13 +35,10 @@ fn compare(caller: SignedIn<Text>, request: Request, span: Span) -> Comparison {
   })
 }
 
-fn editions_in(state: State, first: Int, last: Int) -> List<Results> {
+fn editions_in(state: State, first: Int, last: Int, as_of: Int) -> List<Results> {
   if not state.editions.has(first) or not state.editions.has(last) { fail error.not_found() }
   if first > last { fail error.bad_request("from can't be after to") }
-  List.filled_by(
-    last - first + 1,
-    at => results.of_edition(state, first + at, state.newest_release()),
-  )
+  List.filled_by(last - first + 1, at => results.of_edition(state, first + at, as_of))
 }
 
 // `count` and `unresolved` are null where the category has no count. Otherwise it's made up of
@@ -57,10 +55,16 @@ data PastCount {
 PastCount is Json { writes_null = true }
 data History is Json { history: List<PastCount> }
 
-fn show_history(caller: SignedIn<Text>, request: Request, number: Int, code: Code) -> History {
+fn show_history(
+  caller: SignedIn<Text>,
+  request: Request,
+  number: Int,
+  code: Code,
+  wanted: AsOf,
+) -> History {
   database.read(request, state => {
     access.require_reader(state, caller)
-    editions = editions_in(state, 1, number)
+    editions = editions_in(state, 1, number, wanted.last_release(state))
     if not editions[number - 1].codebook.categories.has(code) { fail error.not_found() }
     figures = history.figures(
       editions.map(edition => copy edition.codebook),

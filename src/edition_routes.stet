@@ -5,6 +5,7 @@ import server/http { Created, Later, Reply, Request, Response, SignedIn }
 import server/verbs { Verbs }
 import ./access
 import ./ambiguity { NameUse }
+import ./as_of { AsOf }
 import ./codebook { Definition }
 import ./drafts { FirstList }
 import ./freezing
@@ -139,11 +140,11 @@ data EditionView is Json {
   ambiguous_names: List<NameUse>,
 }
 
-fn show(caller: SignedIn<Text>, request: Request, number: Int) -> EditionView {
+fn show(caller: SignedIn<Text>, request: Request, number: Int, wanted: AsOf) -> EditionView {
   database.read(request, state => {
     access.require_reader(state, caller)
     edition = error.found(state.editions.get(number))
-    view(number, edition, results.of_edition(state, number, state.newest_release()))
+    view(number, edition, results.of_edition(state, number, wanted.last_release(state)))
   })
 }
 

@@ -698,6 +698,64 @@ test "a history, a comparison and a closed proposal's report use the released ta
   })
 }
 
+// Each read that takes an `as_of`, ready to have one put after it.
+fn reads_of_figures(id: Str) -> List<Text> {
+  [
+    "/editions/2?",
+    "/editions/2/categories/cmn/history?",
+    "/comparison?from=1&to=2&",
+    "/proposals/{id}/impact?",
+  ]
+}
+
+test "as_of gives each reply just as it was when that release was the newest" {
+  with_server(() => {
+    office = open_office()
+    (stan, ada) = (office.stan, appoint_adviser(office.admin))
+    id = approved(office, ada, [split_chinese()])
+    expect freeze(stan, 2, [id]).status() == 201
+    paths = reads_of_figures(id)
+    var published = List<List<Text>>()
+    for at, edition in [1, 2, 1] {
+      published.push(paths.map(path => ada.get(path).body))
+      expect release(stan, edition, table_of([("Mandarin", at), ("Hakka", 5)])).status() == 201
+    }
+
+    published.push(paths.map(path => ada.get(path).body))
+    expect stan.post("/editions/3/freeze", `{"title":"New","adopt":[],"counts":[]}`).status() == 201
+    kill()
+    start([])
+    for as_of, bodies in published {
+      expect paths.map(path => ada.get("{path}as_of={as_of}").body) == bodies
+    }
+  })
+}
+
+test "as_of is 404 if it's any other integer than 0 or a release's, and 400 if it's no integer" {
+  with_server(() => {
+    office = open_office()
+    stan = office.stan
+    id = approved(office, appoint_adviser(office.admin), [split_chinese()])
+    expect freeze(stan, 2, [id]).status() == 201 and release(stan, 2, []).status() == 201
+    stranger = sign_up("stranger")
+    for path in reads_of_figures(id) {
+      for as_of in ["0", "1", "01", "%2B1"] {
+        expect stan.get("{path}as_of={as_of}").status() == 200
+      }
+
+      for as_of in ["2", "-1", "99999999999999999999", "-99999999999999999999"] {
+        expect stan.get("{path}as_of={as_of}").status() == 404
+      }
+
+      for as_of in ["x", "", "-", "-%2B1", "1.0", "1e0", "%201", "0&as_of=1"] {
+        expect stan.get("{path}as_of={as_of}").status() == 400
+      }
+
+      expect stranger.get("{path}as_of=2").status() == 403
+    }
+  })
+}
+
 test "each edition may have 20 releases, which may all be the same" {
   with_server(() => {
     Office { stan, .. } = open_office()
@@ -902,6 +960,7 @@ fn set_up_customer(name: Str) -> Customer {
   _ = propose(stan, [merge("ron", "mol", "both", "romanian")])
   expect reader.get("/editions/{next}/categories/sme/history").status() == 200
   expect reader.get("/comparison?from=1&to={next}").status() == 200
+  expect reader.get("/editions/{next}?as_of=1").status() == 200
   Customer {
     people: [stan, ada, reader],
     staff: [admin],

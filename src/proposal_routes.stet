@@ -5,6 +5,7 @@ import json { Json }
 import server/http { Created, Later, Reply, Request, Response, SignedIn }
 import server/verbs { Verbs }
 import ./access
+import ./as_of { AsOf }
 import ./changes { Change }
 import ./codebook { Codebook }
 import ./drafts { Draft }
@@ -165,11 +166,11 @@ fn progress(state: State, id: Text, proposal: Proposal) -> Progress {
 
 data ImpactView is Json { counts_from: Int, release: Int, impact: Flat<Impact> }
 
-fn show_impact(caller: SignedIn<Text>, request: Request, id: Str) -> ImpactView {
+fn show_impact(caller: SignedIn<Text>, request: Request, id: Str, wanted: AsOf) -> ImpactView {
   database.read(request, state => {
     access.require_reader(state, caller)
     proposal = error.found(state.proposals.get(id))
-    base = results.of_edition(state, proposal.edition - 1, state.newest_release())
+    base = results.of_edition(state, proposal.edition - 1, wanted.last_release(state))
     ImpactView {
       counts_from: base.counts_from,
       release: base.release,
