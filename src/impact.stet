@@ -192,7 +192,7 @@ fn lost_categories(groups: [Group], edition: Size, codebook: Codebook) -> List<C
   lost.sorted()
 }
 
-fn totals_of(recoded: Recoded) -> Totals {
+pub fn totals_of(recoded: Recoded) -> Totals {
   (in_categories, unresolved) = (recoded.counts.values().sum(), recoded.unresolved.values().sum())
   Totals { in_categories, unresolved, total: in_categories + unresolved }
 }

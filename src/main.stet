@@ -46,7 +46,7 @@ fn main() {
   http_config = http.Config {
     max_body: 65_536,
     staff_role: admin_role,
-    logged_params: ["name", "number", "id", "code"],
+    logged_params: ["name", "number", "id", "code", "release"],
   }
 
   // Check the settings first, since opening the data may upgrade it, and that can't be undone.

@@ -756,6 +756,25 @@ test "as_of is 404 if it's any other integer than 0 or a release's, and 400 if i
   })
 }
 
+test "a release's report is against the table that its edition showed then, even a borrowed one" {
+  with_server(() => {
+    Office { admin, stan, lena } = open_office()
+    expect freeze(stan, 2, []).status() == 201
+    expect release(stan, 1, table_of([("Sami", 7), ("Tonga", 1)])).status() == 201
+    second = release(stan, 2, table_of([("Sami", 9)]))
+    expect release(stan, 1, []).status() == 201 and release(stan, 2, []).status() == 201
+
+    expect lena.get("/releases/2").body
+      == second.body.trim_suffix("}")
+        + `,"before":{"in_categories":7,"unresolved":1,"total":8}`
+        + `,"after":{"in_categories":9,"unresolved":0,"total":9}`
+        + `,"revisions":[{"code":"sme","before":7,"after":9}]}`
+    expect [1, 3, 4].map(number => admin.get("/releases/{number}").int_at("before.total"))
+      == [1050, 8, 9]
+    for unknown in ["0", "-1", "5", "x"] { expect lena.get("/releases/{unknown}").status() == 404 }
+  })
+}
+
 test "each edition may have 20 releases, which may all be the same" {
   with_server(() => {
     Office { stan, .. } = open_office()
@@ -961,6 +980,7 @@ fn set_up_customer(name: Str) -> Customer {
   expect reader.get("/editions/{next}/categories/sme/history").status() == 200
   expect reader.get("/comparison?from=1&to={next}").status() == 200
   expect reader.get("/editions/{next}?as_of=1").status() == 200
+  expect reader.get("/releases/1").status() == 200
   Customer {
     people: [stan, ada, reader],
     staff: [admin],

@@ -1,17 +1,21 @@
 // Releasing a table of counts for a frozen edition, and the record of releases.
 import error
+import format { Flat }
 import json { Json }
 import server/http { Created, Later, Reply, Request, Response, SignedIn }
 import server/verbs { Verbs }
 import ./access
 import ./names { Name }
 import ./recoding { Rows }
+import ./results
+import ./revisions { Report }
 import ./state { database, Release }
 
 pub fn add_routes(edit router: http.Router<Text>) {
   router.read("GET /releases", list)
   router.with(http.Options { max_body: 32 << 20, cpu: 10s }, group => {
     group.write("POST /editions/:number/releases", load)
+    group.read("GET /releases/:release", show)
   })
 }
 
@@ -80,6 +84,21 @@ fn list(caller: SignedIn<Text>, request: Request) -> Summaries {
     access.require_reader(state, caller)
     Summaries {
       releases: state.releases.all().to_list().map(((number, release)) => summary(number, release)),
+    }
+  })
+}
+
+data ReleaseView is Json { summary: Flat<Summary>, report: Flat<Report> }
+
+fn show(caller: SignedIn<Text>, request: Request, release: Int) -> ReleaseView {
+  database.read(request, state => {
+    access.require_reader(state, caller)
+    loaded = error.found(state.releases.get(release))
+    before = results.of_edition(state, loaded.edition, as_of: release - 1)
+    report = revisions.report(before.codebook.value, before.tally.value, loaded.tally.value)
+    ReleaseView {
+      summary: Flat { value: summary(release, loaded) },
+      report: Flat { value: report },
     }
   })
 }
