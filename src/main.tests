@@ -775,6 +775,46 @@ test "a release's report is against the table that its edition showed then, even
   })
 }
 
+test "a review keeps the number of the newest release, for any edition, and counts after another" {
+  with_server(() => {
+    Office { admin, stan, lena } = open_office()
+    expect freeze(stan, 2, []).status() == 201
+    id = propose(stan, [rename("sme", "Northern Sámi")])
+    expect approve(lena, id).int_at("as_of") == 0
+    expect release(stan, 2, []).status() == 201 and release(stan, 1, []).status() == 201
+    expect dissent(appoint_adviser(admin), id).int_at("as_of") == 2
+    expect release(stan, 2, samples.rows()).status() == 201
+
+    given = stan.get("/proposals/{id}/reviews")
+    expect (given.int_at("reviews.0.as_of"), given.int_at("reviews.1.as_of")) == (0, 2)
+    expect stan.get("/editions/3/dissent").int_at("reviews.0.as_of") == 2
+    expect freeze(stan, 3, [id]).status() == 201
+  })
+}
+
+test "a release that races a freeze and a review reaches the new edition, whichever is first" {
+  with_server(() => {
+    Office { stan, lena, .. } = open_office()
+    id = propose(stan, [split_chinese()])
+    replies = simulate(only: [], () => tasks.map_index(3, at => match at {
+      0 => release(stan, 1, table_of([("Sami", 7)]))
+      1 => freeze(stan, 2, [])
+      else => approve(lena, id)
+    }))
+
+    expect replies[0].status() == 201 and sources(stan) == [(1, 1), (1, 1)]
+    expect stan.get("/editions/2?as_of=0").int_at("total") == 1050
+    expect stan.get("/editions/2?as_of={replies[1].int_at("release")}").json_at("edition")
+      == replies[1].body
+
+    // A review that's accepted came before the freeze, so it saw no release that the freeze didn't.
+    expect replies[2].status() is 201 | 409
+    if replies[2].status() == 201 {
+      expect replies[2].int_at("as_of") <= replies[1].int_at("release")
+    }
+  })
+}
+
 test "each edition may have 20 releases, which may all be the same" {
   with_server(() => {
     Office { stan, .. } = open_office()

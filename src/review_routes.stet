@@ -44,6 +44,7 @@ fn add(caller: SignedIn<Text>, request: Request, id: Str, new: NewReview) -> Res
       verdict: new.verdict,
       comment: new.comment,
       given_at: tx.now,
+      as_of: state.newest_release(),
     }
 
     state.reviews.insert((id, tx.new_id()), review)
@@ -58,6 +59,7 @@ data ReviewView is Json {
   verdict: Verdict,
   comment: Text?,
   given_at: Moment,
+  as_of: Int,
 }
 
 data Reviews { reviews: List<ReviewView>, next: Text? }
@@ -71,6 +73,7 @@ fn view(proposal: Str, review: Review) -> ReviewView {
     verdict: review.verdict,
     comment: review.comment,
     given_at: review.given_at,
+    as_of: review.as_of,
   }
 }
 

@@ -86,6 +86,7 @@ pub data Review {
   verdict: Verdict,
   comment: Remark?,
   given_at: Moment,
+  as_of: Int = 0,  // the newest release at the time
 }
 
 pub data ReviewIndexes { reviewer: store.Index<(Text, Text)>, dissent: store.Index<Int> }
@@ -254,6 +255,14 @@ pub State is saved_state.Stored {
           and review.edition == proposal.edition  // or a dissent would be missing from its edition
           and review.seats.all(seat => access.holds(before, tx.user_id, proposal, seat))
       }),
+    )
+
+    tx.guard_rule(
+      "a review records the newest release",
+      reviews.all_changes(
+        before.reviews,
+        (_, _, review) => review?.as_of == before.newest_release(),
+      ),
     )
   }
 }

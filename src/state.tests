@@ -179,6 +179,15 @@ test "people review an open proposal in their own name, and in seats that they h
   expect not is_allowed(withdrawn, "lena", state => state.reviews.put(key, approval))
 }
 
+test "a review records the newest release" {
+  var before = released()
+  before.proposals.put("split", proposal("stan", 2))
+  as_of = each(0, 1, 2)
+  approval = Review { ..review("lena", :linguist, :approve), as_of }
+  expect is_allowed(before, "lena", state => state.reviews.put(("split", "1"), approval))
+    == (as_of == 1)
+}
+
 test "an edition differs from the last one only by fully reviewed proposals" {
   split = Frozen.of(changes.revise(sample_codebook(), [split_chinese()]))
   unannounced = Edition { ..edition("2021"), codebook: split }
