@@ -864,6 +864,138 @@ test "whatever fails, a release that's retried is kept once" {
   })
 }
 
+fn first_census(cantonese: Int) -> List<Row> {
+  table_of([("Mandarin", 500), ("Cantonese", cantonese), ("Chinese", 100), ("English", 9_000)])
+    + table_of([("Welsh", 50), ("Englsh", 3)])
+}
+
+fn second_census(mandarin: Int, putonghua: Int) -> List<Row> {
+  table_of([("Mandarin", mandarin), ("MANDARIN", 20), ("Cantonese", 280), ("Chinese", 60)])
+    + table_of([("English", 9_500), ("Welsh", 50), ("Putonghua", putonghua)])
+}
+
+// An edition's counts and where they're from, on one line.
+fn counts_at(reader: TestClient, path: Str) -> Text {
+  shown = reader.get(path)
+  counts = List.filled_by(shown.int_at("categories.size"), at => {
+    "{shown.text_at("categories.{at}.code")} {shown.int_at("categories.{at}.count")}"
+  })
+
+  "{counts.join(", ")}, unresolved {shown.int_at("unresolved.count")} of {shown.int_at("total")}"
+    + " from {shown.int_at("edition.counts_from")} release {shown.int_at("edition.release")}"
+}
+
+// The counts in a list of a reply, such as a history.
+fn column(reply: Reply, list: Str, field: Str) -> List<Text> {
+  List.filled_by(reply.int_at("{list}.size"), at => reply.json_at("{list}.{at}.{field}"))
+}
+
+test "results arrive after a freeze and are corrected, and each figure can be reproduced" {
+  with_server(() => {
+    categories = [
+      samples.definition("zho", "Chinese", "chinese", ["Chinese", "Mandarin", "Cantonese"]),
+      samples.definition("eng", "English", "english", ["English"]),
+      samples.definition("cym", "Welsh", "welsh", ["Welsh"]),
+    ]
+    first = json.object().put("title", "First").put("categories", categories)
+    office = open_office_with(first.put("counts", first_census(cantonese: 300)).finish())
+    (stan, lena, ada) = (office.stan, office.lena, appoint_adviser(office.admin))
+    into = [
+      samples.definition("cmn", "Mandarin", "chinese", ["Mandarin"]),
+      samples.definition("yue", "Cantonese", "chinese", ["Cantonese"]),
+    ]
+    split = approved(office, ada, [:split(Split { code: "zho", into })])
+    expect freeze(stan, 2, [split]).status() == 201
+
+    // The first results replace the table that edition 2 had borrowed.
+    provisional = release(stan, 2, second_census(mandarin: 700, putonghua: 15))
+    expect (provisional.int_at("release"), provisional.int_at("total")) == (1, 10_625)
+    expect counts_at(ada, "/editions/2")
+      == "cmn 720, cym 50, eng 9500, yue 280, unresolved 75 of 10625 from 2 release 1"
+    borrowed = "cmn 500, cym 50, eng 9000, yue 300, unresolved 103 of 9953 from 1 release 0"
+    expect counts_at(ada, "/editions/2?as_of=0") == borrowed
+
+    report = ada.get("/releases/1")
+    expect report.json_at("before") == `{"in_categories":9850,"unresolved":103,"total":9953}`
+    expect report.json_at("after") == `{"in_categories":10550,"unresolved":75,"total":10625}`
+    expect report.json_at("revisions")
+      == `[{"code":"cmn","before":500,"after":720},{"code":"eng","before":9000,"after":9500},`
+        + `{"code":"yue","before":300,"after":280}]`
+
+    compared = ada.get("/comparison?from=1&to=2")
+    expect compared.json_at("groups.2.counts.0.categories") == `["zho"]`
+    expect column(compared, "groups.2.counts", "count") == ["900", "1060"]
+    expect column(compared, "editions", "in_no_group") == ["3", "15"]
+    expect column(ada.get("/comparison?from=1&to=2&as_of=0"), "groups.2.counts", "count")
+      == ["900", "900"]
+    expect column(ada.get("/editions/2/categories/yue/history"), "history", "count")
+      == ["null", "280"]
+
+    // A proposal stays open through a correction, and its report follows the table.
+    id = propose(stan, [assign("Putonghua", ["cmn"])])
+    impact = ada.get("/proposals/{id}/impact")
+    expect column(impact, "moves", "count") == ["15"]
+    expect (impact.int_at("counts_from"), impact.int_at("release")) == (2, 1)
+    expect approve(lena, id).int_at("as_of") == 1
+    expect release(stan, 2, second_census(mandarin: 700, putonghua: 40)).int_at("release") == 2
+    corrected = ada.get("/releases/2")
+    expect corrected.json_at("revisions") == "[]"
+    expect (corrected.int_at("before.unresolved"), corrected.int_at("after.unresolved"))
+      == (75, 100)
+    expect ada.get("/proposals/{id}").text_at("status") == "open"
+    expect awaits(ada, id) == `["adviser:chinese"]`
+    expect column(ada.get("/proposals/{id}/impact"), "moves", "count") == ["40"]
+    expect ada.get("/proposals/{id}/impact?as_of=1").body == impact.body
+
+    // Edition 3 borrows whichever table edition 2 shows.
+    expect approve(ada, id).int_at("as_of") == 2
+    frozen = freeze(stan, 3, [id])
+    expect (frozen.int_at("counts_from"), frozen.int_at("release")) == (2, 2)
+    expect counts_at(ada, "/editions/3")
+      == "cmn 760, cym 50, eng 9500, yue 280, unresolved 60 of 10650 from 2 release 2"
+    expect counts_at(ada, "/editions/3?as_of=1")
+      == "cmn 735, cym 50, eng 9500, yue 280, unresolved 60 of 10625 from 2 release 1"
+    expect counts_at(ada, "/editions/3?as_of=0") == borrowed
+    published = ada.get("/editions/3?as_of=1")
+
+    // Correcting edition 1 doesn't reach past edition 2's own releases.
+    later = [2, 3].map(number => ada.get("/editions/{number}").body)
+    expect release(stan, 1, first_census(cantonese: 350)).int_at("release") == 3
+    expect ada.get("/releases/3").json_at("revisions")
+      == `[{"code":"zho","before":900,"after":950}]`
+    expect ada.get("/editions/1").int_at("total") == 10_003
+    expect [2, 3].map(number => ada.get("/editions/{number}").body) == later
+    expect column(ada.get("/editions/3/categories/yue/history"), "history", "count")
+      == ["null", "280", "280"]
+    expect counts_at(ada, "/editions/2?as_of=0") == borrowed
+
+    // Correcting edition 2 reaches edition 3, and stops at the table that came with edition 4.
+    fourth = `{"title":"Fourth","adopt":[],"counts":[{"answer":"English","count":10000}]}`
+    expect stan.post("/editions/4/freeze", fourth).status() == 201
+    expect release(stan, 2, second_census(mandarin: 800, putonghua: 40)).int_at("release") == 4
+    expect counts_at(ada, "/editions/2")
+      == "cmn 820, cym 50, eng 9500, yue 280, unresolved 100 of 10750 from 2 release 4"
+    expect counts_at(ada, "/editions/3")
+      == "cmn 860, cym 50, eng 9500, yue 280, unresolved 60 of 10750 from 2 release 4"
+    expect counts_at(ada, "/editions/4")
+      == "cmn 0, cym 0, eng 10000, yue 0, unresolved 0 of 10000 from 4 release 0"
+    expect ada.get("/editions/3?as_of=1").body == published.body
+    expect ada.get("/releases/1").body == report.body
+
+    expect release(lena, 2, []).status() == 403 and release(stan, 5, []).status() == 404
+    negative = `{"title":"Results","counts":[{"answer":"Welsh","count":-1}]}`
+    expect stan.post("/editions/2/releases", negative).status() == 400
+    expect ada.get("/releases/5").status() == 404 and ada.get("/editions/2?as_of=5").status() == 404
+    expect ada.get("/editions/2?as_of=x").status() == 400
+
+    kill()
+    start([])
+    expect column(ada.get("/releases"), "releases", "release") == ["1", "2", "3", "4"]
+    expect column(ada.get("/releases"), "releases", "edition") == ["2", "2", "1", "2"]
+    expect release(stan, 4, []).int_at("release") == 5
+  })
+}
+
 test "a proposal that's sent again after its edition froze gets its first reply" {
   with_server(() => {
     office = open_office()
