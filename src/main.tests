@@ -996,6 +996,96 @@ test "results arrive after a freeze and are corrected, and each figure can be re
   })
 }
 
+type Position = Int where 0 <= it < 6
+type Load = freeze_with_table | freeze_without | release(Position)
+type Loads = List<Load> where it.size <= 10
+
+// A plain model of which table is shown, in which a table is known by its total.
+data Shelf { frozen_with: List<Int?>, releases: List<(Int, Int)> = [] }
+
+// Returns the edition's `counts_from`, `release` and total.
+fn Shelf.shows(self, edition: Int, as_of: Int) -> (Int, Int, Int) {
+  if @releases[..as_of].find_last_where(loaded => loaded.0 == edition) is some(at) {
+    return (edition, at + 1, @releases[at].1)
+  }
+
+  if @frozen_with[edition - 1] is some(total) { return (edition, 0, total) }
+  @shows(edition - 1, as_of)
+}
+
+// The latest list, a comparison, two histories and a proposal, with every number left out.
+fn all_but_counts(reader: TestClient, latest: Int, id: Str) -> List<List<u8>> {
+  bodies = [
+    reader.get("/editions/{latest}").json_at("categories"),
+    reader.get("/comparison?from=1&to={latest}").body,
+    reader.get("/editions/{latest}/categories/cmn/history").body,
+    reader.get("/editions/{latest}/categories/sme/history").body,
+    reader.get("/proposals/{id}").body,
+    reader.get("/proposals/{id}/impact").body,
+  ]
+
+  bodies.map(body => body.bytes.filter(byte => not byte.is_digit()))
+}
+
+test "after any releases and freezes, the tables are a plain model's and old replies stand" (
+  loads: Loads,
+) {
+  set_time_limit(5m)
+  with_server(() => {
+    office = open_office()
+    (stan, ada) = (office.stan, appoint_adviser(office.admin))
+    expect freeze(stan, 2, [approved(office, ada, [split_chinese()])]).status() == 201
+    var shelf = Shelf { frozen_with: [1050, none] }, published = List<(Text, Text)>()
+    for step, load in loads {
+      (latest, as_of) = (shelf.frozen_with.size, shelf.releases.size)
+      id = propose(stan, [assign("Tonga", ["sme"]), assign("Sami", ["ron"])])
+      expect approve(office.lena, id).status() == 201
+      for path in reads_of_figures(id) + ["/editions/{latest}?"] {
+        published.push(("{path}as_of={as_of}", ada.get(path).body))
+      }
+
+      rows = table_of([(["Sami", "Tonga", "Mandarin"][step % 3], step + 1)])
+      next = json.object().put("title", "Next").put("adopt", List<Text>())
+      match load {
+        :freeze_with_table => {
+          body = next.put("counts", rows).finish()
+          expect stan.post("/editions/{latest + 1}/freeze", body).status() == 201
+          shelf.frozen_with.push(step + 1)
+        }
+        :freeze_without => {
+          expect stan.post("/editions/{latest + 1}/freeze", next.finish()).status() == 201
+          shelf.frozen_with.push(none)
+        }
+        :release(position) => {
+          (edition, before) = (position % latest + 1, all_but_counts(ada, latest, id))
+          expect release(stan, edition, rows).int_at("release") == as_of + 1
+          expect all_but_counts(ada, latest, id) == before
+          shelf.releases.push((edition, step + 1))
+
+          report = ada.get("/releases/{as_of + 1}")
+          expect (report.int_at("before.total"), report.int_at("after.total"))
+            == (shelf.shows(edition, as_of).2, step + 1)
+          published.push(("/releases/{as_of + 1}", report.body))
+        }
+      }
+    }
+
+    for (path, body) in published { expect ada.get(path).body == body }
+
+    for edition in 1..=shelf.frozen_with.size {
+      for as_of in 0..=shelf.releases.size {
+        shown = ada.get("/editions/{edition}?as_of={as_of}")
+        expect shelf.shows(edition, as_of)
+          == (
+            shown.int_at("edition.counts_from"),
+            shown.int_at("edition.release"),
+            shown.int_at("total"),
+          )
+      }
+    }
+  })
+}
+
 test "a proposal that's sent again after its edition froze gets its first reply" {
   with_server(() => {
     office = open_office()
