@@ -1,5 +1,6 @@
 // Takes the largest list, table and series that the service allows through a merge and a split, on
-// the built server, and checks that the editions outlast a kill.
+// the built server, with as many releases as an edition may have, and checks that they all outlast
+// a kill.
 import exec
 import json { Json }
 import settings
@@ -8,6 +9,7 @@ import web
 const category_count = 10_000
 const answers_each = 5
 const series_count = 100
+const release_count = 20
 const largest_count = 10_000_000_000
 const total = category_count * answers_each * largest_count
 const password: Str = "a long password"
@@ -28,10 +30,10 @@ fn definitions(edition: Int) -> List<Definition> {
 }
 
 // Each row has another apostrophe than the list does, so every one has to be made plain.
-fn rows() -> List<Row> {
+fn rows(count: Int = largest_count) -> List<Row> {
   List.filled_by(category_count * answers_each, number => Row {
     answer: answer(number).replace("'", "`"),
-    count: largest_count,
+    count,
   })
 }
 
@@ -88,6 +90,39 @@ fn hand_over_series(admin: web.Client, owner: Str) {
   }
 }
 
+// Each release has one person fewer for every answer, so it revises every category.
+fn total_as_of(release: Int) -> Int { total - release * category_count * answers_each }
+
+fn load_releases(stan: web.Client) {
+  for release in 1..=release_count {
+    table = json.object().put("title", "Results").put("counts", rows(largest_count - release))
+    _ = call(stan, "POST", "/editions/3/releases", table.finish())
+  }
+}
+
+// Edition 4 borrows the tables that were released for edition 3.
+fn check_releases(ada: web.Client) {
+  listed = call(ada, "GET", "/releases")
+  for release in [1, release_count] {
+    report = call(ada, "GET", "/releases/{release}")
+    totals = [
+      listed.at("releases").item(release - 1).at("total").int(),
+      report.at("after").at("in_categories").int(),
+      call(ada, "GET", "/editions/4?as_of={release}").at("total").int(),
+    ]
+
+    if totals.any(shown => shown != total_as_of(release)) { panic("a release has changed") }
+    if report.at("revisions").decode<List<json.RawJson>>().size != category_count {
+      panic("a revision is missing")
+    }
+  }
+
+  compared = call(ada, "GET", "/comparison?from=1&to=4")
+  if compared.at("editions").item(3).at("total").int() != total_as_of(release_count) {
+    panic("the newest release isn't shown")
+  }
+}
+
 fn main() {
   var server = start()
   (admin, stan, ada) =
@@ -120,11 +155,16 @@ fn main() {
   // Every series now has every category, which is the most that a freeze's rules have to check.
   _ = call(stan, "POST", "/editions/4/freeze", `{"title":"Unchanged","adopt":[]}`)
   hand_over_series(admin, "stan")
+  load_releases(stan)
 
   _ = exec.stop(server, :kill, 0s)
   server = start()
-  if call(ada, "GET", "/editions/3").at("total").int() != total { panic("the total has changed") }
-  compared = call(ada, "GET", "/comparison?from=1&to=3")
+  check_releases(ada)
+  if call(ada, "GET", "/editions/3?as_of=0").at("total").int() != total {
+    panic("the total has changed")
+  }
+
+  compared = call(ada, "GET", "/comparison?from=1&to=3&as_of=0")
   for counted in compared.at("groups").item(0).at("counts").items() {
     if counted.at("count").int() != total { panic("the group doesn't hold everyone") }
   }
