@@ -8,6 +8,7 @@ import ./codebook { Codebook }
 import ./freezing
 import ./names { Code, Name, Remark }
 import ./recoding { Tally }
+import ./results { Results }
 import ./seats { Seat }
 import ./validity
 
@@ -183,6 +184,23 @@ pub State is saved_state.Stored {
             and editions.row(number) is some(edition) {
           number == before.editions.size() + 1
             and freezing.is_rightly_made(before, edition.adopted, edition.codebook.value)
+        }
+      }
+    }
+
+    // Whatever an edition showed as of some release, it always will.
+    if not tx.skips_proof {
+      proved require if validity.is_valid(before) and validity.has_valid_tables(before) {
+        validity.has_valid_tables(after)
+      }
+
+      proved require every number: Int {
+        every as_of in 0..=before.releases.size() {
+          every shown: Results {
+            if validity.has_valid_tables(before) and shown.are_shown(before, number, as_of) {
+              shown.are_shown(after, number, as_of)
+            }
+          }
         }
       }
     }

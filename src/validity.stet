@@ -25,7 +25,25 @@ pub spec fn has_faithful_base(state: State, proposal: Proposal) -> Bool {
     and is_faithful(proposal.amendment.value, base.codebook.value, proposal.changes)
 }
 
-pub proof fn a_new_state_is_valid() { claim is_valid(State {}) }
+// Releases are numbered from 1, and each edition holds the last table that came with a freeze or
+// the baseline.
+pub spec fn has_valid_tables(state: State) -> Bool {
+  (every number: Int {
+    (state.releases.row(number) is not none) == (1 <= number <= state.releases.size())
+  })
+    and every number: Int {
+      if state.editions.row(number) is some(edition) {
+        edition.counts_from <= number
+          and state.editions.row(edition.counts_from) is some(owner)
+          and identical(owner.tally, edition.tally)
+          and every since in edition.counts_from..=number {
+            state.editions.row(since)?.counts_from == edition.counts_from
+          }
+      }
+    }
+}
+
+pub proof fn a_new_state_is_valid() { claim is_valid(State {}) and has_valid_tables(State {}) }
 
 // Reviewers read a proposal's `changes`, but its `amendment` decides who they are and what's
 // adopted. It was worked out before the write, from a codebook that's equal to the stored one.
