@@ -150,6 +150,19 @@ pub State is saved_state.Stored {
     )
     proved require kept_releases
 
+    kept_others = tx.keeps_rule(
+      "a release changes nothing else that's stored",
+      releases.all_changes(before.releases, (_, _, _) => {
+        panel.all_changes(before.panel, (_, _, _) => false)
+          and editions.all_changes(before.editions, (_, _, _) => false)
+          and proposals.all_changes(before.proposals, (_, _, _) => false)
+          and withdrawals.all_changes(before.withdrawals, (_, _, _) => false)
+          and series.all_changes(before.series, (_, _, _) => false)
+          and reviews.all_changes(before.reviews, (_, _, _) => false)
+      }),
+    )
+    proved require kept_others
+
     // This looks at every series, since one that's left with a retired category loses its say too.
     series_follow = editions.all_changes(before.editions, (number, _, frozen) => {
       number == 1

@@ -188,6 +188,24 @@ test "a review records the newest release" {
     == (as_of == 1)
 }
 
+test "a release changes nothing else that's stored" {
+  var before = proposed()
+  before.panel.put("admin", Person { ..linguist(), name: "admin", is_statistician: true })
+  before.proposals.put("own", proposal("admin", 2))
+  (other_edit, with_release) = (each(0..6), each(false, true))
+  expect with_release != is_allowed(before, "admin", state => {
+    if with_release { state.releases.put(1, release("admin", 1)) }
+    match other_edit {
+      0 => state.panel.remove("lena")
+      1 => state.editions.put(2, edition("2021"))
+      2 => state.proposals.put("new", proposal("admin", 2))
+      3 => state.withdrawals.put("own", Moment.epoch())
+      4 => state.series.put("asia", series("lena", ["zho"]))
+      else => state.reviews.put(("split", "1"), review("admin", :linguist, :approve))
+    }
+  })
+}
+
 test "an edition differs from the last one only by fully reviewed proposals" {
   split = Frozen.of(changes.revise(sample_codebook(), [split_chinese()]))
   unannounced = Edition { ..edition("2021"), codebook: split }
