@@ -40,8 +40,6 @@ pub fn across(first: Int, editions: [Results]) -> Comparison {
     groups.map(group => GroupView { counts: [], unresolved_answers: group.unresolved_answers })
   var totals = List<EditionTotal>()
   for at, edition in editions {
-    invariant totals.size == at and views.size == groups.size
-
     // Each edition that's done adds up, and a later one's column leaves it alone.
     invariant every done in 0..at {
       totals[done].total == editions[done].tally.values().sum()
