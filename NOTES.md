@@ -1,11 +1,11 @@
 # Notes
 
 ## Open questions
-- Should a release match an answer that its edition's list stores in an old spelling, such as "k’iche’"? Today it doesn't, since nothing that's stored is respelled and a frozen list can't be given the plain spelling. So a release leaves those people unresolved in that edition, even if it repeats the old table. Its report shows that, and `as_of` still gives the old counts. Only lists from before apostrophes were made plain can have such an answer.
+- Should a series that has only some of a split's parts have counts from before the split? Today they're null. If zho is split into cmn and yue, adding up the answers of a series of just cmn would publish the very count that rule 2 withholds from cmn's own history. The ticket for series' histories asked for a count in every edition, but didn't name rule 2, so the rule stands. A series with all of the parts has every count.
 
 ## What must always hold
 1. Every answer lands in exactly one category or in the unresolved group, so the total never changes.
-2. A split never invents historical counts for its new categories.
+2. A split never invents historical counts for its new categories, even by way of a series.
 3. A comparable group holds the same written answers in every edition that it spans, and is no larger than it has to be.
 4. A pure renaming moves no answer and loses no comparison, but still needs the community adviser's review.
 5. No proposal gets into an edition until a linguist, each relevant adviser and the owner of each affected series have reviewed it.
@@ -14,10 +14,12 @@
 8. A proposal's reviewers, its report and what's adopted all come from the changes that were submitted.
 9. After a freeze, each series has the same owner, and just the categories that came from its old ones.
 10. Spellings that match, by the rules below, are one name or answer everywhere: in counts, moves, ambiguous names, overlaps and the reviews that are needed.
-11. A history's `count`, less its `unresolved`, is the sum of the counts that the same edition shows for the entry's `categories`, with the same `as_of`.
+11. In a category's history, `count`, less its `unresolved`, is the sum of the counts that the same edition shows for the entry's `categories`, with the same `as_of`.
 12. A published figure can always be reproduced. No release is ever changed or removed, and nor is a table that came with a freeze or the baseline. A successful reply with `as_of`, or a release's report, stays the same whatever is loaded or frozen later.
 13. A release changes only counts. Lists, comparable groups, the nulls in a history, lost comparisons, and each proposal's status and needed reviews stay as they were.
 14. A release accounts for everyone. The changes in its `revisions`, plus the change in the unresolved count, add up to the change in the total.
+15. The last `count` in a series' history is the sum of the counts that the latest edition shows for the series' categories.
+16. All of the counts in one series' history are of the same written answers.
 
 ## Other rules
 **Answers and categories**
@@ -39,15 +41,23 @@
 - Comparability depends on the lists and not on the counts, so moving an answer that nobody gave still breaks a comparison.
 - A split's parts are only compared together, even if one takes every answer.
 - A merge's sources are only compared together too, even if one had no answers.
-- A historical count is a sum of what the older edition showed: whole categories, and answers that were unresolved then. So a merged category has one, and so does a category that gains an unresolved answer.
-- A history's `unresolved` is how many of the people in its `count` were unresolved in that edition. It's 0 if there were none, and null just where `count` is.
+- A category's historical count is a sum of what the older edition showed: whole categories, and answers that were unresolved then. So a merged category has one, and so does a category that gains an unresolved answer.
+- In a category's history, `unresolved` is how many of the people in its `count` were unresolved in that edition. It's 0 if there were none, and null just where `count` is.
 - A report only names the comparisons that are lost with the edition that it amends, and not the older ones that depend on those.
 - A comparison covers every edition in its span, so an answer that moves away and back still ties two categories together.
+
+**A series' history**
+- It has an entry for each frozen edition, even from before the series was registered.
+- A series' answers are those that the latest edition counts in its categories. One that's unresolved there is left out, even if only the series' own categories list it.
+- An entry's `count` is how many people gave those answers in the table that its edition shows, wherever that edition counted them. Answers are matched as they're stored, so an old spelling and its plain one are two answers.
+- `count` is null in every edition before a split, if the series' categories descend from some of its parts and not from all of them. That's so even through later merges, and even if those parts took every answer. It's null nowhere else.
+- It follows each release, each freeze and the admin's edits, and no open proposal. So it can't be asked for as it was, and any `as_of` is 400, even an empty one or for an unknown series.
 
 **Tables and releases**
 - A statistician may release a whole table for any frozen edition. It needs no review, and may equal the last one. Releases are numbered from 1 across the service, and a refused one takes no number.
 - An edition shows its newest release, or else the table that came with its freeze or baseline, or else whatever the edition before it shows. An empty table is still a table.
 - `counts_from` is the edition that the table belongs to, and `release` is the table's number, or 0 if it came with a freeze or the baseline.
+- A release doesn't match an answer that its edition's list stores in an old spelling, such as "k’iche’". It leaves those people unresolved in that edition, even if it repeats the old table.
 - A proposal's impact, open or closed, uses the table that the edition it amends shows.
 - `as_of=N` answers as if only releases 1 to N had been loaded. Any other integer than 0 or a release's number is 404, even a negative or a huge one. Anything else is 400, including an empty value.
 - A review still counts after a release. Its `as_of` is the newest release's number when it was given, whichever edition that was for, or 0.
