@@ -203,7 +203,7 @@ fn answers_of(codebook: Codebook, code: Code) -> Set<Answer> {
 }
 
 // Returns what these categories came from, or none if another category came from it too.
-fn whole_origins(codebook: Codebook, codes: Set<Code>) -> Set<Code>? {
+pub fn whole_origins(codebook: Codebook, codes: Set<Code>) -> Set<Code>? {
   claim if result is some(origins) {
     every origin: Code {
       origins.has(origin) == any code in codes { codebook.came_from(code, origin) }
