@@ -996,6 +996,89 @@ test "results arrive after a freeze and are corrected, and each figure can be re
   })
 }
 
+fn series_counts(reader: TestClient, code: Str) -> Text {
+  column(reader.get("/series/{code}/history"), "history", "count").join(", ")
+}
+
+test "a series' history has each edition's table, even from before the series was registered" {
+  with_server(() => {
+    Office { admin, stan, lena } = open_office()
+    expect freeze(stan, 2, []).status() == 201 and freeze(stan, 3, []).status() == 201
+    expect release(stan, 2, table_of([("Sami", 7), ("Tonga", 1)])).status() == 201
+    expect put_series(admin, "mixed", "stan", ["ton", "sme"]).status() == 200
+    for reader in [admin, lena] {
+      expect reader.get("/series/mixed/history").body
+        == `{"code":"mixed","name":"A series","owner":"stan","categories":["sme","ton"],"history":[`
+          + `{"edition":1,"counts_from":1,"release":0,"count":49},`
+          + `{"edition":2,"counts_from":2,"release":1,"count":7},`
+          + `{"edition":3,"counts_from":2,"release":1,"count":7}]}`
+    }
+  })
+}
+
+test "a series doesn't give a split's part the historical count that its own history withholds" {
+  with_server(() => {
+    office = open_office()
+    (admin, stan, ada) = (office.admin, office.stan, appoint_adviser(office.admin))
+    expect freeze(stan, 2, [approved(office, ada, [split_chinese()])]).status() == 201
+    expect put_series(admin, "asia", "lena", ["cmn"]).status() == 200
+    expect ada.get("/series/asia/history").json_at("history.0")
+      == `{"edition":1,"counts_from":1,"release":0,"count":null}`
+    expect series_counts(ada, "asia") == "null, 500"
+
+    expect release(stan, 1, table_of([("Mandarin", 7), ("Cantonese", 2)])).status() == 201
+    expect series_counts(ada, "asia") == "null, 7"
+    expect put_series(admin, "asia", "lena", ["cmn", "yue"]).status() == 200
+    expect series_counts(ada, "asia") == "9, 9"
+  })
+}
+
+test "a series' history is 400 with any as_of, and otherwise 404 if there's no such series" {
+  with_server(() => {
+    expect log_in("admin").get("/series/asia/history").status() == 404
+
+    Office { admin, stan, .. } = open_office()
+    expect put_series(admin, "asia", "lena", ["zho"]).status() == 200
+    expect release(stan, 1, []).status() == 201
+    for query in ["as_of", "as_of=", "as_of=0", "as_of=1", "as_of=2", "as_of=x", "as_of=&as_of="] {
+      expect stan.get("/series/asia/history?{query}").status() == 400
+      expect stan.get("/series/unknown/history?{query}").status() == 400
+    }
+
+    stranger = sign_up("stranger")
+    for code in ["unknown", "zho", "ASIA"] {
+      expect stan.get("/series/{code}/history").status() == 404
+    }
+
+    for path in ["asia/history", "asia/history?as_of=0", "unknown/history"] {
+      expect stranger.get("/series/{path}").status() == 403
+    }
+  })
+}
+
+test "a series' history that races a split's freeze and a release is of one moment" {
+  with_server(() => {
+    office = open_office()
+    (stan, ada) = (office.stan, appoint_adviser(office.admin))
+    expect put_series(office.admin, "asia", "lena", ["zho"]).status() == 200
+    id = approved(office, ada, [split_chinese()])
+    replies = simulate(only: [], () => tasks.map_index(3, at => match at {
+      0 => freeze(stan, 2, [id])
+      1 => release(stan, 1, table_of([("Mandarin", 7), ("Chinese", 2)]))
+      else => ada.get("/series/asia/history")
+    }))
+
+    expect replies.map(reply => reply.status()) == [201, 201, 200]
+    is_released = replies[2].int_at("history.0.release") == 1
+    counts = column(replies[2], "history", "count").join(", ")
+    if replies[2].json_at("categories") == `["zho"]` {
+      expect counts == if is_released { "9" } else { "900" }
+    } else {
+      expect counts == if is_released { "7, 7" } else { "800, 800" }
+    }
+  })
+}
+
 type Position = Int where 0 <= it < 6
 type Load = freeze_with_table | freeze_without | release(Position)
 type Loads = List<Load> where it.size <= 10
@@ -1243,6 +1326,7 @@ fn set_up_customer(name: Str) -> Customer {
   expect reader.get("/comparison?from=1&to={next}").status() == 200
   expect reader.get("/editions/{next}?as_of=1").status() == 200
   expect reader.get("/releases/1").status() == 200
+  expect reader.get("/series/{name}/history").status() == 200
   Customer {
     people: [stan, ada, reader],
     staff: [admin],

@@ -1,13 +1,17 @@
 // The statistical series that depend on the list. The admin keeps these, so that a statistician
 // can't get around an owner's review by editing the series.
 import error
+import format { Flat }
 import json { Json }
 import server/http { Request, Response, SignedIn, Staff }
 import server/verbs { Verbs }
 import ./access
+import ./as_of { NoAsOf }
 import ./codebook { max_categories }
 import ./names { Code, Name }
 import ./refusals
+import ./results
+import ./series_totals
 import ./state { database, Series }
 
 pub fn add_routes(edit router: http.Router<Text>) {
@@ -15,6 +19,10 @@ pub fn add_routes(edit router: http.Router<Text>) {
   router.write("DELETE /series/:code", remove)
   router.with(http.Options { max_body: 1 << 20 }, group => {
     group.write("PUT /series/:code", register)
+  })
+
+  router.with(http.Options { cpu: 10s }, group => {
+    group.read("GET /series/:code/history", show_history)
   })
 }
 
@@ -41,6 +49,43 @@ fn list(caller: SignedIn<Text>, request: Request) -> SeriesList {
   database.read(request, state => {
     access.require_reader(state, caller)
     SeriesList { series: state.series.all().to_list().map(((code, series)) => view(code, series)) }
+  })
+}
+
+// `count` is null before a split that the series has only some of the parts of.
+data PastTotal { edition: Int, counts_from: Int, release: Int, count: Int? }
+PastTotal is Json { writes_null = true }
+data SeriesHistory is Json { series: Flat<SeriesView>, history: List<PastTotal> }
+
+fn show_history(
+  caller: SignedIn<Text>,
+  request: Request,
+  code: Code,
+  query: NoAsOf,
+) -> SeriesHistory {
+  database.read(request, state => {
+    access.require_reader(state, caller)
+    query.require_none()
+    series = error.found(state.series.get(code))
+    editions = List.filled_by(state.editions.size(), at => {
+      results.of_edition(state, at + 1, state.newest_release())
+    })
+
+    totals = series_totals.totals(
+      editions.map(edition => copy edition.codebook),
+      editions.map(edition => copy edition.tally),
+      series.categories.value,
+    )
+
+    SeriesHistory {
+      series: Flat { value: view(code, series) },
+      history: List.filled_by(editions.size, at => PastTotal {
+        edition: at + 1,
+        counts_from: editions[at].counts_from,
+        release: editions[at].release,
+        count: totals[at],
+      }),
+    }
   })
 }
 
