@@ -1079,6 +1079,84 @@ test "a series' history that races a split's freeze and a release is of one mome
   })
 }
 
+fn celtic_baseline() -> Text {
+  categories = [
+    samples.definition("cym", "Welsh", "celtic", ["Welsh"]),
+    samples.definition("gla", "Scottish Gaelic", "celtic", ["Scottish Gaelic", "Gaelic"]),
+    samples.definition("gle", "Irish", "celtic", ["Irish"]),
+    samples.definition("oth", "Other", "other", ["Gaeilge", "Basque"]),
+    samples.definition("zho", "Chinese", "chinese", ["Mandarin", "Cantonese"]),
+  ]
+
+  rows = table_of([("Welsh", 500), ("Cymraeg", 20), ("Scottish Gaelic", 60), ("Gaelic", 30)])
+    + table_of([("Irish", 100), ("Gaeilge", 5), ("Basque", 8)])
+    + table_of([("Mandarin", 400), ("Cantonese", 300)])
+  json.object().put("title", "First").put("categories", categories).put("counts", rows).finish()
+}
+
+test "a series' history follows moved answers, releases, a split and the admin's edits" {
+  with_server(() => {
+    office = open_office_with(celtic_baseline())
+    (admin, stan) = (office.admin, office.stan)
+    ada = appoint(admin, "ada", `{"advises":["celtic","other","chinese"]}`)
+    expect put_series(admin, "celtic", "ada", ["cym", "gla", "gle"]).status() == 200
+    expect put_series(admin, "chinese", "ada", ["zho"]).status() == 200
+    path: Str = "/series/celtic/history"
+    expect ada.get(path).json_at("history")
+      == `[{"edition":1,"counts_from":1,"release":0,"count":690}]`
+    expect series_counts(ada, "chinese") == "700"
+
+    // Answers that join are counted in the earlier edition too, once they're adopted.
+    joining = approved(office, ada, [assign("Cymraeg", ["cym"]), assign("Gaeilge", ["gle"])])
+    expect series_counts(ada, "celtic") == "690"
+    expect freeze(stan, 2, [joining]).status() == 201
+    borrowed = `{"edition":1,"counts_from":1,"release":0,"count":715}`
+    expect ada.get(path).json_at("history")
+      == "[{borrowed}," + `{"edition":2,"counts_from":1,"release":0,"count":715}]`
+
+    rows = table_of([("Welsh", 520), ("CYMRAEG", 40), ("Scottish Gaelic", 55), ("Gaelic", 25)])
+      + table_of([("Irish", 110), ("Gaeilge", 10), ("Basque", 9)])
+      + table_of([("Mandarin", 600), ("Cantonese", 280)])
+    expect release(stan, 2, rows).status() == 201
+    expect ada.get(path).json_at("history")
+      == "[{borrowed}," + `{"edition":2,"counts_from":2,"release":1,"count":760}]`
+
+    // An answer that becomes unresolved is counted in none.
+    shared_answer = approved(office, ada, [assign("Gaelic", ["gla", "gle"])])
+    expect freeze(stan, 3, [shared_answer]).status() == 201
+    expect series_counts(ada, "celtic") == "685, 735, 735"
+    expect counts_at(ada, "/editions/3").starts_with("cym 560, gla 55, gle 120, ")
+
+    into = [
+      samples.definition("cmn", "Mandarin", "chinese", ["Mandarin"]),
+      samples.definition("yue", "Cantonese", "chinese", ["Cantonese"]),
+    ]
+    split = approved(office, ada, [:split(Split { code: "zho", into })])
+    expect freeze(stan, 4, [split]).status() == 201
+    expect ada.get("/series/chinese/history").json_at("categories") == `["cmn","yue"]`
+    expect series_counts(ada, "chinese") == "700, 880, 880, 880"
+
+    expect put_series(admin, "other", "ada", ["oth"]).status() == 200
+    expect series_counts(ada, "other") == "8, 9, 9, 9"
+    expect put_series(admin, "celtic", "ada", ["cym"]).status() == 200
+    expect series_counts(ada, "celtic") == "520, 560, 560, 560"
+
+    expect release(stan, 1, table_of([("Welsh", 510)])).status() == 201
+    expect series_counts(ada, "celtic") == "510, 560, 560, 560"
+    expect ada.get(path).int_at("history.0.release") == 2
+    expect series_counts(ada, "other") == "0, 9, 9, 9"
+    bodies = (ada.get(path).body, ada.get("/series/other/history").body)
+    kill()
+    start([])
+    expect (ada.get(path).body, ada.get("/series/other/history").body) == bodies
+
+    expect ada.get("{path}?as_of=0").status() == 400 and anonymous().get(path).status() == 401
+    expect sign_up("stranger").get(path).status() == 403
+    expect admin.delete("/series/other").status() == 204
+    expect ada.get("/series/other/history").status() == 404
+  })
+}
+
 type Position = Int where 0 <= it < 6
 type Load = freeze_with_table | freeze_without | release(Position)
 type Loads = List<Load> where it.size <= 10
