@@ -1,4 +1,5 @@
 import ./changes { Change, Split }
+import ./generated { Pick, Step }
 import ./samples { assign, definition, merge, rename, sample_codebook, sample_tally, split_chinese }
 
 // A series' totals in the sample, and in an edition for each list of changes.
@@ -64,5 +65,49 @@ test "each total is from its own table, with an old spelling only if the latest 
   for (first, expected) in [(plain, 30), (both, 75)] {
     later = Frozen.of(changes.carried_forward(first))
     expect totals([Frozen.of(first), later, later], tallies, Set.of(["quc"])) == [expected, 80, 0]
+  }
+}
+
+// Follows one category forward, where the code follows the series back.
+fn leads_to_any(later: [Frozen<Codebook>], code: Code, codes: Set<Code>) -> Bool {
+  next = later.first() else return codes.has(code)
+  next.categories.any((child, category) => {
+    category.origins.has(code) and leads_to_any(later[1..], child, codes)
+  })
+}
+
+// Whether a category of this edition was split into parts of which just some lead to the series.
+fn is_partly_taken(codebooks: [Frozen<Codebook>], edition: Int, codes: Set<Code>) -> Bool {
+  codebooks[edition].categories.any((code, _) => {
+    next = codebooks[edition + 1].categories
+    parts = next.keys().filter(child => next[child].origins.has(code))
+    0 < parts.count(child => leads_to_any(codebooks[edition + 2..], child, codes)) < parts.size
+  })
+}
+
+test "totals are a plain model's, and agree with the categories' own histories" (
+  editions: List<List<Step>>,
+  picks: List<Pick>,
+) {
+  codebooks = generated.codebooks_for(editions)
+  latest = codebooks[editions.size].value
+  codes = Set.of(picks.map(pick => latest.categories.keys()[pick % latest.categories.size]))
+  tallies = List.filled_by(codebooks.size, at => {
+    Frozen.of(Map.of(generated.tally().entry_list(), row => (row.key, row.value * (at + 1))))
+  })
+
+  histories = codes.keys().map(code => history.figures(codebooks, tallies, code))
+  var is_split_off = false
+  for edition, total in reverse totals(codebooks, tallies, codes) {
+    if edition < editions.size and is_partly_taken(codebooks, edition, codes) {
+      is_split_off = true
+    }
+
+    recoded = recoding.recode(latest, tallies[edition].value)
+    sum = codes.keys().sum(code => recoded.counts[code])
+    expect total == if is_split_off { none } else { sum }
+
+    own_counts = histories.filter_map(figures => figures[edition]?.count)
+    if own_counts.size == codes.size { expect total == own_counts.sum() }
   }
 }
