@@ -16,6 +16,7 @@ const password: Str = "a long password"
 
 data Definition is Json { code: Text, name: Text, community: Text, answers: List<Text> }
 data Row is Json { answer: Text, count: Int }
+data PastTotal is Json { count: Int }
 
 fn code(edition: Int, number: Int) -> Text { "{edition}-{number}-".pad_end(32, fill: 'c') }
 fn answer(number: Int) -> Text { "{number}'".pad_end(200, fill: 'a') }
@@ -123,6 +124,15 @@ fn check_releases(ada: web.Client) {
   }
 }
 
+// The series has every part of the split, so it holds everyone in each edition.
+fn check_series_history(ada: web.Client) {
+  history = call(ada, "GET", "/series/s0/history").at("history").decode<List<PastTotal>>()
+  released = total_as_of(release_count)
+  if history.map(past => past.count) != [total, total, released, released] {
+    panic("the series doesn't hold everyone")
+  }
+}
+
 fn main() {
   var server = start()
   (admin, stan, ada) =
@@ -160,6 +170,7 @@ fn main() {
   _ = exec.stop(server, :kill, 0s)
   server = start()
   check_releases(ada)
+  check_series_history(ada)
   if call(ada, "GET", "/editions/3?as_of=0").at("total").int() != total {
     panic("the total has changed")
   }
