@@ -109,7 +109,7 @@ pub fn figures(
   found
 }
 
-spec fn latest(codebooks: [Frozen<Codebook>]) -> Codebook {
+pub spec fn latest(codebooks: [Frozen<Codebook>]) -> Codebook {
   require codebooks.size > 0
 
   codebooks[codebooks.size - 1].value
@@ -138,7 +138,12 @@ spec fn Figure.agrees_with(self, codebook: Codebook, tally: Tally) -> Bool {
 }
 
 // Whether `code`, of the last edition, is this edition's `other` or descends from it.
-spec fn is_ancestor(codebooks: [Frozen<Codebook>], edition: Int, other: Code, code: Code) -> Bool {
+pub spec fn is_ancestor(
+  codebooks: [Frozen<Codebook>],
+  edition: Int,
+  other: Code,
+  code: Code,
+) -> Bool {
   decreases codebooks.size - edition
 
   if edition < 0 or edition >= codebooks.size - 1 { return other == code }
@@ -159,7 +164,7 @@ spec fn are_ancestors(
 }
 
 // Whether one of the category's ancestors in this edition shares an origin with one that isn't.
-spec fn was_split_off(codebooks: [Frozen<Codebook>], edition: Int, code: Code) -> Bool {
+pub spec fn was_split_off(codebooks: [Frozen<Codebook>], edition: Int, code: Code) -> Bool {
   0 <= edition < codebooks.size and any ancestor, category in codebooks[edition].categories {
     is_ancestor(codebooks, edition, ancestor, code)
       and any other, sibling in codebooks[edition].categories {

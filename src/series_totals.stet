@@ -1,8 +1,11 @@
 // Adds up a series' written answers in each edition's table.
+part proofs/series_totals
+
+import ./changes { Change, Split }
 import ./codebook { Codebook }
-import ./history
+import ./history { is_ancestor, latest }
 import ./names { Answer, Code }
-import ./recoding { Tally }
+import ./recoding { counted_in, is_counted_in, Tally }
 
 // Returns a total or none for each of these consecutive editions. `codes` are the series'
 // categories, which are in the last one.
@@ -12,32 +15,106 @@ pub fn totals(
   codes: Set<Code>,
 ) -> List<Int?> {
   require codebooks.size == tallies.size, codebooks.size > 0
+  claim result.size == codebooks.size
+
+  // Every total is of the same answers, which the last edition counts in the series' categories.
+  claim every edition in 0..codebooks.size {
+    if result[edition] is some(total) {
+      total == tallies[edition].entry_list().sum(row => {
+        if is_counted_in(latest(codebooks), codes.keys(), row.key) { row.value } else { 0 }
+      })
+    }
+  }
+
+  // The last is the sum of the counts that `recode` is proved to give those categories.
+  claim result[codebooks.size - 1] is some(total)
+    and total == codes.keys().sum(code => {
+      counted_in(latest(codebooks), code, tallies[codebooks.size - 1].entry_list())
+    })
+
+  // There's none before a split that the series has only some of the parts of, and only there.
+  claim every edition in 0..codebooks.size {
+    (result[edition] is none)
+      == any later in edition + 1..codebooks.size { has_part_of_a_split(codebooks, later, codes) }
+  }
 
   answers = answers_of(codebooks[codebooks.size - 1].value, codes)
+  proof recoding.sum_of_categories(
+    codes.keys(),
+    latest(codebooks),
+    tallies[codebooks.size - 1].entry_list(),
+  )
   first = first_with_a_total(codebooks, codes)
   List.filled_by(tallies.size, edition => {
     if edition < first { none } else { count_of(answers, tallies[edition].value) }
   })
 }
 
+// Whether one of the series' categories is this edition's `other` or descends from it.
+spec fn leads_to(
+  codebooks: [Frozen<Codebook>],
+  edition: Int,
+  other: Code,
+  codes: Set<Code>,
+) -> Bool {
+  any code in codes { is_ancestor(codebooks, edition, other, code) }
+}
+
+// Whether a category of this edition that leads to the series shares an origin with one that
+// doesn't.
+spec fn has_part_of_a_split(codebooks: [Frozen<Codebook>], edition: Int, codes: Set<Code>) -> Bool {
+  0 <= edition < codebooks.size and any ancestor, category in codebooks[edition].categories {
+    leads_to(codebooks, edition, ancestor, codes)
+      and any other, sibling in codebooks[edition].categories {
+        not leads_to(codebooks, edition, other, codes)
+          and sibling.origins.any(origin => category.origins.has(origin))
+      }
+  }
+}
+
 // A total from before a split that the series has only some of the parts of would be a historical
 // count for those parts. An answer that has moved doesn't matter here, as it does to a category.
 fn first_with_a_total(codebooks: [Frozen<Codebook>], codes: Set<Code>) -> Int {
+  require codebooks.size > 0
+  claim 0 <= result < codebooks.size
+  claim result == 0 or has_part_of_a_split(codebooks, result, codes)
+  claim every later in result + 1..codebooks.size {
+    not has_part_of_a_split(codebooks, later, codes)
+  }
+
   var ancestors = copy codes
   for edition in reverse 1..codebooks.size {
-    ancestors = history.whole_origins(codebooks[edition].value, ancestors) else return edition
+    invariant every other: Code {
+      ancestors.has(other) == leads_to(codebooks, edition - 1, other, codes)
+    }
+
+    invariant every later in edition..codebooks.size {
+      not has_part_of_a_split(codebooks, later, codes)
+    }
+
+    prove history.shares_an_origin(codebooks[edition].value, ancestors)
+      == has_part_of_a_split(codebooks, edition, codes)
+    origins = history.whole_origins(codebooks[edition].value, ancestors) else return edition
+    proof origins_lead_to(codebooks, edition, codes, ancestors, origins)
+    ancestors = origins
   }
 
   0
 }
 
 fn answers_of(codebook: Codebook, codes: Set<Code>) -> Set<Answer> {
+  claim every answer: Answer {
+    result.has(answer) == is_counted_in(codebook, codes.keys(), answer)
+  }
+
   Set.of(codebook.listings.keys().filter(answer => {
     codebook.category_of(answer) is some(code) and codes.has(code)
   }))
 }
 
 fn count_of(answers: Set<Answer>, tally: Tally) -> Int {
+  claim result == tally.entry_list().sum(row => if answers.has(row.key) { row.value } else { 0 })
+
   var count = 0
   for answer, people in tally {
     if answers.has(answer) { count += people }

@@ -63,7 +63,7 @@ proof fn whole_ancestors_add_up(
   recoding.sum_of_categories(figure.categories, codebooks[edition].value, tally.entry_list())
 }
 
-spec fn shares_an_origin(codebook: Codebook, codes: Set<Code>) -> Bool {
+pub spec fn shares_an_origin(codebook: Codebook, codes: Set<Code>) -> Bool {
   any code, category in codebook.categories {
     codes.has(code) and any other, sibling in codebook.categories {
       not codes.has(other) and sibling.origins.any(origin => category.origins.has(origin))
