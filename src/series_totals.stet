@@ -84,16 +84,11 @@ fn first_with_a_total(codebooks: [Frozen<Codebook>], codes: Set<Code>) -> Int {
 
   var ancestors = copy codes
   for edition in reverse 1..codebooks.size {
+    // `ancestors` are the categories that lead to the series, in the edition that's next to visit.
     invariant every other: Code {
       ancestors.has(other) == leads_to(codebooks, edition - 1, other, codes)
     }
 
-    invariant every later in edition..codebooks.size {
-      not has_part_of_a_split(codebooks, later, codes)
-    }
-
-    prove history.shares_an_origin(codebooks[edition].value, ancestors)
-      == has_part_of_a_split(codebooks, edition, codes)
     origins = history.whole_origins(codebooks[edition].value, ancestors) else return edition
     proof origins_lead_to(codebooks, edition, codes, ancestors, origins)
     ancestors = origins
