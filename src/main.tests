@@ -58,6 +58,38 @@ test "someone who is dismissed can no longer read" {
   })
 }
 
+fn try_password(name: Str, password: Str) -> Reply {
+  anonymous().post("/login", json.object().put("name", name).put("password", password).finish())
+}
+
+// An empty setting is a missing one.
+fn restart(name: Str, password: Str) { start(["ADMIN_NAME={name}", "ADMIN_PASSWORD={password}"]) }
+
+test "a new ADMIN_PASSWORD ends the old one, and its sessions" {
+  with_server(() => {
+    (admin, stan) = (log_in("admin"), sign_up("stan"))
+    restart("admin", "admin password")
+    expect admin.put("/panel/stan", `{}`).status() == 200
+
+    restart("admin", "second long password")
+    expect admin.get("/panel").status() == 401
+    expect try_password("admin", "admin password").status() == 401
+    renewed = as_user("admin").with_login(try_password("admin", "second long password"))
+    expect renewed.put("/panel/stan", `{}`).status() == 200 and stan.get("/panel").status() == 200
+  })
+}
+
+test "a new ADMIN_NAME makes the old admin an ordinary account" {
+  with_server(() => {
+    admin = log_in("admin")
+    _ = appoint(admin, "lena", `{"linguist":true}`)
+    restart("boss", "boss password")
+    expect admin.delete("/panel/lena").status() == 403 and admin.get("/panel").status() == 403
+    expect log_in("admin").delete("/panel/lena").status() == 403
+    expect log_in("boss").delete("/panel/lena").status() == 204
+  })
+}
+
 fn baseline() -> Text {
   json.object()
     .put("title", "Census 2011")
