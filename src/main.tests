@@ -3,7 +3,9 @@ import json
 import tasks
 import server/access_test { Customer }
 import server/request_search
-import server/scenarios { Reply, TestClient, anonymous, as_user, kill, start }
+import server/scenarios {
+  Reply, TestClient, anonymous, as_user, kill, send_sigterm, start, start_command,
+}
 import ./changes { Change, Split }
 import ./recoding { Row }
 import ./samples { assign, merge, rename, split_chinese, split_chitonga }
@@ -87,6 +89,93 @@ test "a new ADMIN_NAME makes the old admin an ordinary account" {
     expect admin.delete("/panel/lena").status() == 403 and admin.get("/panel").status() == 403
     expect log_in("admin").delete("/panel/lena").status() == 403
     expect log_in("boss").delete("/panel/lena").status() == 204
+  })
+}
+
+// Returns what the service said as it refused to start. It's then started with neither setting.
+fn refused_start(name: Str, password: Str) -> Text {
+  restart("", "")
+  send_sigterm()
+  process = start_command("ADMIN_NAME='{name}' ADMIN_PASSWORD='{password}'")
+  expect process.wait_for_exit(10s) == 2
+  start([])
+  process.stderr()
+}
+
+table AdminName | text: Str {
+  admin         | "admin"
+  capitals      | "ADMIN"
+  boss          | "boss"
+  stan          | "stan"
+  invalid       | "a/b"
+  missing       | ""
+}
+
+table AdminPassword | text: Str {
+  first             | "admin password"
+  second            | "second long password"
+  third             | "third long password"
+  short             | "short"
+  missing           | ""
+}
+
+type Starts = List<(AdminName, AdminPassword)> where it.size <= 6
+
+// A plain model of the accounts. Each session is its account's name, its client and whether it has
+// ended.
+data Accounts { admin: Text, passwords: Map<Text, Text>, sessions: List<(Text, TestClient, Bool)> }
+
+// Returns whether the service starts.
+fn Accounts.start(edit self, given: AdminName, password: AdminPassword) -> Bool {
+  if given is :missing or password is :missing { return true }
+  name = given.text.lower_ascii()
+  if given is :invalid or password is :short or (@passwords.has(name) and name != @admin) {
+    return false
+  }
+
+  for edit session in @sessions {
+    if session.0 == name and @passwords[name] != password.text { session.2 = true }
+  }
+
+  @passwords[name] = password.text
+  @admin = name
+  true
+}
+
+test "after any starts, only the last named account is an admin, and only by its last password" (
+  starts: Starts,
+) {
+  set_time_limit(5m)
+  with_server(() => {
+    var accounts = Accounts {
+      admin: "admin",
+      passwords: Map.of_pairs([("admin", "admin password"), ("stan", "stan password")]),
+      sessions: [("admin", log_in("admin"), false), ("stan", sign_up("stan"), false)],
+    }
+
+    for (given, password) in starts {
+      if accounts.start(given, password) {
+        restart(given.text, password.text)
+      } else {
+        expect refused_start(given.text, password.text).contains("error: ADMIN_")
+      }
+
+      for name in ["admin", "boss", "stan"] {
+        for tried in AdminPassword.all[..4].map(other => other.text) + ["stan password"] {
+          reply = try_password(name, tried)
+          is_right = accounts.passwords.get(name) == tried
+          expect reply.status() == if is_right { 200 } else { 401 }
+          if is_right {
+            accounts.sessions.push((name, as_user(name).with_login(reply), false))
+          }
+        }
+      }
+
+      for (name, client, has_ended) in accounts.sessions {
+        expect client.put("/panel/stan", `{}`).status()
+          == if has_ended { 401 } else if name == accounts.admin { 200 } else { 403 }
+      }
+    }
   })
 }
 
