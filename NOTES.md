@@ -1,7 +1,7 @@
 # Notes
 
 ## Open questions
-- Should a series that has only some of a split's parts have counts from before the split? Today they're null. If zho is split into cmn and yue, adding up the answers of a series of just cmn would publish the very count that rule 2 withholds from cmn's own history. The ticket for series' histories asked for a count in every edition, but didn't name rule 2, so the rule stands. A series with all of the parts has every count.
+- Is it acceptable that the admin is logged out once, at the first start with both settings on data from before passwords could be changed? The same settings are meant to log nobody out. But the accounts library only checks a password during a request, and that data has no other record of it, so a start can't tell whether it has changed. Rule 17 comes first, so it's treated as changed. Nobody else is logged out, and nor is the admin at later starts.
 
 ## What must always hold
 1. Every answer lands in exactly one category or in the unresolved group, so the total never changes.
@@ -20,6 +20,7 @@
 14. A release accounts for everyone. The changes in its `revisions`, plus the change in the unresolved count, add up to the change in the total.
 15. The last `count` in a series' history is the sum of the counts that the latest edition shows for the series' categories.
 16. All of the counts in one series' history are of the same written answers.
+17. After a start with both settings, only the named account has an admin's powers, and no earlier password or its sessions gives them.
 
 ## Other rules
 **Answers and categories**
@@ -78,6 +79,11 @@
 - A dissent is a review and no veto, and is kept with the edition. It needs a comment, and a later approval doesn't replace it.
 - The admin is wholly trusted. They may appoint themselves, and may remove a series or change its owner just before a freeze, so that its owner is never asked. The edition doesn't record that.
 - Accounts are never deleted, since the record names them. The admin is trusted to check whose an account is before appointing it.
+
+**The admin's settings**
+- `ADMIN_NAME` is matched without regard to case, as at a login. A former admin keeps its password and its sessions, as an ordinary account.
+- `ADMIN_PASSWORD` is also refused if it's only spaces, has a control character or is a password's hash, though joining takes those.
+- A service with no accounts doesn't start with a name and no password.
 
 **Limits**
 - A list has up to 10,000 categories and 50,000 listed answers. A table has up to 50,000 rows, each with a count of up to ten billion.

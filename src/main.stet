@@ -13,6 +13,7 @@ import server/http
 import server/members
 import server/saved_state
 import ./accounts
+import ./admin
 import ./comparison_routes
 import ./edition_routes
 import ./panel_routes
@@ -54,7 +55,7 @@ fn main() {
 
   // The largest freeze writes about 60 MB: a codebook, a table and every series.
   with saved_state.Store = database.open(saved_state.Options { max_change_bytes: 128 << 20 }) {
-    members.add_admin_from_env("ADMIN_NAME", "ADMIN_PASSWORD", database, role: admin_role)
+    admin.apply_settings()
     cores.each(config.core_count(port), _ => {
       http.serve(
         host,

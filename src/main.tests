@@ -4,7 +4,8 @@ import tasks
 import server/access_test { Customer }
 import server/request_search
 import server/scenarios {
-  Reply, TestClient, anonymous, as_user, kill, send_sigterm, start, start_command,
+  Reply, TestClient, anonymous, as_user, checkpoint, count_writes_containing, kill, send_sigterm,
+  start, start_command,
 }
 import ./changes { Change, Split }
 import ./recoding { Row }
@@ -100,6 +101,92 @@ fn refused_start(name: Str, password: Str) -> Text {
   expect process.wait_for_exit(10s) == 2
   start([])
   process.stderr()
+}
+
+test "a start that's refused says why, and changes no account" {
+  with_server(() => {
+    (admin, _) = (log_in("admin"), sign_up("stan"))
+    for (name, password, reason) in [
+      ("STAN", "second long password", "ADMIN_NAME: an ordinary account has that name"),
+      ("a/b", "second long password", "ADMIN_NAME: joining would refuse that name"),
+      ("admin", "short", "ADMIN_PASSWORD: it"),
+      ("boss", "Password123", "ADMIN_PASSWORD: it's one of the most common"),
+      ("Head of Census", "head of census ", "ADMIN_PASSWORD: it can't be the same as ADMIN_NAME"),
+    ] {
+      expect refused_start(name, password).contains(reason)
+      expect admin.put("/panel/stan", `{}`).status() == 200
+      expect try_password(name, password).status() != 200
+    }
+
+    restart("admin", "admin password")
+    expect admin.put("/panel/stan", `{}`).status() == 200
+  })
+}
+
+test "a start with the same settings has nothing to save, so it works on a full disk" {
+  with_server(() => {
+    admin = log_in("admin")
+    send_sigterm()
+    scenarios.set_disk_fault(:full, optional: true)
+    start([])
+    expect admin.get("/panel").status() == 200
+  })
+}
+
+test "a new service doesn't start with an admin's name and no password" {
+  scenarios.run(main, autostart: false, () => {
+    process = start_command("ADMIN_NAME=admin")
+    expect process.wait_for_exit(10s) == 2 and process.stderr().contains("ADMIN_PASSWORD")
+  })
+}
+
+// Earlier versions added an admin for each name that they were started with, and kept no hash.
+fn add_old_admin() {
+  with saved_state.Store = database.open() {
+    members.add_admin_from_env("OLD_NAME", "OLD_PASSWORD", database)
+    database.close()
+  }
+}
+
+fn main_after_old_admin() -> u8 {
+  add_old_admin() catch _ { return 1 }
+  main()
+}
+
+test "of several admins in older data, only the named one is left, with the new password" {
+  scenarios.run(
+    main_after_old_admin,
+    settings: ["OLD_NAME=boss", "OLD_PASSWORD=boss password"],
+    () => {
+      start(["OLD_NAME=admin", "OLD_PASSWORD=admin password"])
+      (boss, admin) = (log_in("boss"), log_in("admin"))
+      expect boss.put("/panel/boss", `{}`).status() == 200
+
+      restart("admin", "second long password")
+      expect admin.get("/panel").status() == 401
+      expect try_password("admin", "admin password").status() == 401
+      expect boss.get("/panel").status() == 200 and boss.delete("/panel/boss").status() == 403
+      renewed = as_user("admin").with_login(try_password("admin", "second long password"))
+      expect renewed.delete("/panel/boss").status() == 204
+    },
+  )
+}
+
+// This runs many times, with a crash, a power loss, a full disk or a failed sync at each write.
+test "whatever fails as it starts, the settings then hold, and no password is saved or logged" {
+  set_time_limit(5m)
+  with_server(() => {
+    (admin, since) = (log_in("admin"), checkpoint())
+    simulate(() => restart("admin", "second long password"))
+    expect admin.get("/panel").status() == 401
+    renewed = as_user("admin").with_login(try_password("admin", "second long password"))
+
+    simulate(() => restart("boss", "boss password"))
+    expect renewed.get("/panel").status() == 403 and log_in("boss").get("/panel").status() == 200
+    for password in ["second long password", "boss password"] {
+      expect count_writes_containing(password) == 0 and since.places_reached(password).is_empty()
+    }
+  })
 }
 
 table AdminName | text: Str {

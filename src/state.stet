@@ -111,6 +111,10 @@ pub type State {
 
   // Numbered from 1, whichever editions they're for.
   pub releases: store.Table<Int, Release, store.InMemory, ReleaseIndexes> = store.Table(),
+
+  // A hash of ADMIN_PASSWORD as it last was, by which a start knows whether it has changed.
+  // server/members keeps the hash that logins use, and doesn't show it.
+  pub admin_password_hash: Text? = none,
 }
 
 pub State is store.Tables
@@ -123,7 +127,16 @@ pub State is saved_state.Stored {
   // The routes refuse first, with their own messages. These are for the day that one has a bug.
   fn rules(before: State, after: State, edit tx: Tx) {
     // A new table won't compile until it's listed here.
-    State { panel, editions, proposals, withdrawals, series, reviews, releases } = after
+    State {
+      panel,
+      editions,
+      proposals,
+      withdrawals,
+      series,
+      reviews,
+      releases,
+      admin_password_hash,
+    } = after
 
     // The first ones are proved for every route, including any that's added later.
     kept_editions = tx.keeps_rule(
@@ -159,6 +172,7 @@ pub State is saved_state.Stored {
           and withdrawals.all_changes(before.withdrawals, (_, _, _) => false)
           and series.all_changes(before.series, (_, _, _) => false)
           and reviews.all_changes(before.reviews, (_, _, _) => false)
+          and admin_password_hash == before.admin_password_hash
       }),
     )
     proved require kept_others
