@@ -964,6 +964,22 @@ test "as_of is 404 if it's any other integer than 0 or a release's, and 400 if i
   })
 }
 
+test "a misspelled as_of, or one that a route doesn't take, is refused by name" {
+  with_server(() => {
+    Office { stan, .. } = open_office()
+    expect release(stan, 1, []).status() == 201
+    for (path, name) in [
+      ("/editions/1?asof=0", "asof"),
+      ("/editions?as_of=0", "as_of"),
+      ("/editions/2/proposals?limit=1", "limit"),
+      ("/comparison?form=1&to=1", "form"),
+    ] {
+      refused = stan.get(path)
+      expect refused.status() == 400 and refused.text_at("message").contains(name)
+    }
+  })
+}
+
 test "a release's report is against the table that its edition showed then, even a borrowed one" {
   with_server(() => {
     Office { admin, stan, lena } = open_office()
