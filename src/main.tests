@@ -4,8 +4,8 @@ import tasks
 import server/access_test { Customer }
 import server/request_search
 import server/scenarios {
-  Reply, TestClient, anonymous, as_user, checkpoint, count_writes_containing, kill, send_sigterm,
-  start, start_command,
+  Reply, TestClient, anonymous, as_user, checkpoint, count_writes_containing, fill_in_path, kill,
+  send_sigterm, served_routes, start, start_command,
 }
 import ./changes { Change, Split }
 import ./recoding { Row }
@@ -977,6 +977,46 @@ test "a misspelled as_of, or one that a route doesn't take, is refused by name" 
       refused = stan.get(path)
       expect refused.status() == 400 and refused.text_at("message").contains(name)
     }
+  })
+}
+
+// A request that works for each GET that the server has, so one that's added later is covered too.
+fn every_read(reader: TestClient, id: Str) -> List<Text> {
+  patterns = served_routes().filter(route => route.0 == "GET" and route.1 != "/healthz")
+  expect patterns.size >= 14
+  patterns.map(((_, pattern)) => {
+    paths = fill_in_path(pattern, ["2", "1", "sme", id])
+    targets = paths.map(path => "{path}?") + paths.map(path => "{path}?from=1&to=2&")
+    targets.first_where(target => reader.get(target).status() == 200)
+      else panic("no request to {pattern} works")
+  })
+}
+
+// No parameter can have the value "nonsense", so a read that succeeds with it has ignored it.
+test "no read succeeds by ignoring a query parameter" {
+  with_server(() => {
+    Office { admin, stan, lena } = open_office()
+    id = propose(stan, [split_chinese()])
+    expect dissent(lena, id).status() == 201 and freeze(stan, 2, []).status() == 201
+    expect release(stan, 2, []).status() == 201
+    expect put_series(admin, "sme", "lena", ["sme"]).status() == 200
+    stranger = sign_up("stranger")
+    for target in every_read(stan, id) {
+      for name in ["x", "as_of", "from", "to", "limit", "AS_OF", "as_of[]", "number", "id"] {
+        refused = stan.get("{target}{name.percent_encode()}=nonsense")
+        expect refused.status() == 400 and refused.text_at("message").contains(name)
+      }
+
+      for query in ["x", "x=", "=0", "%ff=0", "%zz=0", "as_of+=0", "as_of=0&x=1", "?as_of=0"] {
+        for reader in [stan, admin] { expect reader.get("{target}{query}").status() == 400 }
+
+        expect stan.call("HEAD", "{target}{query}", "").status() == 400
+        expect stranger.get("{target}{query}").status() == 403
+        expect anonymous().get("{target}{query}").status() == 401
+      }
+    }
+
+    expect anonymous().get("/healthz?x=1").status() == 200
   })
 }
 
