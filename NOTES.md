@@ -21,6 +21,7 @@
 15. The last `count` in a series' history is the sum of the counts that the latest edition shows for the series' categories.
 16. All of the counts in one series' history are of the same written answers.
 17. After a start with both settings, only the named account has an admin's powers, and no earlier password or its sessions gives them.
+18. A successful read never ignores a query parameter.
 
 ## Other rules
 **Answers and categories**
@@ -79,6 +80,10 @@
 - A dissent is a review and no veto, and is kept with the edition. It needs a comment, and a later approval doesn't replace it.
 - The admin is wholly trusted. They may appoint themselves, and may remove a series or change its owner just before a freeze, so that its owner is never asked. The edition doesn't record that.
 - Accounts are never deleted, since the record names them. The admin is trusted to check whose an account is before appointing it.
+
+**Queries**
+- A parameter that a GET doesn't take is 400 even if it's empty, or the path names nothing that's stored. Someone who may not read gets 401 or 403 first. A write ignores its query.
+- A page's `from` is 400 unless it's empty, or is a `next` from the same list.
 
 **The admin's settings**
 - `ADMIN_NAME` is matched without regard to case, as at a login. A former admin keeps its password and its sessions, as an ordinary account.

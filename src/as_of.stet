@@ -21,13 +21,3 @@ pub fn AsOf.last_release(self, state: State) -> Int {
   if text.to_int() is some(number) and 0 <= number <= state.newest_release() { return number }
   fail error.not_found()
 }
-
-// For a read that can't be reproduced. Ignoring an `as_of` would pass new figures off as old ones.
-pub data NoAsOf { as_of: Text? }
-pub NoAsOf is http.Query { null_is_none = false }
-
-pub fn NoAsOf.require_none(self) {
-  if @as_of is not none {
-    fail error.bad_request("this is only shown as it is now, without as_of")
-  }
-}

@@ -18,6 +18,7 @@ import ./comparison_routes
 import ./edition_routes
 import ./panel_routes
 import ./proposal_routes
+import ./queries
 import ./refusals
 import ./release_routes
 import ./review_routes
@@ -65,6 +66,7 @@ fn main() {
         refusals.respond,
         add_routes,
         store: database.upkeep(),
+        order: queries.Strict {},
       )
     })
   }

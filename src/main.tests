@@ -1020,6 +1020,25 @@ test "no read succeeds by ignoring a query parameter" {
   })
 }
 
+test "a page's cursor only works for its own list" {
+  with_server(() => {
+    Office { stan, lena, .. } = open_office()
+    ids: List<Text> = [propose(stan, [split_chinese()]), propose(stan, [split_chitonga()])]
+    for id in ids + ids { expect dissent(lena, id).status() == 201 }
+
+    lists = ["/editions/2/dissent"] + ids.map(id => "/proposals/{id}/reviews")
+    cursors = lists.map(path => stan.get("{path}?from=&limit=1").text_at("next"))
+    for at, path in lists {
+      for given, cursor in cursors {
+        expect stan.get("{path}?from={cursor}").status() == if given == at { 200 } else { 400 }
+      }
+    }
+
+    expect stan.get("{lists[0]}?from={cursors[0]}").int_at("reviews.size") == 3
+    expect stan.get("/editions/1/dissent?from={cursors[0]}").status() == 400
+  })
+}
+
 test "a release's report is against the table that its edition showed then, even a borrowed one" {
   with_server(() => {
     Office { admin, stan, lena } = open_office()
@@ -1657,8 +1676,12 @@ fn set_up_customer(name: Str) -> Customer {
   expect put_series(admin, name, "{name}-ada", ["sme"]).status() == 200
 
   id = propose(stan, [rename("sme", name)])
-  expect dissent(ada, id).status() == 201
+  expect dissent(ada, id).status() == 201 and dissent(ada, id).status() == 201
   next = stan.get("/editions").int_at("editions.size") + 1
+  for list in ["/proposals/{id}/reviews", "/editions/{next}/dissent"] {
+    expect reader.get("{list}?from={reader.get("{list}?limit=1").text_at("next")}").status() == 200
+  }
+
   expect freeze(stan, next, [id]).status() == 201
   expect release(stan, next, samples.rows()).status() == 201
   expect approve(ada, propose(stan, [assign(name, ["sme"])])).status() == 201

@@ -2,6 +2,7 @@
 import error
 import json { Json }
 import server/http { Created, Reply, Request, Response, SignedIn }
+import server/store
 import server/verbs { Verbs }
 import ./access
 import ./names { Remark }
@@ -80,13 +81,27 @@ fn view(proposal: Str, review: Review) -> ReviewView {
 type PageSize = Int where 1 <= it <= 200
 data Wanted is http.Query { from: Text = "", limit: PageSize = 50 }
 
+type Key = (Text, Text)
+
+// The store ignores a cursor that isn't for these rows, and gives their first page. A real one
+// comes after some review, and reviews are never removed, so it can't lead to that page.
+fn page_of<O: store.Order<Key, Review, store.InMemory>>(
+  rows: store.Iter<Key, Review, store.InMemory, O>,
+  wanted: Wanted,
+) -> Reviews {
+  page = rows.page(wanted.from, wanted.limit, (key, review) => (copy key, view(key.0, review)))
+  if not wanted.from.is_empty() and page.items.first()?.0 == rows.limit(1).keys().first() {
+    fail error.with_field(error.bad_request("it has to be this list's `next`"), "from")
+  }
+
+  Reviews { reviews: page.items.map(item => copy item.1), next: page.next }
+}
+
 fn list(caller: SignedIn<Text>, request: Request, id: Str, wanted: Wanted) -> Reviews {
   database.read(request, state => {
     access.require_reader(state, caller)
     if not state.proposals.has(id) { fail error.not_found() }
-    page =
-      state.reviews.all().under(id).page(wanted.from, wanted.limit, (_, review) => view(id, review))
-    Reviews { reviews: page.items, next: page.next }
+    page_of(state.reviews.all().under(id), wanted)
   })
 }
 
@@ -96,8 +111,6 @@ fn list_dissent(caller: SignedIn<Text>, request: Request, number: Int, wanted: W
   database.read(request, state => {
     access.require_reader(state, caller)
     if number < 1 or number > state.next_edition() { fail error.not_found() }
-    rows = state.reviews.all_with_key(it => it.dissent, number)
-    page = rows.page(wanted.from, wanted.limit, ((id, _), review) => view(id, review))
-    Reviews { reviews: page.items, next: page.next }
+    page_of(state.reviews.all_with_key(it => it.dissent, number), wanted)
   })
 }

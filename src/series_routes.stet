@@ -6,7 +6,6 @@ import json { Json }
 import server/http { Request, Response, SignedIn, Staff }
 import server/verbs { Verbs }
 import ./access
-import ./as_of { NoAsOf }
 import ./codebook { max_categories }
 import ./names { Code, Name }
 import ./refusals
@@ -57,15 +56,9 @@ data PastTotal { edition: Int, counts_from: Int, release: Int, count: Int? }
 PastTotal is Json { writes_null = true }
 data SeriesHistory is Json { series: Flat<SeriesView>, history: List<PastTotal> }
 
-fn show_history(
-  caller: SignedIn<Text>,
-  request: Request,
-  code: Code,
-  query: NoAsOf,
-) -> SeriesHistory {
+fn show_history(caller: SignedIn<Text>, request: Request, code: Code) -> SeriesHistory {
   database.read(request, state => {
     access.require_reader(state, caller)
-    query.require_none()
     series = error.found(state.series.get(code))
     editions = List.filled_by(state.editions.size(), at => {
       results.of_edition(state, at + 1, state.newest_release())
