@@ -301,6 +301,17 @@ test "a statistician loads the first edition, once" {
   })
 }
 
+test "a baseline needs a category, though its table may be empty" {
+  with_server(() => {
+    stan = appoint(log_in("admin"), "stan", `{"statistician":true}`)
+    expect stan.post("/baseline", `{"title":"First","categories":[],"counts":[]}`).status() == 400
+    expect stan.get("/editions").int_at("editions.size") == 0
+
+    first = json.object().put("title", "First").put("categories", samples.definitions()[..1])
+    expect stan.post("/baseline", first.put("counts", List<Row>()).finish()).status() == 201
+  })
+}
+
 // The admin, a statistician and a linguist, with the first edition loaded.
 data Office { admin: TestClient, stan: TestClient, lena: TestClient }
 
