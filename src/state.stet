@@ -191,6 +191,15 @@ pub State is saved_state.Stored {
     )
     proved require kept_series
 
+    // Every later category comes from one of these, and each of those that retires has a successor.
+    kept_first = tx.keeps_rule(
+      "the first edition has a category",
+      editions.all_changes(before.editions, (number, _, frozen) => {
+        number != 1 or (frozen is some(edition) and edition.codebook.categories.size > 0)
+      }),
+    )
+    proved require kept_first
+
     // No proposal is adopted without every review that it needs.
     if not tx.skips_proof {
       proved require every number: Int {

@@ -58,6 +58,18 @@ test "a statistician freezes each edition, in order" {
   expect not is_allowed(office(), "lena", state => state.editions.put(2, edition("2021")))
 }
 
+test "the first edition has a category" {
+  unloaded = State { panel: office().panel }
+  empty = Edition { ..edition("2011"), codebook: Frozen.of(Codebook {}) }
+  expect is_allowed(unloaded, "stan", state => state.editions.put(1, edition("2011")))
+  expect not is_allowed(unloaded, "stan", state => state.editions.put(1, empty))
+
+  // Older data may have an empty one, which stops no write.
+  var older = copy unloaded
+  older.editions.put(1, empty)
+  expect is_allowed(older, "stan", state => state.editions.put(2, empty))
+}
+
 fn release(loader: Str, number: Int) -> Release {
   Release {
     edition: number,
