@@ -91,6 +91,9 @@ pub type Refusal = code_taken(Code) | unknown_category(Code) | just_made(Code) |
 
 pub fn Codebook.of(definitions: [Definition]) -> Codebook {
   claim if succeeds { result.is_sound() }
+  claim if succeeds {
+    every definition in definitions { result.categories.has(definition.code) }
+  }
 
   var codebook = Codebook {}
   for definition in definitions { codebook.define(definition, origins: []) }

@@ -5,15 +5,18 @@ import ./changes { Change }
 import ./codebook { Codebook, Definition }
 import ./validity
 
-pub type FirstList { listed: Frozen<Codebook> }
-  claim @listed.is_sound()
+// No change can add a category to an empty list.
+pub type Definitions = List<Definition> where it.size >= 1, "needs at least one category"
 
-pub fn FirstList.new(definitions: [Definition]) -> FirstList {
+pub type FirstList { listed: Frozen<Codebook> }
+  claim @listed.is_sound() and @listed.categories.size > 0
+
+pub fn FirstList.new(definitions: Definitions) -> FirstList {
   FirstList { listed: Frozen.of(Codebook.of(definitions)) }
 }
 
 pub fn FirstList.codebook(self) -> Frozen<Codebook> {
-  claim result.is_sound()
+  claim result.is_sound() and result.categories.size > 0
 
   @listed
 }

@@ -6,8 +6,7 @@ import server/verbs { Verbs }
 import ./access
 import ./ambiguity { NameUse }
 import ./as_of { AsOf }
-import ./codebook { Definition }
-import ./drafts { FirstList }
+import ./drafts { Definitions, FirstList }
 import ./freezing
 import ./names { Answer, Code, Name }
 import ./recoding { Rows }
@@ -24,7 +23,7 @@ pub fn add_routes(edit router: http.Router<Text>) {
   })
 }
 
-data Baseline is Json { title: Name, categories: List<Definition>, counts: Rows }
+data Baseline is Json { title: Name, categories: Definitions, counts: Rows }
 
 // The first edition is the list that's already in use, so nobody reviews it.
 fn load_baseline(caller: SignedIn<Text>, request: Request, body: Later<Baseline>) -> Response {
