@@ -204,7 +204,7 @@ test "a release changes nothing else that's stored" {
   var before = proposed()
   before.panel.put("admin", Person { ..linguist(), name: "admin", is_statistician: true })
   before.proposals.put("own", proposal("admin", 2))
-  (other_edit, with_release) = (each(0..6), each(false, true))
+  (other_edit, with_release) = (each(0..7), each(false, true))
   expect with_release != is_allowed(before, "admin", state => {
     if with_release { state.releases.put(1, release("admin", 1)) }
     match other_edit {
@@ -213,6 +213,7 @@ test "a release changes nothing else that's stored" {
       2 => state.proposals.put("new", proposal("admin", 2))
       3 => state.withdrawals.put("own", Moment.epoch())
       4 => state.series.put("asia", series("lena", ["zho"]))
+      5 => state.admin_password_hash = "another"
       else => state.reviews.put(("split", "1"), review("admin", :linguist, :approve))
     }
   })
