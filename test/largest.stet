@@ -3,8 +3,8 @@
 // a kill.
 import exec
 import json { Json }
-import settings
 import web
+import ./built_server { call, sign_in, start }
 
 const category_count = 10_000
 const answers_each = 5
@@ -12,7 +12,6 @@ const series_count = 100
 const release_count = 20
 const largest_count = 10_000_000_000
 const total = category_count * answers_each * largest_count
-const password: Str = "a long password"
 
 data Definition is Json { code: Text, name: Text, community: Text, answers: List<Text> }
 data Row is Json { answer: Text, count: Int }
@@ -36,37 +35,6 @@ fn rows(count: Int = largest_count) -> List<Row> {
     answer: answer(number).replace("'", "`"),
     count,
   })
-}
-
-fn start() -> exec.Child {
-  program = settings.program("PROGRAM") else panic("PROGRAM isn't set")
-  options = exec.Start {
-    output: :pipe,
-    error: :inherit,
-    env: [
-      exec.Variable { name: "ADMIN_NAME", value: "admin" },
-      exec.Variable { name: "ADMIN_PASSWORD", value: password },
-    ],
-    overrides: exec.any_environment(),
-  }
-
-  :started(server) = exec.start(program, options) else panic("the server didn't start")
-  if Exec.stream(server, :output)?.next() is none { panic("the server didn't start") }
-  server
-}
-
-// Fails unless the response is a 2xx.
-fn call(client: web.Client, method: Str, path: Url, body: Str = "") -> json.Doc {
-  content: web.Body = if body.is_empty() { :empty } else { :bytes("application/json", body.bytes) }
-  json.parse(client.request(path, web.Request { method, body: content, max_body: 128 << 20 }).body)
-}
-
-fn sign_in(path: Url, name: Str) -> web.Client {
-  url = settings.url("URL") else panic("URL isn't set")
-  var client = web.Client { site: web.site(url), timeout: 60s }
-  login = json.object().put("name", name).put("password", password).finish()
-  client.auth = web.bearer_from_secret(call(client, "POST", path, login).at("token").text(), url)
-  client
 }
 
 // Proposes one change, checks its report, and has it reviewed and frozen.
