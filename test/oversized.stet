@@ -5,6 +5,8 @@ import json
 import web
 import ./built_server { call, sign_in, start }
 
+const max_body = 32 << 20
+
 // The editions, the releases and the next edition's proposals.
 fn stored(client: web.Client) -> List<Text> {
   editions = call(client, "GET", "/editions")
@@ -43,11 +45,44 @@ const freeze_of_ids: Str = `{"title":"T","adopt":[*]}`
 
 fn proposal(changes: Str) -> Text { `{"title":"T","reason":"R","changes":[` + changes + "]}" }
 
+// Matching makes these 1.5, 2 and 3 times as long.
+const growing_letters: List<Text> = ["İ", "\u{958}", "\u{1d160}"]
+
 // 50,000 answers of just under 200 bytes, which are mostly this letter.
 fn answers_of(letter: Str) -> Text {
   List
     .filled_by(50_000, at => json.quote(letter.repeat(194 / letter.size) + at.zero_pad(6)))
     .join(",")
+}
+
+// Fills the body's * with each kind of item in turn: the one that belongs there, and the shortest
+// JSON values, which fit most often. Each body is just small enough to be read.
+fn check_filled(client: web.Client, path: Url, body: Str, valid_item: Str) {
+  for item in [valid_item, `""`, "0", "[]", `{}`] {
+    times = (max_body - body.size) / (item.size + 1) / body.count("*")
+    check_refused(client, path, body.replace("*", repeated(item, times)))
+  }
+}
+
+// This has each list of each write that takes a large body.
+fn check_every_list(stan: web.Client) {
+  (category, row) =
+    (`{"code":"b","name":"B","community":"a","answers":[]}`, `{"answer":"","count":0}`)
+  check_filled(stan, "/baseline", baseline_of_answers, `"a"`)
+  check_filled(stan, "/baseline", `{"title":"T","counts":[],"categories":[*]}`, category)
+  check_filled(stan, "/baseline", `{"title":"T","counts":[*],"categories":[` + category + "]}", row)
+  check_filled(stan, "/editions/2/freeze", freeze_of_ids, `"a"`)
+  check_filled(stan, "/editions/2/freeze", `{"title":"T","adopt":[],"counts":[*]}`, row)
+  check_filled(stan, "/editions/1/releases", `{"title":"T","counts":[*]}`, row)
+  check_filled(stan, "/proposals", proposal("*"), `{"kind":"rename","code":"a","name":"B"}`)
+  check_filled(stan, "/proposals", proposal(`{"kind":"split","code":"a","into":[*]}`), category)
+
+  // No one list has to be long, since a proposal may have 1,000 changes.
+  for change in [split_of_answers, merge_of_codes, assignment_to_codes] {
+    for count in [1, 1_000] {
+      check_filled(stan, "/proposals", proposal(repeated(change, count)), `"a"`)
+    }
+  }
 }
 
 fn main() {
@@ -57,15 +92,22 @@ fn main() {
 
   millions = repeated(`"a"`, 6_000_000)
   check_refused(stan, "/baseline", baseline_of_answers.replace("*", millions))
+  for letter in growing_letters {
+    check_refused(stan, "/baseline", baseline_of_answers.replace("*", answers_of(letter)))
+  }
+
   _ = call(stan, "POST", "/baseline", baseline_of_answers.replace("*", answers_of("a")))
   for change in [split_of_answers, merge_of_codes, assignment_to_codes] {
     check_refused(stan, "/proposals", proposal(change.replace("*", millions)))
   }
 
   check_refused(stan, "/editions/2/freeze", freeze_of_ids.replace("*", millions))
+  for letter in growing_letters {
+    check_refused(stan, "/proposals", proposal(split_of_answers.replace("*", answers_of(letter))))
+  }
 
-  // Matching makes this letter twice as long.
-  check_refused(stan, "/proposals", proposal(split_of_answers.replace("*", answers_of("\u{958}"))))
+  check_every_list(stan)
+  check_refused(stan, "/proposals", proposal(repeated(`"a"`, max_body / 4)))
   _ = call(stan, "POST", "/proposals", proposal(split_of_answers.replace("*", answers_of("b"))))
 
   if exec.stop(server, :term, 10s) is not :exited(0) { panic("the server didn't stop cleanly") }
