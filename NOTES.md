@@ -92,6 +92,9 @@
 
 **Limits**
 - A list has up to 10,000 categories and 50,000 listed answers. A table has up to 50,000 rows, each with a count of up to ten billion.
+- A proposal's changes may take a list past 50,000 listed answers and back, but it can't have over 100,000 when a split or a merge begins.
+- A proposal is 413 if it takes over 64 MiB to store, with its effect on the list.
+- An older list's answer may have over 200 bytes as it's matched. It stays listed, even through a merge, but can't be assigned or listed by a split's part. A table's answers and a category's name may grow in matching.
 - A code is 1 to 32 lower-case letters, digits, hyphens or underscores. A name or an answer has up to 200 bytes, and a reason or a comment up to 8,000.
 - An edition may have 500 proposals, counting withdrawn ones, of up to 1,000 changes each. One person may review a proposal 20 times, even if they then gain a seat on it.
 - An edition may have 20 releases.

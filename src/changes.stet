@@ -2,7 +2,10 @@
 part proofs/changes
 
 import json { Json }
-import ./codebook { add_in_order, Category, Codebook, Definition, nonblank_answer, Refusal }
+import ./codebook {
+  add_in_order, Category, Codebook, Definition, listable_answer, max_listed_answers,
+  nonblank_answer, Refusal,
+}
 import ./names { Answer, Code, Name }
 
 pub type Change = rename(Rename) | split(Split) | merge(Merge) | assign(Assign)
@@ -74,6 +77,9 @@ pub fn revise(base: Codebook, changes: [Change]) -> Codebook {
     invariant next.succeeds_all_of(base)
     invariant if base.is_sound() { next.is_sound() }
     invariant every earlier in changes[..done] { earlier.is_recorded_in(next) }
+
+    // These go through the whole list, which may be too large until a later change trims it.
+    if change is :split(_) | :merge(_) { next.check_size(max_answers: 2 * max_listed_answers) }
 
     spec before = next
     match change {
@@ -209,7 +215,7 @@ fn apply_assign(edit codebook: Codebook, assign: Assign) {
     if not codebook.categories.has(code) { fail Refusal.unknown_category(code) }
   }
 
-  answer = nonblank_answer(assign.answer)
+  answer = listable_answer(assign.answer)
   if assign.to.is_empty() {
     codebook.listings.swap_remove(answer)
   } else {

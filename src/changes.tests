@@ -66,3 +66,16 @@ test "a code is never used twice, even editions after it was retired" {
   later = revise(revise(base, [split_chinese()]), [])
   expect revise(later, [merge("cmn", "yue", "zho", "chinese")]) fails :code_taken("zho")
 }
+
+test "a list may be up to twice too large until a later split trims it" {
+  full: List<Name> = List.filled_by(max_listed_answers, n => "{n}")
+  base = Codebook.of([definition("a", "A", "all", []), definition("b", "B", "all", full)])
+  (doubling, trimming) = (split_into("a", full), split_into("b", []))
+  expect revise(base, [doubling, trimming]).listings.size == max_listed_answers
+  expect revise(base, [doubling, assign("One more", ["b"]), trimming]) fails :too_large
+}
+
+fn split_into(code: Code, answers: List<Name>) -> Change {
+  into = [definition("{code}1", "One", "all", answers), definition("{code}2", "Two", "all", [])]
+  :split(Split { code, into })
+}

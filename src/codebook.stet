@@ -86,8 +86,15 @@ pub spec fn Codebook.lists(self, answer: Answer, code: Code) -> Bool {
 
 pub const max_categories = 10_000
 pub const max_listed_answers = 50_000
+pub const max_answer_bytes = 200
 
-pub type Refusal = code_taken(Code) | unknown_category(Code) | just_made(Code) | blank | too_large
+pub type Refusal =
+  | code_taken(Code)
+  | unknown_category(Code)
+  | just_made(Code)
+  | blank
+  | too_long
+  | too_large
 
 pub fn Codebook.of(definitions: [Definition]) -> Codebook {
   claim if succeeds { result.is_sound() }
@@ -132,7 +139,7 @@ pub fn Codebook.define(edit self, definition: Definition, origins: [Code]) {
   for written in answers {
     invariant if (old self).is_sound() { @is_sound() }
 
-    edit listing = @listings.get_or_insert(nonblank_answer(written), [])
+    edit listing = @listings.get_or_insert(listable_answer(written), [])
     add_in_order(edit listing, code)
   }
 }
@@ -142,6 +149,13 @@ pub fn Codebook.define(edit self, definition: Definition, origins: [Code]) {
 pub fn nonblank_answer(name: Name) -> Answer {
   answer = answer_of(name)
   if answer.is_empty() { fail Refusal.blank }
+  answer
+}
+
+// Matching can make an answer three times as long as it was written.
+pub fn listable_answer(written: Name) -> Answer {
+  answer = nonblank_answer(written)
+  if answer.size > max_answer_bytes { fail Refusal.too_long }
   answer
 }
 
@@ -157,11 +171,9 @@ pub fn add_in_order(edit codes: List<Code>, code: Code) {
 }
 
 // An answer counts once for each category that lists it.
-pub fn Codebook.check_size(self) {
+pub fn Codebook.check_size(self, max_answers: Int = max_listed_answers) {
   listed_answers = @listings.map((_, codes) => codes.size).sum()
-  if @categories.size > max_categories or listed_answers > max_listed_answers {
-    fail Refusal.too_large
-  }
+  if @categories.size > max_categories or listed_answers > max_answers { fail Refusal.too_large }
 }
 
 // Returns the answers that each category lists, in order.

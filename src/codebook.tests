@@ -26,3 +26,10 @@ test "a list may be as large as its limits, and no larger" {
   expect Codebook.of([full]).listings.size == max_listed_answers
   expect Codebook.of([full, definition("one", "One", "all", ["0"])]) fails :too_large
 }
+
+// U+0958 has three bytes, and is matched as six.
+test "an answer may have 200 bytes once it's matched, and a name may have more" {
+  (fits, over) = ("\u{958}".repeat(33) + "ab", "\u{958}".repeat(33) + "abc")
+  expect Codebook.of([definition("hin", over, "hindi", [fits])]).listings.key_at(0).size == 200
+  expect Codebook.of([definition("hin", "Hindi", "hindi", [over])]) fails :too_long
+}

@@ -1,11 +1,12 @@
 // Loading the first edition, freezing later ones and reading them.
 import error
 import json { Json }
-import server/http { Created, Later, Reply, Request, Response, SignedIn }
+import server/http { Body, Created, Later, Reply, Request, Response, SignedIn }
 import server/verbs { Verbs }
 import ./access
 import ./ambiguity { NameUse }
 import ./as_of { AsOf }
+import ./bodies
 import ./drafts { Definitions, FirstList }
 import ./freezing
 import ./names { Answer, Code, Name }
@@ -16,7 +17,7 @@ import ./state { database, Edition }
 
 pub fn add_routes(edit router: http.Router<Text>) {
   router.read("GET /editions", list)
-  router.with(http.Options { max_body: 32 << 20, cpu: 10s }, group => {
+  router.with(bodies.large, group => {
     group.write("POST /baseline", load_baseline)
     group.write("POST /editions/:number/freeze", freeze)
     group.read("GET /editions/:number", show)
@@ -26,9 +27,14 @@ pub fn add_routes(edit router: http.Router<Text>) {
 data Baseline is Json { title: Name, categories: Definitions, counts: Rows }
 
 // The first edition is the list that's already in use, so nobody reviews it.
-fn load_baseline(caller: SignedIn<Text>, request: Request, body: Later<Baseline>) -> Response {
+fn load_baseline(
+  caller: SignedIn<Text>,
+  request: Request,
+  raw: Later<Body>,
+  body: Later<Baseline>,
+) -> Response {
   _ = access.statistician(database.state(), caller.id)  // before a large body is parsed
-  baseline = body.read()
+  baseline = bodies.read_large(request, raw, body)
   (first, tally) = request.compute(() => {
     listed = FirstList(baseline.categories) catch refusal { fail refusals.error_for(refusal) }
     (listed, Frozen.of(recoding.tally_of(baseline.counts)))
@@ -56,9 +62,15 @@ fn load_baseline(caller: SignedIn<Text>, request: Request, body: Later<Baseline>
 // Without `counts`, it recodes whichever table the previous edition shows.
 data Freeze is Json { title: Name, adopt: List<Name>, counts: Rows? }
 
-fn freeze(caller: SignedIn<Text>, request: Request, number: Int, body: Later<Freeze>) -> Response {
+fn freeze(
+  caller: SignedIn<Text>,
+  request: Request,
+  number: Int,
+  raw: Later<Body>,
+  body: Later<Freeze>,
+) -> Response {
   _ = access.statistician(database.state(), caller.id)  // before a large body is parsed
-  wanted = body.read()
+  wanted = bodies.read_large(request, raw, body)
   new_tally = request.compute(() => wanted.counts.map(rows => Frozen.of(recoding.tally_of(rows))))
   database.write(request, caller, (state, tx) => {
     person = access.statistician(state, tx.user_id)

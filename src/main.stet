@@ -14,6 +14,7 @@ import server/members
 import server/saved_state
 import ./accounts
 import ./admin
+import ./bodies
 import ./comparison_routes
 import ./edition_routes
 import ./panel_routes
@@ -46,7 +47,7 @@ fn main() {
   host = settings.host("HOST") else "127.0.0.1"
   port = settings.port("PORT") else 8080
   http_config = http.Config {
-    max_body: 65_536,
+    max_body: bodies.max_usual_bytes,
     staff_role: admin_role,
     logged_params: ["name", "number", "id", "code", "release"],
   }

@@ -1734,6 +1734,22 @@ test "no sequence of requests breaks a rule" (seed: request_search.Seed) {
   request_search.run(with_baseline, seed, set_up_customer)
 }
 
+test "a write that's too large is told the limit" {
+  set_time_limit(2m)
+  with_server(() => {
+    Office { admin, stan, .. } = open_office()
+    long = submit(stan, [assign("\u{958}".repeat(34), ["sme"])])
+    expect long.status() == 422 and long.text_at("message").contains("200 bytes")
+    padded = admin.put("/panel/stan", `{}` + " ".repeat(64 << 10))
+    expect padded.status() == 413 and padded.text_at("message").contains("64 KiB")
+
+    // The body, its title and its list are three more values.
+    expect freeze(stan, 2, List.filled(499_997, "a")).status() == 404
+    many = freeze(stan, 2, List.filled(499_998, "a"))
+    expect many.status() == 413 and many.text_at("message").contains("500000 JSON values")
+  })
+}
+
 test "series and proposals are refused past their quotas" {
   set_time_limit(2m)
   with_server(() => {

@@ -2,10 +2,11 @@
 import error
 import format { Flat }
 import json { Json }
-import server/http { Created, Later, Reply, Request, Response, SignedIn }
+import server/http { Body, Created, Later, Reply, Request, Response, SignedIn }
 import server/verbs { Verbs }
 import ./access
 import ./as_of { AsOf }
+import ./bodies
 import ./changes { Change }
 import ./codebook { Codebook }
 import ./drafts { Draft }
@@ -19,7 +20,7 @@ import ./state { database, Proposal, State, Status }
 pub fn add_routes(edit router: http.Router<Text>) {
   router.read("GET /editions/:number/proposals", list)
   router.write("POST /proposals/:id/withdraw", withdraw)
-  router.with(http.Options { max_body: 32 << 20, cpu: 10s }, group => {
+  router.with(bodies.large, group => {
     group.write("POST /proposals", submit)
     group.read("GET /proposals/:id", show)
     group.read("GET /proposals/:id/impact", show_impact)
@@ -31,9 +32,14 @@ const max_proposals_per_edition = 500
 type Changes = List<Change> where it.size <= 1_000, "can't have over 1,000 changes"
 data NewProposal is Json { title: Name, reason: Remark, changes: Changes }
 
-fn submit(caller: SignedIn<Text>, request: Request, body: Later<NewProposal>) -> Response {
+fn submit(
+  caller: SignedIn<Text>,
+  request: Request,
+  raw: Later<Body>,
+  body: Later<NewProposal>,
+) -> Response {
   _ = access.statistician(database.state(), caller.id)  // before a large body is parsed
-  new = body.read()
+  new = bodies.read_large(request, raw, body)
   saved = database.state()
   (edition, base) = (saved.next_edition(), refusals.latest_edition(saved).codebook)
   proposed: Frozen<List<Change>> = Frozen.of(new.changes)

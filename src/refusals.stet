@@ -2,7 +2,8 @@
 import error
 import json
 import server/http { Request, Response }
-import ./codebook { max_categories, max_listed_answers, Refusal }
+import ./bodies
+import ./codebook { max_answer_bytes, max_categories, max_listed_answers, Refusal }
 import ./state { Edition, Proposal, State }
 
 // The subject is the caller's own text, so it goes in the response and not in the log.
@@ -18,6 +19,11 @@ pub fn error_for(refusal: Refusal) -> error.Error {
     :just_made(code) =>
       about(422, "just_made", `A proposal can't make {subject} and then split or merge it.`, code)
     :blank => error.new(422, "a name or an answer has only invisible characters", code: "blank")
+    :too_long => error.new(
+      422,
+      "a listed answer may have {max_answer_bytes} bytes in the form that it's matched in",
+      code: "too_large",
+    )
     :too_large => error.new(
       422,
       "a list may have {max_categories} categories and {max_listed_answers} listed answers",
@@ -46,6 +52,10 @@ pub fn already_frozen(edition: Int) -> error.Error {
 }
 
 pub fn respond(request: Request, failure: error.Error) -> Response {
+  if http.refusal_of(failure) is some(:too_large) {
+    return http.coded_errors(request, bodies.too_many_bytes())
+  }
+
   (sentence, values) = failure.sentence() else return http.coded_errors(request, failure)
   var message = sentence
   for (name, value) in values { message = message.replace("\{{name}}", value) }

@@ -2,9 +2,10 @@
 import error
 import format { Flat }
 import json { Json }
-import server/http { Created, Later, Reply, Request, Response, SignedIn }
+import server/http { Body, Created, Later, Reply, Request, Response, SignedIn }
 import server/verbs { Verbs }
 import ./access
+import ./bodies
 import ./names { Name }
 import ./recoding { Rows }
 import ./results
@@ -13,7 +14,7 @@ import ./state { database, Release }
 
 pub fn add_routes(edit router: http.Router<Text>) {
   router.read("GET /releases", list)
-  router.with(http.Options { max_body: 32 << 20, cpu: 10s }, group => {
+  router.with(bodies.large, group => {
     group.write("POST /editions/:number/releases", load)
     group.read("GET /releases/:release", show)
   })
@@ -27,10 +28,11 @@ fn load(
   caller: SignedIn<Text>,
   request: Request,
   number: Int,
+  raw: Later<Body>,
   body: Later<NewRelease>,
 ) -> Response {
   _ = access.statistician(database.state(), caller.id)  // before a large body is parsed
-  new = body.read()
+  new = bodies.read_large(request, raw, body)
   tally = request.compute(() => Frozen.of(recoding.tally_of(new.counts)))
   database.write(request, caller, (state, tx) => {
     person = access.statistician(state, tx.user_id)

@@ -6,6 +6,7 @@ import json { Json }
 import server/http { Request, Response, SignedIn, Staff }
 import server/verbs { Verbs }
 import ./access
+import ./bodies
 import ./codebook { max_categories }
 import ./names { Code, Name }
 import ./refusals
@@ -16,7 +17,7 @@ import ./state { database, Series }
 pub fn add_routes(edit router: http.Router<Text>) {
   router.read("GET /series", list)
   router.write("DELETE /series/:code", remove)
-  router.with(http.Options { max_body: 1 << 20 }, group => {
+  router.with(http.Options { max_body: bodies.max_series_bytes }, group => {
     group.write("PUT /series/:code", register)
   })
 

@@ -30,6 +30,8 @@ fn check_refused(client: web.Client, path: Url, body: Str) {
 fn repeated(item: Str, times: Int) -> Text { "{item},".repeat(times - 1) + item }
 
 // In these, * stands for the items of a list.
+const baseline_of_categories: Str = `{"title":"T","counts":[],"categories":[*]}`
+
 const baseline_of_answers: Str =
   `{"title":"T","counts":[],"categories":[{"code":"a","name":"A","community":"a","answers":[*]}]}`
 
@@ -66,10 +68,9 @@ fn check_filled(client: web.Client, path: Url, body: Str, valid_item: Str) {
 
 // This has each list of each write that takes a large body.
 fn check_every_list(stan: web.Client) {
-  (category, row) =
-    (`{"code":"b","name":"B","community":"a","answers":[]}`, `{"answer":"","count":0}`)
+  (category, row) = (category_of("b"), `{"answer":"","count":0}`)
   check_filled(stan, "/baseline", baseline_of_answers, `"a"`)
-  check_filled(stan, "/baseline", `{"title":"T","counts":[],"categories":[*]}`, category)
+  check_filled(stan, "/baseline", baseline_of_categories, category)
   check_filled(stan, "/baseline", `{"title":"T","counts":[*],"categories":[` + category + "]}", row)
   check_filled(stan, "/editions/2/freeze", freeze_of_ids, `"a"`)
   check_filled(stan, "/editions/2/freeze", `{"title":"T","adopt":[],"counts":[*]}`, row)
@@ -85,6 +86,21 @@ fn check_every_list(stan: web.Client) {
   }
 }
 
+fn category_of(code: Str, answers: Str = "") -> Text {
+  `{"code":"` + code + `","name":"A","community":"a","answers":[` + answers + "]}"
+}
+
+// The first split lists far too many answers, and each of the others would have to go through them.
+fn flood_and_splits() -> Text {
+  flood = List.filled_by(480_000, at => json.quote(at.zero_pad(60))).join(",")
+  splits = List.filled_by(1_000, at => {
+    parts = [category_of("b{at}", if at == 0 { flood } else { "" }), category_of("c{at}")]
+    `{"kind":"split","code":"a` + "{at}" + `","into":[` + parts.join(",") + "]}"
+  })
+
+  proposal(splits.join(","))
+}
+
 fn main() {
   server = start()
   (admin, stan) = (sign_in("/login", "admin"), sign_in("/join", "stan"))
@@ -96,7 +112,9 @@ fn main() {
     check_refused(stan, "/baseline", baseline_of_answers.replace("*", answers_of(letter)))
   }
 
-  _ = call(stan, "POST", "/baseline", baseline_of_answers.replace("*", answers_of("a")))
+  categories =
+    List.filled_by(1_000, at => category_of("a{at}")) + [category_of("a", answers_of("a"))]
+  _ = call(stan, "POST", "/baseline", baseline_of_categories.replace("*", categories.join(",")))
   for change in [split_of_answers, merge_of_codes, assignment_to_codes] {
     check_refused(stan, "/proposals", proposal(change.replace("*", millions)))
   }
@@ -107,6 +125,7 @@ fn main() {
   }
 
   check_every_list(stan)
+  check_refused(stan, "/proposals", flood_and_splits())
   check_refused(stan, "/proposals", proposal(repeated(`"a"`, max_body / 4)))
   _ = call(stan, "POST", "/proposals", proposal(split_of_answers.replace("*", answers_of("b"))))
 
