@@ -506,6 +506,17 @@ test "a dissent outlasts a change of mind, a withdrawal and a dismissal" {
   })
 }
 
+test "a dissent's comment can't be just an invisible character, but keeps one beside its words" {
+  with_server(() => {
+    Office { stan, lena, .. } = open_office()
+    path = "/proposals/{propose(stan, [split_chinese()])}/reviews"
+    expect lena.post(path, `{"verdict":"dissent","comment":"\u200b"}`).status() == 400
+    expect stan.get(path).int_at("reviews.size") == 0
+    expect lena.post(path, `{"verdict":"dissent","comment":"No\u200b"}`).status() == 201
+    expect stan.get(path).text_at("reviews.0.comment") == "No\u{200b}"
+  })
+}
+
 fn freeze(statistician: TestClient, number: Int, ids: List<Text>) -> Reply {
   body = json.object().put("title", "Edition {number}").put("adopt", ids).finish()
   statistician.post("/editions/{number}/freeze", body)
