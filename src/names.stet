@@ -51,6 +51,10 @@ fn ascii_if_full_width(char: Char) -> Char {
   if char is '\u{ff01}'..='\u{ff5e}' { Char(u8(Int(char) - 0xff01 + 0x21)) } else { char }
 }
 
+pub fn is_blank(text: Str) -> Bool {
+  text.chars.all(char => char.is_space() or is_invisible(char))
+}
+
 // A tab or a line break is a control character too, but it parts two words.
 fn is_invisible(char: Char) -> Bool {
   unicode.is_default_ignorable(char) or (unicode.category(char) is :control and not char.is_space())

@@ -169,3 +169,12 @@ test "a list takes no name or answer that looks blank" (respellings: List<Respel
   expect changes.revise(base, [rename("sme", blank)]) fails _
   expect changes.revise(base, [assign(blank, ["sme"])]) fails _
 }
+
+test "a text is blank just when it's matched as nothing" (
+  text: Text,
+  respellings: List<Respelling>,
+) {
+  for tried in [text, respelled("", respellings), respelled("a", respellings)] {
+    expect is_blank(tried) == answer_of(tried).is_empty()
+  }
+}

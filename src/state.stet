@@ -6,7 +6,7 @@ import ./amendments { Amendment }
 import ./changes { Change }
 import ./codebook { Codebook }
 import ./freezing
-import ./names { Code, Name, Remark }
+import ./names { Code, is_blank, Name, Remark }
 import ./recoding { Tally }
 import ./results { Results }
 import ./seats { Seat }
@@ -199,6 +199,26 @@ pub State is saved_state.Stored {
       }),
     )
     proved require kept_first
+
+    // Older rows may have such text, and a freeze has to be able to carry such a series forward.
+    kept_words = tx.keeps_rule(
+      "no new title, reason, comment or series' name is blank",
+      editions.all_new_values(before.editions, row => row.title, text => not is_blank(text))
+        and releases.all_new_values(before.releases, row => row.title, text => not is_blank(text))
+        and proposals.all_new_values(before.proposals, row => row.title, text => not is_blank(text))
+        and proposals.all_new_values(
+          before.proposals,
+          row => row.reason,
+          text => not is_blank(text),
+        )
+        and series.all_new_values(before.series, row => row.name, text => not is_blank(text))
+        and reviews.all_new_values(
+          before.reviews,
+          row => row.comment,
+          comment => { not (comment is some(text) and is_blank(text)) },
+        ),
+    )
+    proved require kept_words
 
     // No proposal is adopted without every review that it needs.
     if not tx.skips_proof {

@@ -246,11 +246,11 @@ test "a freeze can't change who owns a series" {
 }
 
 // Whether Stan may freeze the split, and leave Lena's series with these categories.
-fn may_leave_series(categories: List<Code>?) -> Bool {
+fn may_leave_series(categories: List<Code>?, name: Name = "A series") -> Bool {
   var before = proposed()
   communities: List<Code> = ["chinese", "mandarin", "cantonese"]
   before.panel.put("lena", Person { ..linguist(), advises: Frozen.of(Set.of(communities)) })
-  before.series.put("asia", series("lena", ["zho", "ton"]))
+  before.series.put("asia", Series { ..series("lena", ["zho", "ton"]), name })
   held = communities.map(community => Seat.adviser(community)) + [Seat.linguist, Seat.owner("asia")]
   before.reviews.put(("split", "1"), Review { ..review("lena", :linguist, :approve), seats: held })
 
@@ -258,7 +258,7 @@ fn may_leave_series(categories: List<Code>?) -> Bool {
   is_allowed(before, "stan", state => {
     state.editions.put(2, Edition { ..edition("2021"), codebook: split, adopted: ["split"] })
     if categories is some(codes) {
-      state.series.put("asia", series("lena", codes))
+      state.series.put("asia", Series { ..series("lena", codes), name })
     } else {
       state.series.remove("asia")
     }
@@ -287,4 +287,24 @@ test "a freeze leaves a series alone if its categories are kept, and nobody else
       state.series.put("asia", edited)
     })
   }
+}
+
+test "no new title, reason, comment or series' name is blank" {
+  var before = proposed()
+  before.panel.put("admin", Person { ..linguist(), name: "admin", is_statistician: true })
+  (field, has_word) = (each(0..6), each(false, true))
+  text: Name = if has_word { "No\u{200b}" } else { "\u{200b} \u{2060}" }
+  dissent = Review { ..review("admin", :linguist, :dissent), comment: text }
+  expect has_word == is_allowed(before, "admin", state => match field {
+    0 => state.editions.put(2, edition(text))
+    1 => state.releases.put(1, Release { ..release("admin", 1), title: text })
+    2 => state.proposals.put("new", Proposal { ..proposal("admin", 2), title: text })
+    3 => state.proposals.put("new", Proposal { ..proposal("admin", 2), reason: text })
+    4 => state.series.put("asia", Series { ..series("lena", ["zho"]), name: text })
+    else => state.reviews.put(("split", "1"), dissent)
+  })
+}
+
+test "an older series whose name is blank doesn't stop a freeze" {
+  expect may_leave_series(["cmn", "yue", "ton"], name: "\u{200b}")
 }
