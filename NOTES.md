@@ -22,6 +22,8 @@
 16. All of the counts in one series' history are of the same written answers.
 17. After a start with both settings, only the named account has an admin's powers, and no earlier password or its sessions gives them.
 18. A successful read never ignores a query parameter.
+19. A write that is refused as empty, blank or too large saves nothing.
+20. Stored data opens and reads as it did, even where it would now be refused.
 
 ## Other rules
 **Answers and categories**

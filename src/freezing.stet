@@ -125,6 +125,10 @@ pub fn carry_series_forward(edit state: State, codebook: Codebook) {
     }
   }
 
+  claim every code: Code {
+    state.series.row(code) is none or (old state).series.row(code) is not none
+  }
+
   spec before = state.series
   rows = state.series.all().to_list()
   for done, (code, series) in rows {

@@ -522,6 +522,34 @@ fn freeze(statistician: TestClient, number: Int, ids: List<Text>) -> Reply {
   statistician.post("/editions/{number}/freeze", body)
 }
 
+test "each title, reason, comment and series' name is refused if it's blank, just as spaces are" {
+  with_server(() => {
+    Office { admin, stan, lena } = open_office()
+    reviews = "/proposals/{propose(stan, [split_chinese()])}/reviews"
+    renaming = proposal([rename("sme", "Sámi")])
+    for (writer, method, path, body, status) in [
+      (stan, "POST", "/baseline", baseline().replace("Census 2011", "*"), 409),
+      (stan, "POST", "/proposals", renaming.replace("A proposal", "*"), 201),
+      (stan, "POST", "/proposals", renaming.replace("Speakers asked.", "*"), 201),
+      (lena, "POST", reviews, `{"verdict":"dissent","comment":"*"}`, 201),
+      (lena, "POST", reviews, `{"verdict":"approve","comment":"*"}`, 201),
+      (admin, "PUT", "/series/asia", `{"name":"*","owner":"lena","categories":["zho"]}`, 200),
+      (stan, "POST", "/editions/1/releases", `{"title":"*","counts":[]}`, 201),
+      (stan, "POST", "/editions/2/freeze", `{"title":"*","adopt":[]}`, 201),
+    ] {
+      spaces = writer.call(method, path, body.replace("*", "  "))
+      for blank in [`\u200b`, `\u200b \u2060`, `\ufeff\u00a0\u00ad\n`, `\u0000`, `\u3164`] {
+        refused = writer.call(method, path, body.replace("*", blank))
+        expect refused.status() == 400 and refused.body == spaces.body
+      }
+
+      expect writer.call(method, path, body.replace("*", ` No\u200b`)).status() == status
+    }
+
+    expect stan.get("/editions").text_at("editions.1.title") == " No\u{200b}"
+  })
+}
+
 // One adviser for every community that the tests change.
 fn appoint_adviser(admin: TestClient) -> TestClient {
   appoint(

@@ -16,6 +16,11 @@ pub type Name = Text
 pub type Remark = Text
   where it.size <= 8_000 and not unicode.trim(it).is_empty(), "can't be blank or over 8,000 bytes"
 
+// A title or a series' name, and a reason or a comment, as a request has to give them. Older stored
+// ones may be just invisible characters, so `Name` and `Remark` still allow that.
+pub type NewName = Name where not is_blank(it), "can't be blank or over 200 bytes"
+pub type NewRemark = Remark where not is_blank(it), "can't be blank or over 8,000 bytes"
+
 // What somebody wrote on a census form, which may be nothing.
 pub type Written = Text where it.size <= 200, "can't be over 200 bytes"
 
