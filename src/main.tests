@@ -8,6 +8,7 @@ import server/scenarios {
   send_sigterm, served_routes, start, start_command,
 }
 import ./changes { Change, Split }
+import ./codebook { Definition }
 import ./recoding { Row }
 import ./samples { assign, merge, rename, split_chinese, split_chitonga }
 
@@ -1487,6 +1488,115 @@ test "a series' history follows moved answers, releases, a split and the admin's
     expect sign_up("stranger").get(path).status() == 403
     expect admin.delete("/series/other").status() == 204
     expect ada.get("/series/other/history").status() == 404
+  })
+}
+
+fn welsh_table(welsh: Int) -> List<Row> {
+  table_of([("Welsh", welsh), ("Cornish", 5), ("Basque", 8)])
+}
+
+fn welsh_baseline(categories: List<Definition>) -> Text {
+  json.object()
+    .put("title", "First")
+    .put("categories", categories)
+    .put("counts", welsh_table(500))
+    .finish()
+}
+
+// Its long lists are just over the limit. test/oversized.stet sends those of six million.
+test "one service refuses bad requests, and then has its admin changed" {
+  set_time_limit(5m)
+  scenarios.run(main, settings: ["ADMIN_NAME=admin", "ADMIN_PASSWORD=first long password"], () => {
+    first = as_user("admin").with_login(try_password("admin", "first long password"))
+    stan = appoint(first, "stan", `{"statistician":true}`)
+    lena = appoint(first, "lena", `{"linguist":true,"advises":["welsh","other"]}`)
+    expect first.put("/panel/admin", `{}`).status() == 200
+
+    many = `"a",`.repeat(500_000) + `"a"`
+    cym = samples.definition("cym", "Welsh", "welsh", ["Welsh"])
+    oth = samples.definition("oth", "Other", "other", ["Cornish", "Basque"])
+    expect stan.post("/baseline", welsh_baseline([])).status() == 400
+    expect stan.get("/editions").int_at("editions.size") == 0
+    long_list = welsh_baseline([cym]).replace(`["Welsh"]`, "[{many}]")
+    expect stan.post("/baseline", long_list).status() == 413
+    expect stan.post("/baseline", welsh_baseline([cym, oth])).status() == 201
+    expect stan.get("/editions/1").int_at("total") == 513
+
+    expect release(stan, 1, welsh_table(510)).status() == 201
+    expect stan.get("/editions/1").int_at("categories.0.count") == 510
+    expect stan.get("/editions/1?as_of=0").int_at("categories.0.count") == 500
+    for (query, name) in [("asof=0", "asof"), ("as_of=0&x=1", "x")] {
+      refused = stan.get("/editions/1?{query}")
+      expect refused.status() == 400 and anonymous().get("/editions/1?{query}").status() == 401
+      expect refused.text_at("message") == "This route has no query parameter {name}."
+    }
+
+    for path in ["/editions", "/releases", "/releases/1", "/series", "/panel"] {
+      expect stan.get("{path}?as_of=0").status() == 400 and stan.get(path).status() == 200
+    }
+
+    expect stan.get("/editions/2/proposals?limit=1").status() == 400
+    expect stan.get("/editions/2/dissent?limit=1").status() == 200
+    expect stan.get("/healthz?x=1").status() == 200
+
+    into = [
+      samples.definition("cor", "Cornish", "other", ["x"]),
+      Definition { ..oth, code: "rest" },
+    ]
+    for change in [
+      Change.split(Split { code: "oth", into }),
+      merge("x", "cym", "all", "other"),
+      assign("Manx", ["x"]),
+    ] {
+      expect stan.post("/proposals", proposal([change]).replace(`"x"`, many)).status() == 413
+    }
+
+    expect freeze(stan, 2, List.filled(500_001, "a")).status() == 413
+    expect stan.get("/editions/2/proposals").int_at("proposals.size") == 0
+    expect stan.get("/editions/2").status() == 404
+
+    renaming = proposal([rename("cym", "Cymraeg")])
+    for (text, blank) in [("A proposal", "\u{200b}"), ("Speakers asked.", "\u{200b} \u{2060}")] {
+      expect stan.post("/proposals", renaming.replace(text, blank)).status() == 400
+    }
+
+    id = stan.post("/proposals", renaming).text_at("id")
+    reviews = "/proposals/{id}/reviews"
+    expect lena.post(reviews, `{"verdict":"dissent","comment":"\u200b"}`).status() == 400
+    expect lena.get(reviews).int_at("reviews.size") == 0
+    expect lena.post(reviews, `{"verdict":"dissent","comment":"No\u200b"}`).status() == 201
+    expect lena.get(reviews).text_at("reviews.0.comment") == "No\u{200b}"
+
+    restart("admin", "first long password")
+    expect first.put("/panel/admin", `{}`).status() == 200
+    restart("admin", "second long password")
+    expect first.get("/panel").status() == 401
+    expect try_password("admin", "first long password").status() == 401
+    second = as_user("admin").with_login(try_password("admin", "second long password"))
+    expect second.put("/panel/admin", `{"linguist":true}`).status() == 200
+    expect put_series(second, "celtic", "admin", ["cym"]).status() == 200
+    expect approve(second, id).status() == 201
+    kept = ["/panel", "/series", reviews].map(path => stan.get(path).body)
+
+    restart("boss", "third long password")
+    expect ["/panel", "/series", reviews].map(path => stan.get(path).body) == kept
+    boss = as_user("boss").with_login(try_password("boss", "third long password"))
+    expect boss.put("/panel/boss", `{}`).status() == 200
+    again = as_user("admin").with_login(try_password("admin", "second long password"))
+    for former in [second, again] {
+      expect former.get("/editions/1").status() == 200
+      expect former.delete("/panel/lena").status() == 403
+      expect put_series(former, "other", "lena", ["oth"]).status() == 403
+    }
+
+    for name in ["stan", "admin"] {
+      expect refused_start(name, "third long password").contains("an ordinary account")
+    }
+
+    expect refused_start("boss", "short").contains("ADMIN_PASSWORD")
+    last = as_user("boss").with_login(try_password("boss", "third long password"))
+    expect last.put("/panel/boss", `{}`).status() == 200
+    expect log_in("stan").put("/panel/stan", `{}`).status() == 403
   })
 }
 
