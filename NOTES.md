@@ -1,8 +1,5 @@
 # Notes
 
-## Open questions
-- Is it acceptable that the admin is logged out once, at the first start with both settings on data from before passwords could be changed? The same settings are meant to log nobody out. But the accounts library only checks a password during a request, and that data has no other record of it, so a start can't tell whether it has changed. Rule 17 comes first, so it's treated as changed. Nobody else is logged out, and nor is the admin at later starts.
-
 ## What must always hold
 1. Every answer lands in exactly one category or in the unresolved group, so the total never changes.
 2. A split never invents historical counts for its new categories, even by way of a series.
@@ -89,6 +86,7 @@
 
 **The admin's settings**
 - `ADMIN_NAME` is matched without regard to case, as at a login. A former admin keeps its password and its sessions, as an ordinary account.
+- On data from before passwords could be changed, the first start with both settings logs the admin out, even if the password is the same. Nobody else is logged out.
 - `ADMIN_PASSWORD` is also refused if it's only spaces, has a control character or is a password's hash, though joining takes those.
 - A service with no accounts doesn't start with a name and no password.
 
