@@ -11,28 +11,13 @@ import ./changes { Change, Split }
 import ./codebook { Definition }
 import ./recoding { Row }
 import ./samples { assign, merge, rename, split_chinese, split_chitonga }
+import ./scenes/helpers {
+  appoint, appoint_adviser, approve, approved, awaits, baseline, column, counts_at, dissent, freeze,
+  log_in, new_release, Office, open_office, open_office_with, proposal, propose, put_series,
+  reads_of_figures, release, sign_up, submit, table_of, with_server,
+}
 
 with scenarios
-
-fn with_server(scene: fn()) {
-  scenarios.run(main, settings: ["ADMIN_NAME=admin", "ADMIN_PASSWORD=admin password"], scene)
-}
-
-fn sign_up(name: Str) -> TestClient {
-  as_user(name).with_login(anonymous().post("/join", "name={name}&password={name}+password", :form))
-}
-
-fn log_in(name: Str) -> TestClient {
-  as_user(name)
-    .with_login(anonymous().post("/login", "name={name}&password={name}+password", :form))
-}
-
-// Signs someone up, and has the admin put them on the panel.
-fn appoint(admin: TestClient, name: Str, roles: Str) -> TestClient {
-  person = sign_up(name)
-  expect admin.put("/panel/{name}", roles).status() == 200
-  person
-}
 
 test "an account is of no use until the admin puts it on the panel" {
   with_server(() => {
@@ -267,14 +252,6 @@ test "after any starts, only the last named account is an admin, and only by its
   })
 }
 
-fn baseline() -> Text {
-  json.object()
-    .put("title", "Census 2011")
-    .put("categories", samples.definitions())
-    .put("counts", samples.rows())
-    .finish()
-}
-
 test "a statistician loads the first edition, once" {
   with_server(() => {
     admin = log_in("admin")
@@ -312,33 +289,6 @@ test "a baseline needs a category, though its table may be empty" {
     expect stan.post("/baseline", first.put("counts", List<Row>()).finish()).status() == 201
   })
 }
-
-// The admin, a statistician and a linguist, with the first edition loaded.
-data Office { admin: TestClient, stan: TestClient, lena: TestClient }
-
-fn open_office() -> Office { open_office_with(baseline()) }
-
-fn open_office_with(first_edition: Str) -> Office {
-  admin = log_in("admin")
-  stan = appoint(admin, "stan", `{"statistician":true}`)
-  expect stan.post("/baseline", first_edition).status() == 201
-  Office { admin, stan, lena: appoint(admin, "lena", `{"linguist":true}`) }
-}
-
-fn proposal(made: List<Change>) -> Text {
-  json.object()
-    .put("title", "A proposal")
-    .put("reason", "Speakers asked.")
-    .put("changes", made)
-    .finish()
-}
-
-fn submit(author: TestClient, made: List<Change>) -> Reply {
-  author.post("/proposals", proposal(made))
-}
-
-// Returns the new proposal's id.
-fn propose(author: TestClient, made: List<Change>) -> Text { submit(author, made).text_at("id") }
 
 test "a proposal shows its changes, its impact and the open proposals that it overlaps" {
   with_server(() => {
@@ -386,11 +336,6 @@ test "its author can withdraw a proposal, which stays on record" {
   })
 }
 
-fn put_series(admin: TestClient, code: Str, owner: Str, categories: List<Text>) -> Reply {
-  body = json.object().put("name", "A series").put("owner", owner).put("categories", categories)
-  admin.put("/series/{code}", body.finish())
-}
-
 test "the admin registers a series, with an owner from the panel and categories that exist" {
   with_server(() => {
     Office { admin, stan, lena } = open_office()
@@ -405,18 +350,6 @@ test "the admin registers a series, with an owner from the panel and categories 
     expect admin.delete("/series/asia").status() == 204
     expect admin.delete("/series/asia").status() == 404
   })
-}
-
-fn approve(reviewer: TestClient, id: Str) -> Reply {
-  reviewer.post("/proposals/{id}/reviews", `{"verdict":"approve"}`)
-}
-
-fn dissent(reviewer: TestClient, id: Str) -> Reply {
-  reviewer.post("/proposals/{id}/reviews", `{"verdict":"dissent","comment":"We weren't asked."}`)
-}
-
-fn awaits(reader: TestClient, id: Str) -> Text {
-  reader.get("/proposals/{id}").json_at("progress.awaits")
 }
 
 test "a split awaits a linguist, each community's adviser and each affected series' owner" {
@@ -518,11 +451,6 @@ test "a dissent's comment can't be just an invisible character, but keeps one be
   })
 }
 
-fn freeze(statistician: TestClient, number: Int, ids: List<Text>) -> Reply {
-  body = json.object().put("title", "Edition {number}").put("adopt", ids).finish()
-  statistician.post("/editions/{number}/freeze", body)
-}
-
 test "each title, reason, comment and series' name is refused if it's blank, just as spaces are" {
   with_server(() => {
     Office { admin, stan, lena } = open_office()
@@ -549,22 +477,6 @@ test "each title, reason, comment and series' name is refused if it's blank, jus
 
     expect stan.get("/editions").text_at("editions.1.title") == " No\u{200b}"
   })
-}
-
-// One adviser for every community that the tests change.
-fn appoint_adviser(admin: TestClient) -> TestClient {
-  appoint(
-    admin,
-    "ada",
-    `{"advises":["chinese","mandarin","cantonese","sami","romanian","moldovan"]}`,
-  )
-}
-
-// Submits a proposal, and has the linguist and the adviser approve it.
-fn approved(office: Office, adviser: TestClient, made: List<Change>) -> Text {
-  id = propose(office.stan, made)
-  expect approve(office.lena, id).status() == 201 and approve(adviser, id).status() == 201
-  id
 }
 
 test "a renaming can't be frozen until its adviser has reviewed it, if only to dissent" {
@@ -862,18 +774,6 @@ test "a comparison spans up to 20 frozen editions, in order" {
   })
 }
 
-fn table_of(counts: [(Str, Int)]) -> List<Row> {
-  counts.map(((answer, count)) => Row { answer, count })
-}
-
-fn new_release(rows: List<Row>) -> Text {
-  json.object().put("title", "Results").put("counts", rows).finish()
-}
-
-fn release(statistician: TestClient, edition: Int, rows: List<Row>) -> Reply {
-  statistician.post("/editions/{edition}/releases", new_release(rows))
-}
-
 test "a statistician releases a table for any frozen edition, and a refused one takes no number" {
   with_server(() => {
     early = appoint(log_in("admin"), "early", `{"statistician":true}`)
@@ -955,16 +855,6 @@ test "a history, a comparison and a closed proposal's report use the released ta
     expect (impact.int_at("counts_from"), impact.int_at("release")) == (1, 1)
     expect impact.int_at("moves.0.count") == 4 and impact.int_at("before.total") == 54
   })
-}
-
-// Each read that takes an `as_of`, ready to have one put after it.
-fn reads_of_figures(id: Str) -> List<Text> {
-  [
-    "/editions/2?",
-    "/editions/2/categories/cmn/history?",
-    "/comparison?from=1&to=2&",
-    "/proposals/{id}/impact?",
-  ]
 }
 
 test "as_of gives each reply just as it was when that release was the newest" {
@@ -1206,22 +1096,6 @@ fn first_census(cantonese: Int) -> List<Row> {
 fn second_census(mandarin: Int, putonghua: Int) -> List<Row> {
   table_of([("Mandarin", mandarin), ("MANDARIN", 20), ("Cantonese", 280), ("Chinese", 60)])
     + table_of([("English", 9_500), ("Welsh", 50), ("Putonghua", putonghua)])
-}
-
-// An edition's counts and where they're from, on one line.
-fn counts_at(reader: TestClient, path: Str) -> Text {
-  shown = reader.get(path)
-  counts = List.filled_by(shown.int_at("categories.size"), at => {
-    "{shown.text_at("categories.{at}.code")} {shown.int_at("categories.{at}.count")}"
-  })
-
-  "{counts.join(", ")}, unresolved {shown.int_at("unresolved.count")} of {shown.int_at("total")}"
-    + " from {shown.int_at("edition.counts_from")} release {shown.int_at("edition.release")}"
-}
-
-// The counts in a list of a reply, such as a history.
-fn column(reply: Reply, list: Str, field: Str) -> List<Text> {
-  List.filled_by(reply.int_at("{list}.size"), at => reply.json_at("{list}.{at}.{field}"))
 }
 
 test "results arrive after a freeze and are corrected, and each figure can be reproduced" {
