@@ -12,9 +12,9 @@ import ./codebook { Definition }
 import ./recoding { Row }
 import ./samples { assign, merge, rename, split_chinese, split_chitonga }
 import ./scenes/helpers {
-  appoint, appoint_adviser, approve, approved, awaits, baseline, column, counts_at, dissent, freeze,
-  log_in, new_release, Office, open_office, open_office_with, proposal, propose, put_series,
-  reads_of_figures, release, sign_up, submit, table_of, with_server,
+  appoint, appoint_adviser, approve, approved, awaits, baseline, baseline_of, new_edition, column,
+  counts_at, dissent, freeze, log_in, new_release, Office, open_office, open_office_with, proposal,
+  propose, put_series, reads_of_figures, release, sign_up, submit, table_of, with_server,
 }
 
 with scenarios
@@ -282,11 +282,9 @@ test "a statistician loads the first edition, once" {
 test "a baseline needs a category, though its table may be empty" {
   with_server(() => {
     stan = appoint(log_in("admin"), "stan", `{"statistician":true}`)
-    expect stan.post("/baseline", `{"title":"First","categories":[],"counts":[]}`).status() == 400
+    expect stan.post("/baseline", baseline_of([], [])).status() == 400
     expect stan.get("/editions").int_at("editions.size") == 0
-
-    first = json.object().put("title", "First").put("categories", samples.definitions()[..1])
-    expect stan.post("/baseline", first.put("counts", List<Row>()).finish()).status() == 201
+    expect stan.post("/baseline", baseline_of(samples.definitions()[..1], [])).status() == 201
   })
 }
 
@@ -389,9 +387,7 @@ test "an invisible character doesn't hide a name from its community, or an answe
       == `[{"name":"romanian","name_of":["mol","ron"],"listed_under":["ron"]}]`
     expect submit(stan, [rename("mol", "\u{200b}")]).text_at("error") == "blank"
 
-    rows = [Row { answer: "\u{feff}Romanian", count: 70 }]
-    body = json.object().put("title", "Next").put("adopt", List<Text>()).put("counts", rows)
-    expect stan.post("/editions/2/freeze", body.finish()).status() == 201
+    expect freeze(stan, 2, [], counts: table_of([("\u{feff}Romanian", 70)])).status() == 201
     expect stan.get("/editions/2").int_at("unresolved.count") == 0
   })
 }
@@ -577,8 +573,7 @@ test "a series that a split has grown can be handed to a new owner, whole" {
     ada = appoint(admin, "ada", `{"linguist":true,"advises":["chinese","mandarin","cantonese"]}`)
     others: List<Text> = List.filled_by(999, number => "c{number}")
     categories = (others + ["zho"]).map(code => samples.definition(code, code, "chinese", []))
-    first = json.object().put("title", "First").put("categories", categories)
-    expect stan.post("/baseline", first.put("counts", samples.rows()).finish()).status() == 201
+    expect stan.post("/baseline", baseline_of(categories, samples.rows())).status() == 201
     expect put_series(admin, "all", "ada", others + ["zho"]).status() == 200
     id = propose(stan, [split_chinese()])
     expect approve(ada, id).status() == 201 and freeze(stan, 2, [id]).status() == 201
@@ -596,10 +591,8 @@ test "after a split and a new census, only the whole group is compared with the 
     (stan, ada) = (office.stan, appoint_adviser(office.admin))
     made = [split_chinese(), merge("ron", "mol", "both", "romanian")]
     expect freeze(stan, 2, [approved(office, ada, made)]).status() == 201
-    rows = `[{"answer":"Mandarin","count":700},{"answer":"Chinese","count":50},{"answer":"Romanian","count":5}]`
-    expect stan.post("/editions/3/freeze", `{"title":"New","adopt":[],"counts":` + rows + "}")
-        .status()
-      == 201
+    rows = table_of([("Mandarin", 700), ("Chinese", 50), ("Romanian", 5)])
+    expect freeze(stan, 3, [], counts: rows).status() == 201
 
     compared = ada.get("/comparison?from=1&to=3")
     expect compared.json_at("editions.1")
@@ -633,22 +626,22 @@ fn spelled_baseline() -> Text {
     samples.definition("eng", "English", "english", ["English"]),
   ]
 
-  rows = [
-    Row { answer: "K'iche'", count: 30 },
-    Row { answer: "K\u{2019}iche\u{2019}", count: 45 },
-    Row { answer: "K\u{b4}iche\u{b4}", count: 5 },
-    Row { answer: "Kiche", count: 4 },
-    Row { answer: "Achi", count: 20 },
-    Row { answer: "'Ōlelo Hawai'i", count: 7 },
-    Row { answer: "Serbo-Croatian", count: 10 },
-    Row { answer: "Serbo\u{2013}Croatian", count: 6 },
-    Row { answer: "Serbo Croatian", count: 2 },
-    Row { answer: "English", count: 90_000 },
-    Row { answer: "ＥＮＧＬＩＳＨ", count: 8 },
-    Row { answer: "Englsh", count: 3 },
-  ]
+  rows = table_of([
+    ("K'iche'", 30),
+    ("K\u{2019}iche\u{2019}", 45),
+    ("K\u{b4}iche\u{b4}", 5),
+    ("Kiche", 4),
+    ("Achi", 20),
+    ("'Ōlelo Hawai'i", 7),
+    ("Serbo-Croatian", 10),
+    ("Serbo\u{2013}Croatian", 6),
+    ("Serbo Croatian", 2),
+    ("English", 90_000),
+    ("ＥＮＧＬＩＳＨ", 8),
+    ("Englsh", 3),
+  ])
 
-  json.object().put("title", "First").put("categories", categories).put("counts", rows).finish()
+  baseline_of(categories, rows)
 }
 
 // The scene gets the office, and an adviser for each of that edition's communities.
@@ -729,9 +722,8 @@ test "proposals that assign two spellings of one answer overlap" {
 test "a past count says how many of its people were unresolved in that edition" {
   with_spellings((office, ada) => {
     id = approved(office, ada, [assign("Englsh", ["eng"])])
-    rows = [Row { answer: "English", count: 95_000 }, Row { answer: "Englsh", count: 5 }]
-    next = json.object().put("title", "Next").put("adopt", [id]).put("counts", rows)
-    expect office.stan.post("/editions/2/freeze", next.finish()).status() == 201
+    rows = table_of([("English", 95_000), ("Englsh", 5)])
+    expect freeze(office.stan, 2, [id], counts: rows).status() == 201
 
     past = ada.get("/editions/2/categories/eng/history")
     expect past.json_at("history.0")
@@ -820,8 +812,7 @@ test "a release reaches the editions that borrow its table, and stops at one tha
   with_server(() => {
     Office { stan, .. } = open_office()
     expect freeze(stan, 2, []).status() == 201 and freeze(stan, 3, []).status() == 201
-    expect stan.post("/editions/4/freeze", `{"title":"Empty","adopt":[],"counts":[]}`).status()
-      == 201
+    expect freeze(stan, 4, [], counts: []).status() == 201
     expect release(stan, 1, table_of([("Sami", 1)])).status() == 201
     expect sources(stan) == [(1, 1), (1, 1), (1, 1), (4, 0)]
 
@@ -871,7 +862,7 @@ test "as_of gives each reply just as it was when that release was the newest" {
     }
 
     published.push(paths.map(path => ada.get(path).body))
-    expect stan.post("/editions/3/freeze", `{"title":"New","adopt":[],"counts":[]}`).status() == 201
+    expect freeze(stan, 3, [], counts: []).status() == 201
     kill()
     start([])
     for as_of, bodies in published {
@@ -1089,13 +1080,26 @@ test "whatever fails, a release that's retried is kept once" {
 }
 
 fn first_census(cantonese: Int) -> List<Row> {
-  table_of([("Mandarin", 500), ("Cantonese", cantonese), ("Chinese", 100), ("English", 9_000)])
-    + table_of([("Welsh", 50), ("Englsh", 3)])
+  table_of([
+    ("Mandarin", 500),
+    ("Cantonese", cantonese),
+    ("Chinese", 100),
+    ("English", 9_000),
+    ("Welsh", 50),
+    ("Englsh", 3),
+  ])
 }
 
 fn second_census(mandarin: Int, putonghua: Int) -> List<Row> {
-  table_of([("Mandarin", mandarin), ("MANDARIN", 20), ("Cantonese", 280), ("Chinese", 60)])
-    + table_of([("English", 9_500), ("Welsh", 50), ("Putonghua", putonghua)])
+  table_of([
+    ("Mandarin", mandarin),
+    ("MANDARIN", 20),
+    ("Cantonese", 280),
+    ("Chinese", 60),
+    ("English", 9_500),
+    ("Welsh", 50),
+    ("Putonghua", putonghua),
+  ])
 }
 
 test "results arrive after a freeze and are corrected, and each figure can be reproduced" {
@@ -1105,8 +1109,7 @@ test "results arrive after a freeze and are corrected, and each figure can be re
       samples.definition("eng", "English", "english", ["English"]),
       samples.definition("cym", "Welsh", "welsh", ["Welsh"]),
     ]
-    first = json.object().put("title", "First").put("categories", categories)
-    office = open_office_with(first.put("counts", first_census(cantonese: 300)).finish())
+    office = open_office_with(baseline_of(categories, first_census(cantonese: 300)))
     (stan, lena, ada) = (office.stan, office.lena, appoint_adviser(office.admin))
     into = [
       samples.definition("cmn", "Mandarin", "chinese", ["Mandarin"]),
@@ -1178,8 +1181,7 @@ test "results arrive after a freeze and are corrected, and each figure can be re
     expect counts_at(ada, "/editions/2?as_of=0") == borrowed
 
     // Correcting edition 2 reaches edition 3, and stops at the table that came with edition 4.
-    fourth = `{"title":"Fourth","adopt":[],"counts":[{"answer":"English","count":10000}]}`
-    expect stan.post("/editions/4/freeze", fourth).status() == 201
+    expect freeze(stan, 4, [], counts: table_of([("English", 10_000)])).status() == 201
     expect release(stan, 2, second_census(mandarin: 800, putonghua: 40)).int_at("release") == 4
     expect counts_at(ada, "/editions/2")
       == "cmn 820, cym 50, eng 9500, yue 280, unresolved 100 of 10750 from 2 release 4"
@@ -1296,10 +1298,18 @@ fn celtic_baseline() -> Text {
     samples.definition("zho", "Chinese", "chinese", ["Mandarin", "Cantonese"]),
   ]
 
-  rows = table_of([("Welsh", 500), ("Cymraeg", 20), ("Scottish Gaelic", 60), ("Gaelic", 30)])
-    + table_of([("Irish", 100), ("Gaeilge", 5), ("Basque", 8)])
-    + table_of([("Mandarin", 400), ("Cantonese", 300)])
-  json.object().put("title", "First").put("categories", categories).put("counts", rows).finish()
+  rows = table_of([
+    ("Welsh", 500),
+    ("Cymraeg", 20),
+    ("Scottish Gaelic", 60),
+    ("Gaelic", 30),
+    ("Irish", 100),
+    ("Gaeilge", 5),
+    ("Basque", 8),
+    ("Mandarin", 400),
+    ("Cantonese", 300),
+  ])
+  baseline_of(categories, rows)
 }
 
 test "a series' history follows moved answers, releases, a split and the admin's edits" {
@@ -1322,9 +1332,17 @@ test "a series' history follows moved answers, releases, a split and the admin's
     expect ada.get(path).json_at("history")
       == "[{borrowed}," + `{"edition":2,"counts_from":1,"release":0,"count":715}]`
 
-    rows = table_of([("Welsh", 520), ("CYMRAEG", 40), ("Scottish Gaelic", 55), ("Gaelic", 25)])
-      + table_of([("Irish", 110), ("Gaeilge", 10), ("Basque", 9)])
-      + table_of([("Mandarin", 600), ("Cantonese", 280)])
+    rows = table_of([
+      ("Welsh", 520),
+      ("CYMRAEG", 40),
+      ("Scottish Gaelic", 55),
+      ("Gaelic", 25),
+      ("Irish", 110),
+      ("Gaeilge", 10),
+      ("Basque", 9),
+      ("Mandarin", 600),
+      ("Cantonese", 280),
+    ])
     expect release(stan, 2, rows).status() == 201
     expect ada.get(path).json_at("history")
       == "[{borrowed}," + `{"edition":2,"counts_from":2,"release":1,"count":760}]`
@@ -1370,11 +1388,7 @@ fn welsh_table(welsh: Int) -> List<Row> {
 }
 
 fn welsh_baseline(categories: List<Definition>) -> Text {
-  json.object()
-    .put("title", "First")
-    .put("categories", categories)
-    .put("counts", welsh_table(500))
-    .finish()
+  baseline_of(categories, welsh_table(500))
 }
 
 // Its long lists are just over the limit. test/oversized.stet sends those of six million.
@@ -1523,15 +1537,13 @@ test "after any releases and freezes, the tables are a plain model's and old rep
       }
 
       rows = table_of([(["Sami", "Tonga", "Mandarin"][step % 3], step + 1)])
-      next = json.object().put("title", "Next").put("adopt", List<Text>())
       match load {
         :freeze_with_table => {
-          body = next.put("counts", rows).finish()
-          expect stan.post("/editions/{latest + 1}/freeze", body).status() == 201
+          expect freeze(stan, latest + 1, [], counts: rows).status() == 201
           shelf.frozen_with.push(step + 1)
         }
         :freeze_without => {
-          expect stan.post("/editions/{latest + 1}/freeze", next.finish()).status() == 201
+          expect freeze(stan, latest + 1, []).status() == 201
           shelf.frozen_with.push(none)
         }
         :release(position) => {
@@ -1619,8 +1631,7 @@ test "a write that's repeated gets its first reply, whatever has been written si
     for at, change in [rename("sme", "Northern Sámi"), split_chinese()] {
       id = writes.add(stan, "POST", "/proposals", proposal([change])).text_at("id")
       writes.add(ada, "POST", "/proposals/{id}/reviews", `{"verdict":"approve"}`)
-      next = json.object().put("title", "Next").put("adopt", [id]).finish()
-      writes.add(stan, "POST", "/editions/{at + 2}/freeze", next)
+      writes.add(stan, "POST", "/editions/{at + 2}/freeze", new_edition([id]))
       writes.add(stan, "POST", "/editions/{at + 2}/releases", new_release(samples.rows()))
     }
 

@@ -2,6 +2,7 @@
 import json
 import server/scenarios { Reply, TestClient, anonymous, as_user }
 import ../changes { Change }
+import ../codebook { Definition }
 import ../main
 import ../recoding { Row }
 import ../samples
@@ -35,13 +36,19 @@ pub fn appoint_adviser(admin: TestClient) -> TestClient {
   )
 }
 
-pub fn baseline() -> Text {
+pub fn table_of(counts: [(Str, Int)]) -> List<Row> {
+  counts.map(((answer, count)) => Row { answer, count })
+}
+
+pub fn baseline_of(categories: [Definition], rows: [Row]) -> Text {
   json.object()
     .put("title", "Census 2011")
-    .put("categories", samples.definitions())
-    .put("counts", samples.rows())
+    .put("categories", categories)
+    .put("counts", rows)
     .finish()
 }
+
+pub fn baseline() -> Text { baseline_of(samples.definitions(), samples.rows()) }
 
 // The admin, a statistician and a linguist, with the first edition loaded.
 pub data Office { admin: TestClient, stan: TestClient, lena: TestClient }
@@ -91,13 +98,18 @@ pub fn approved(office: Office, adviser: TestClient, made: List<Change>) -> Text
   id
 }
 
-pub fn freeze(statistician: TestClient, number: Int, ids: List<Text>) -> Reply {
-  body = json.object().put("title", "Edition {number}").put("adopt", ids).finish()
-  statistician.post("/editions/{number}/freeze", body)
+pub fn new_edition(ids: List<Text>, counts: List<Row>? = none) -> Text {
+  body = json.object().put("title", "Next").put("adopt", ids)
+  if counts is some(rows) { body.put("counts", rows).finish() } else { body.finish() }
 }
 
-pub fn table_of(counts: [(Str, Int)]) -> List<Row> {
-  counts.map(((answer, count)) => Row { answer, count })
+pub fn freeze(
+  statistician: TestClient,
+  number: Int,
+  ids: List<Text>,
+  counts: List<Row>? = none,
+) -> Reply {
+  statistician.post("/editions/{number}/freeze", new_edition(ids, counts))
 }
 
 pub fn new_release(rows: List<Row>) -> Text {
@@ -113,7 +125,7 @@ pub fn put_series(admin: TestClient, code: Str, owner: Str, categories: List<Tex
   admin.put("/series/{code}", body.finish())
 }
 
-// The counts in a list of a reply, such as a history.
+// One field of each item in a reply's list, such as the counts in a history.
 pub fn column(reply: Reply, list: Str, field: Str) -> List<Text> {
   List.filled_by(reply.int_at("{list}.size"), at => reply.json_at("{list}.{at}.{field}"))
 }
