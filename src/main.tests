@@ -8,7 +8,6 @@ import server/scenarios {
   send_sigterm, served_routes, start, start_command,
 }
 import ./changes { Change, Split }
-import ./codebook { Definition }
 import ./recoding { Row }
 import ./samples { assign, merge, rename, split_chinese, split_chitonga }
 import ./scenes/helpers {
@@ -76,6 +75,38 @@ test "a new ADMIN_NAME makes the old admin an ordinary account" {
     expect admin.delete("/panel/lena").status() == 403 and admin.get("/panel").status() == 403
     expect log_in("admin").delete("/panel/lena").status() == 403
     expect log_in("boss").delete("/panel/lena").status() == 204
+  })
+}
+
+test "a former admin keeps its place on the panel, its series and its reviews, but no power" {
+  with_server(() => {
+    Office { admin, stan, .. } = open_office()
+    id = propose(stan, [rename("sme", "Northern Sámi")])
+    expect admin.put("/panel/admin", `{"linguist":true}`).status() == 200
+    expect put_series(admin, "europe", "admin", ["sme"]).status() == 200
+    expect approve(admin, id).status() == 201
+    paths: List<Text> = ["/panel", "/series", "/proposals/{id}/reviews"]
+    kept = paths.map(path => stan.get(path).body)
+
+    restart("boss", "boss password")
+    expect paths.map(path => stan.get(path).body) == kept
+    for former in [admin, log_in("admin")] {
+      expect former.get("/editions/1").status() == 200
+      expect former.delete("/panel/lena").status() == 403
+      expect put_series(former, "asia", "lena", ["zho"]).status() == 403
+    }
+  })
+}
+
+test "neither a former admin nor a statistician can be named as the admin" {
+  with_server(() => {
+    _ = appoint(log_in("admin"), "stan", `{"statistician":true}`)
+    restart("boss", "boss password")
+    for name in ["stan", "admin"] {
+      expect refused_start(name, "boss password").contains("an ordinary account")
+      expect log_in("boss").put("/panel/boss", `{}`).status() == 200
+      expect log_in(name).put("/panel/stan", `{}`).status() == 403
+    }
   })
 }
 
@@ -452,6 +483,8 @@ test "each title, reason, comment and series' name is refused if it's blank, jus
     Office { admin, stan, lena } = open_office()
     reviews = "/proposals/{propose(stan, [split_chinese()])}/reviews"
     renaming = proposal([rename("sme", "Sámi")])
+    escaped: List<Text> = [`\u200b`, `\u200b \u2060`, `\ufeff\u00a0\u00ad\n`, `\u0000`, `\u3164`]
+    unescaped: List<Text> = ["\u{200b}", "\u{200b} \u{2060}"]
     for (writer, method, path, body, status) in [
       (stan, "POST", "/baseline", baseline().replace("Census 2011", "*"), 409),
       (stan, "POST", "/proposals", renaming.replace("A proposal", "*"), 201),
@@ -463,7 +496,7 @@ test "each title, reason, comment and series' name is refused if it's blank, jus
       (stan, "POST", "/editions/2/freeze", `{"title":"*","adopt":[]}`, 201),
     ] {
       spaces = writer.call(method, path, body.replace("*", "  "))
-      for blank in [`\u200b`, `\u200b \u2060`, `\ufeff\u00a0\u00ad\n`, `\u0000`, `\u3164`] {
+      for blank in escaped + unescaped {
         refused = writer.call(method, path, body.replace("*", blank))
         expect refused.status() == 400 and refused.body == spaces.body
       }
@@ -902,12 +935,18 @@ test "a misspelled as_of, or one that a route doesn't take, is refused by name" 
     expect release(stan, 1, []).status() == 201
     for (path, name) in [
       ("/editions/1?asof=0", "asof"),
+      ("/editions/1?as_of=0&x=1", "x"),
       ("/editions?as_of=0", "as_of"),
+      ("/releases?as_of=0", "as_of"),
+      ("/releases/1?as_of=0", "as_of"),
+      ("/series?as_of=0", "as_of"),
+      ("/panel?as_of=0", "as_of"),
       ("/editions/2/proposals?limit=1", "limit"),
       ("/comparison?form=1&to=1", "form"),
     ] {
       refused = stan.get(path)
-      expect refused.status() == 400 and refused.text_at("message").contains(name)
+      expect refused.status() == 400 and anonymous().get(path).status() == 401
+      expect refused.text_at("message") == "This route has no query parameter {name}."
     }
   })
 }
@@ -1383,111 +1422,6 @@ test "a series' history follows moved answers, releases, a split and the admin's
   })
 }
 
-fn welsh_table(welsh: Int) -> List<Row> {
-  table_of([("Welsh", welsh), ("Cornish", 5), ("Basque", 8)])
-}
-
-fn welsh_baseline(categories: List<Definition>) -> Text {
-  baseline_of(categories, welsh_table(500))
-}
-
-// Its long lists are just over the limit. test/oversized.stet sends those of six million.
-test "one service refuses bad requests, and then has its admin changed" {
-  set_time_limit(5m)
-  scenarios.run(main, settings: ["ADMIN_NAME=admin", "ADMIN_PASSWORD=first long password"], () => {
-    first = as_user("admin").with_login(try_password("admin", "first long password"))
-    stan = appoint(first, "stan", `{"statistician":true}`)
-    lena = appoint(first, "lena", `{"linguist":true,"advises":["welsh","other"]}`)
-    expect first.put("/panel/admin", `{}`).status() == 200
-
-    many = `"a",`.repeat(500_000) + `"a"`
-    cym = samples.definition("cym", "Welsh", "welsh", ["Welsh"])
-    oth = samples.definition("oth", "Other", "other", ["Cornish", "Basque"])
-    expect stan.post("/baseline", welsh_baseline([])).status() == 400
-    expect stan.get("/editions").int_at("editions.size") == 0
-    long_list = welsh_baseline([cym]).replace(`["Welsh"]`, "[{many}]")
-    expect stan.post("/baseline", long_list).status() == 413
-    expect stan.post("/baseline", welsh_baseline([cym, oth])).status() == 201
-    expect stan.get("/editions/1").int_at("total") == 513
-
-    expect release(stan, 1, welsh_table(510)).status() == 201
-    expect stan.get("/editions/1").int_at("categories.0.count") == 510
-    expect stan.get("/editions/1?as_of=0").int_at("categories.0.count") == 500
-    for (query, name) in [("asof=0", "asof"), ("as_of=0&x=1", "x")] {
-      refused = stan.get("/editions/1?{query}")
-      expect refused.status() == 400 and anonymous().get("/editions/1?{query}").status() == 401
-      expect refused.text_at("message") == "This route has no query parameter {name}."
-    }
-
-    for path in ["/editions", "/releases", "/releases/1", "/series", "/panel"] {
-      expect stan.get("{path}?as_of=0").status() == 400 and stan.get(path).status() == 200
-    }
-
-    expect stan.get("/editions/2/proposals?limit=1").status() == 400
-    expect stan.get("/editions/2/dissent?limit=1").status() == 200
-    expect stan.get("/healthz?x=1").status() == 200
-
-    into = [
-      samples.definition("cor", "Cornish", "other", ["x"]),
-      Definition { ..oth, code: "rest" },
-    ]
-    for change in [
-      Change.split(Split { code: "oth", into }),
-      merge("x", "cym", "all", "other"),
-      assign("Manx", ["x"]),
-    ] {
-      expect stan.post("/proposals", proposal([change]).replace(`"x"`, many)).status() == 413
-    }
-
-    expect freeze(stan, 2, List.filled(500_001, "a")).status() == 413
-    expect stan.get("/editions/2/proposals").int_at("proposals.size") == 0
-    expect stan.get("/editions/2").status() == 404
-
-    renaming = proposal([rename("cym", "Cymraeg")])
-    for (text, blank) in [("A proposal", "\u{200b}"), ("Speakers asked.", "\u{200b} \u{2060}")] {
-      expect stan.post("/proposals", renaming.replace(text, blank)).status() == 400
-    }
-
-    id = stan.post("/proposals", renaming).text_at("id")
-    reviews = "/proposals/{id}/reviews"
-    expect lena.post(reviews, `{"verdict":"dissent","comment":"\u200b"}`).status() == 400
-    expect lena.get(reviews).int_at("reviews.size") == 0
-    expect lena.post(reviews, `{"verdict":"dissent","comment":"No\u200b"}`).status() == 201
-    expect lena.get(reviews).text_at("reviews.0.comment") == "No\u{200b}"
-
-    restart("admin", "first long password")
-    expect first.put("/panel/admin", `{}`).status() == 200
-    restart("admin", "second long password")
-    expect first.get("/panel").status() == 401
-    expect try_password("admin", "first long password").status() == 401
-    second = as_user("admin").with_login(try_password("admin", "second long password"))
-    expect second.put("/panel/admin", `{"linguist":true}`).status() == 200
-    expect put_series(second, "celtic", "admin", ["cym"]).status() == 200
-    expect approve(second, id).status() == 201
-    kept = ["/panel", "/series", reviews].map(path => stan.get(path).body)
-
-    restart("boss", "third long password")
-    expect ["/panel", "/series", reviews].map(path => stan.get(path).body) == kept
-    boss = as_user("boss").with_login(try_password("boss", "third long password"))
-    expect boss.put("/panel/boss", `{}`).status() == 200
-    again = as_user("admin").with_login(try_password("admin", "second long password"))
-    for former in [second, again] {
-      expect former.get("/editions/1").status() == 200
-      expect former.delete("/panel/lena").status() == 403
-      expect put_series(former, "other", "lena", ["oth"]).status() == 403
-    }
-
-    for name in ["stan", "admin"] {
-      expect refused_start(name, "third long password").contains("an ordinary account")
-    }
-
-    expect refused_start("boss", "short").contains("ADMIN_PASSWORD")
-    last = as_user("boss").with_login(try_password("boss", "third long password"))
-    expect last.put("/panel/boss", `{}`).status() == 200
-    expect log_in("stan").put("/panel/stan", `{}`).status() == 403
-  })
-}
-
 type Position = Int where 0 <= it < 6
 type Load = freeze_with_table | freeze_without | release(Position)
 type Loads = List<Load> where it.size <= 10
@@ -1781,6 +1715,31 @@ test "a write that's too large is told the limit" {
     expect freeze(stan, 2, List.filled(499_997, "a")).status() == 404
     many = freeze(stan, 2, List.filled(499_998, "a"))
     expect many.status() == 413 and many.text_at("message").contains("500000 JSON values")
+  })
+}
+
+// Its lists are just over the limit. test/oversized.stet sends those of six million.
+test "a list that's too long is 413 wherever it is in a body, and saves nothing" {
+  set_time_limit(2m)
+  with_server(() => {
+    early = appoint(log_in("admin"), "early", `{"statistician":true}`)
+    many = `"a",`.repeat(500_000) + `"a"`
+    flooded = samples.definition("cmn", "Mandarin", "chinese", ["x"])
+    expect early.post("/baseline", baseline_of([flooded], []).replace(`"x"`, many)).status() == 413
+
+    Office { stan, .. } = open_office()
+    into = [flooded, samples.definition("yue", "Cantonese", "chinese", [])]
+    for change in [
+      Change.split(Split { code: "zho", into }),
+      merge("x", "ron", "both", "romanian"),
+      assign("Manx", ["x"]),
+    ] {
+      expect stan.post("/proposals", proposal([change]).replace(`"x"`, many)).status() == 413
+    }
+
+    expect freeze(stan, 2, List.filled(500_001, "a")).status() == 413
+    expect stan.get("/editions/2/proposals").int_at("proposals.size") == 0
+    expect stan.get("/editions/2").status() == 404
   })
 }
 
