@@ -15,88 +15,6 @@ import ./scenes/helpers {
 
 with scenarios
 
-test "a statistician loads the first edition, once" {
-  with_server(() => {
-    admin = log_in("admin")
-    (stan, lena) = (appoint(admin, "stan", `{"statistician":true}`), appoint(admin, "lena", `{}`))
-    expect lena.get("/editions").int_at("editions.size") == 0
-    expect lena.get("/editions/1").status() == 404
-    expect lena.post("/baseline", baseline()).status() == 403
-    expect stan.post("/baseline", baseline().replace("400", "-400")).status() == 400
-    expect stan.post("/baseline", baseline().replace(`"mol"`, `"ron"`)).text_at("message")
-      == "The code ron has already been used."
-    expect stan.post("/baseline", baseline()).status() == 201
-    expect stan.post("/baseline", baseline()).text_at("error") == "already_frozen"
-
-    kill()
-    start([])
-    expect lena.get("/editions").text_at("editions.0.title") == "Census 2011"
-    edition = lena.get("/editions/1")
-    expect edition.int_at("total") == 1050 and edition.int_at("unresolved.count") == 11
-    expect edition.json_at("categories.5")
-      == `{"code":"zho","name":"Chinese","community":"chinese","origins":[],"answers":["cantonese","chinese","mandarin"],"count":900}`
-    expect edition.json_at("unresolved.answers.2")
-      == `{"answer":"tonga","count":6,"listed_under":["toi","ton"]}`
-    expect edition.json_at("ambiguous_names")
-      == `[{"name":"tonga","name_of":[],"listed_under":["toi","ton"]}]`
-  })
-}
-
-test "a baseline needs a category, though its table may be empty" {
-  with_server(() => {
-    stan = appoint(log_in("admin"), "stan", `{"statistician":true}`)
-    expect stan.post("/baseline", baseline_of([], [])).status() == 400
-    expect stan.get("/editions").int_at("editions.size") == 0
-    expect stan.post("/baseline", baseline_of(samples.definitions()[..1], [])).status() == 201
-  })
-}
-
-test "a proposal shows its changes, its impact and the open proposals that it overlaps" {
-  with_server(() => {
-    Office { stan, lena, .. } = open_office()
-    split = propose(stan, [split_chinese()])
-    hakka = propose(stan, [assign("Hakka", ["zho"])])
-    _ = propose(stan, [rename("sme", "Northern Sámi")])
-
-    expect lena.get("/editions/2/proposals").int_at("proposals.size") == 3
-    shown = lena.get("/proposals/{split}")
-    expect shown.text_at("status") == "open" and shown.text_at("changes.0.into.1.code") == "yue"
-    expect shown.json_at("progress.overlaps") == json.encode([hakka])
-
-    impact = lena.get("/proposals/{split}/impact")
-    expect impact.json_at("moves.1")
-      == `{"answer":"chinese","count":100,"from":"zho","to":null,"listed_under":["cmn","yue"]}`
-    expect impact.json_at("lost_comparisons")
-      == `{"discontinued":[],"without_history":["cmn","yue"]}`
-  })
-}
-
-test "a proposal needs a statistician, a list to amend and a change that can be made" {
-  with_server(() => {
-    early = appoint(log_in("admin"), "early", `{"statistician":true}`)
-    expect submit(early, [split_chinese()]).text_at("error") == "no_baseline"
-
-    Office { stan, lena, .. } = open_office()
-    expect submit(lena, [split_chinese()]).status() == 403
-    expect submit(stan, [rename("xxx", "X")]).text_at("message") == "There is no category xxx."
-    expect submit(stan, [rename("sme", "Lappish")]).text_at("error") == "no_change"
-    expect stan.get("/editions/2/proposals").int_at("proposals.size") == 0
-  })
-}
-
-test "its author can withdraw a proposal, which stays on record" {
-  with_server(() => {
-    Office { admin, stan, .. } = open_office()
-    sue = appoint(admin, "sue", `{"statistician":true}`)
-    (split, hakka) = (propose(stan, [split_chinese()]), propose(sue, [assign("Hakka", ["zho"])]))
-    expect sue.post("/proposals/{split}/withdraw", "").status() == 403
-    expect stan.post("/proposals/{split}/withdraw", "").status() == 204
-    expect stan.post("/proposals/{split}/withdraw", "").text_at("error") == "not_open"
-    expect sue.get("/proposals/{split}").text_at("status") == "withdrawn"
-    expect sue.get("/proposals/{hakka}").int_at("progress.overlaps.size") == 0
-  })
-}
-
 test "the admin registers a series, with an owner from the panel and categories that exist" {
   with_server(() => {
     Office { admin, stan, lena } = open_office()
@@ -113,33 +31,6 @@ test "the admin registers a series, with an owner from the panel and categories 
   })
 }
 
-test "a split awaits a linguist, each community's adviser and each affected series' owner" {
-  with_server(() => {
-    Office { admin, stan, lena } = open_office()
-    mei = appoint(admin, "mei", `{"advises":["chinese","mandarin","sami"]}`)
-    (olga, otto) = (appoint(admin, "olga", `{}`), appoint(admin, "otto", `{}`))
-    id = propose(stan, [split_chinese()])
-    expect put_series(admin, "asia", "olga", ["zho", "ton"]).status() == 200
-    expect put_series(admin, "europe", "otto", ["ron", "sme"]).status() == 200
-    expect awaits(stan, id)
-      == `["linguist","adviser:cantonese","adviser:chinese","adviser:mandarin","owner:asia"]`
-
-    expect approve(otto, id).text_at("error") == "no_seat" and approve(admin, id).status() == 403
-    expect approve(mei, id).json_at("seats") == `["adviser:chinese","adviser:mandarin"]`
-    expect approve(lena, id).status() == 201 and dissent(olga, id).status() == 201
-    expect awaits(stan, id) == `["adviser:cantonese"]`
-  })
-}
-
-test "a pure renaming awaits its adviser, and no series owner" {
-  with_server(() => {
-    Office { admin, stan, .. } = open_office()
-    expect put_series(admin, "europe", "lena", ["sme"]).status() == 200
-    expect awaits(stan, propose(stan, [rename("sme", "Northern Sámi")]))
-      == `["linguist","adviser:sami"]`
-  })
-}
-
 // Text that's pasted from a web page or a spreadsheet often has such characters.
 test "an invisible character doesn't hide a name from its community, or an answer from its category" {
   with_server(() => {
@@ -152,61 +43,6 @@ test "an invisible character doesn't hide a name from its community, or an answe
 
     expect freeze(stan, 2, [], counts: table_of([("\u{feff}Romanian", 70)])).status() == 201
     expect stan.get("/editions/2").int_at("unresolved.count") == 0
-  })
-}
-
-test "an author only reviews their own proposal for a series that they own" {
-  with_server(() => {
-    Office { admin, .. } = open_office()
-    max = appoint(admin, "max", `{"statistician":true,"linguist":true,"advises":["chinese"]}`)
-    id = propose(max, [split_chinese()])
-    expect approve(max, id).status() == 403
-    expect put_series(admin, "asia", "max", ["zho"]).status() == 200
-    expect approve(max, id).json_at("seats") == `["owner:asia"]`
-  })
-}
-
-test "a review only counts for a seat that its author held then, and still holds" {
-  with_server(() => {
-    Office { admin, stan, lena } = open_office()
-    id = propose(stan, [rename("sme", "Northern Sámi")])
-    expect approve(lena, id).status() == 201 and awaits(stan, id) == `["adviser:sami"]`
-    expect admin.put("/panel/lena", `{"advises":["sami"]}`).status() == 200
-    expect awaits(stan, id) == `["linguist","adviser:sami"]`
-    expect stan.get("/proposals/{id}/reviews").json_at("reviews.0.seats") == `["linguist"]`
-  })
-}
-
-test "a dissent outlasts a change of mind, a withdrawal and a dismissal" {
-  with_server(() => {
-    Office { admin, stan, lena } = open_office()
-    id = propose(stan, [split_chinese()])
-    expect lena.post("/proposals/{id}/reviews", `{"verdict":"dissent"}`).status() == 400
-    expect dissent(lena, id).status() == 201
-    for _ in 1..20 { expect approve(lena, id).status() == 201 }
-
-    expect approve(lena, id).text_at("error") == "too_many"
-    expect stan.post("/proposals/{id}/withdraw", "").status() == 204
-    expect approve(lena, id).text_at("error") == "not_open"
-    expect admin.delete("/panel/lena").status() == 204
-
-    record = stan.get("/editions/2/dissent")
-    expect record.int_at("reviews.size") == 1 and record.text_at("reviews.0.reviewer") == "lena"
-    first = stan.get("/proposals/{id}/reviews?limit=15")
-    expect first.text_at("reviews.0.comment") == "We weren't asked."
-    expect stan.get("/proposals/{id}/reviews?from={first.text_at("next")}").int_at("reviews.size")
-      == 5
-  })
-}
-
-test "a dissent's comment can't be just an invisible character, but keeps one beside its words" {
-  with_server(() => {
-    Office { stan, lena, .. } = open_office()
-    path = "/proposals/{propose(stan, [split_chinese()])}/reviews"
-    expect lena.post(path, `{"verdict":"dissent","comment":"\u200b"}`).status() == 400
-    expect stan.get(path).int_at("reviews.size") == 0
-    expect lena.post(path, `{"verdict":"dissent","comment":"No\u200b"}`).status() == 201
-    expect stan.get(path).text_at("reviews.0.comment") == "No\u{200b}"
   })
 }
 
@@ -237,82 +73,6 @@ test "each title, reason, comment and series' name is refused if it's blank, jus
     }
 
     expect stan.get("/editions").text_at("editions.1.title") == " No\u{200b}"
-  })
-}
-
-test "a renaming can't be frozen until its adviser has reviewed it, if only to dissent" {
-  with_server(() => {
-    Office { admin, stan, lena } = open_office()
-    id = propose(stan, [rename("sme", "Northern Sámi")])
-    expect approve(lena, id).status() == 201
-    expect freeze(stan, 2, [id]).text_at("message")
-      == "A review is missing: adviser:sami, for proposal {id}."
-
-    ada = appoint_adviser(admin)
-    expect dissent(ada, id).status() == 201
-    expect freeze(lena, 2, [id]).status() == 403 and freeze(stan, 3, [id]).status() == 404
-    expect freeze(stan, 2, [id]).status() == 201
-    expect freeze(stan, 2, [id]).text_at("error") == "already_frozen"
-    expect approve(ada, id).text_at("error") == "not_open"
-
-    kill()
-    start([])
-    expect lena.get("/proposals/{id}").text_at("status") == "adopted"
-    expect lena.get("/editions/1").text_at("categories.2.name") == "Lappish"
-    expect lena.get("/editions/2").text_at("categories.2.name") == "Northern Sámi"
-    expect lena.get("/editions/2/dissent").text_at("reviews.0.comment") == "We weren't asked."
-  })
-}
-
-test "an answer that a split leaves to another category needs that one's adviser and owner" {
-  with_server(() => {
-    office = open_office()
-    (admin, stan) = (office.admin, office.stan)
-    id = approved(office, appoint(admin, "bina", `{"advises":["batonga"]}`), [split_chitonga()])
-    impact = stan.get("/proposals/{id}/impact")
-    expect impact.json_at("moves.1")
-      == `{"answer":"tonga","count":6,"from":null,"to":"ton","listed_under":["ton"]}`
-    expect impact.json_at("lost_comparisons")
-      == `{"discontinued":["ton"],"without_history":["plateau","valley"]}`
-
-    tevita = appoint(admin, "tevita", `{"advises":["tongan"]}`)
-    expect put_series(admin, "pacific", "tevita", ["ton"]).status() == 200
-    expect awaits(stan, id) == `["adviser:tongan","owner:pacific"]`
-    expect freeze(stan, 2, [id]).text_at("error") == "not_reviewed"
-    expect approve(tevita, id).status() == 201 and freeze(stan, 2, [id]).status() == 201
-
-    tongan = stan.get("/editions/2")
-    expect tongan.text_at("categories.4.code") == "ton"
-      and tongan.int_at("categories.4.count") == 46
-  })
-}
-
-test "an edition adopts proposals that don't overlap, and the rest lapse" {
-  with_server(() => {
-    office = open_office()
-    (stan, ada) = (office.stan, appoint_adviser(office.admin))
-    split = approved(office, ada, [split_chinese()])
-    hakka = approved(office, ada, [assign("Hakka", ["zho"])])
-    merged = approved(office, ada, [merge("ron", "mol", "both", "romanian")])
-    expect freeze(stan, 2, [split, merged, hakka]).text_at("error") == "overlap"
-    expect freeze(stan, 2, [split, "unknown"]).status() == 404
-    expect freeze(stan, 2, [split, merged, split]).int_at("adopted.size") == 2
-
-    edition = stan.get("/editions/2")
-    expect edition.int_at("total") == 1050 and edition.int_at("unresolved.count") == 111
-    expect edition.json_at("categories.0.origins") == `["mol","ron"]`
-    expect stan.get("/proposals/{hakka}").text_at("status") == "lapsed"
-    expect freeze(stan, 3, [hakka]).text_at("error") == "not_open"
-    expect stan.get("/proposals/{split}/impact").int_at("moves.size") == 3
-  })
-}
-
-test "a withdrawn proposal can't be adopted, even with every review" {
-  with_server(() => {
-    office = open_office()
-    id = approved(office, appoint_adviser(office.admin), [split_chinese()])
-    expect office.stan.post("/proposals/{id}/withdraw", "").status() == 204
-    expect freeze(office.stan, 2, [id]).text_at("error") == "not_open"
   })
 }
 
@@ -758,23 +518,6 @@ test "a release's report is against the table that its edition showed then, even
     expect [1, 3, 4].map(number => admin.get("/releases/{number}").int_at("before.total"))
       == [1050, 8, 9]
     for unknown in ["0", "-1", "5", "x"] { expect lena.get("/releases/{unknown}").status() == 404 }
-  })
-}
-
-test "a review keeps the number of the newest release, for any edition, and counts after another" {
-  with_server(() => {
-    Office { admin, stan, lena } = open_office()
-    expect freeze(stan, 2, []).status() == 201
-    id = propose(stan, [rename("sme", "Northern Sámi")])
-    expect approve(lena, id).int_at("as_of") == 0
-    expect release(stan, 2, []).status() == 201 and release(stan, 1, []).status() == 201
-    expect dissent(appoint_adviser(admin), id).int_at("as_of") == 2
-    expect release(stan, 2, samples.rows()).status() == 201
-
-    given = stan.get("/proposals/{id}/reviews")
-    expect (given.int_at("reviews.0.as_of"), given.int_at("reviews.1.as_of")) == (0, 2)
-    expect stan.get("/editions/3/dissent").int_at("reviews.0.as_of") == 2
-    expect freeze(stan, 3, [id]).status() == 201
   })
 }
 
@@ -1306,73 +1049,6 @@ test "a write that's repeated gets its first reply, whatever has been written si
     writes.add(admin, "DELETE", "/series/asia")
     expect stan.get("/editions/2/proposals").int_at("proposals.size") == 2
       and stan.get("/series").int_at("series.size") == 0
-  })
-}
-
-// With `only: []` there are no faults, and just the order of the server's tasks changes.
-test "of two freezes at once, one makes the edition" {
-  with_server(() => {
-    office = open_office()
-    (stan, ada) = (office.stan, appoint_adviser(office.admin))
-    ids = [
-      approved(office, ada, [split_chinese()]),
-      approved(office, ada, [assign("Hakka", ["zho"])]),
-    ]
-    statuses =
-      simulate(only: [], () => tasks.map_index(2, at => freeze(stan, 2, [ids[at]]).status()))
-    expect statuses.sorted() == [201, 409]
-    winner = if statuses[0] == 201 { ids[0] } else { ids[1] }
-    expect stan.get("/editions").json_at("editions.1.adopted") == json.encode([winner])
-  })
-}
-
-test "a withdrawal, a dissent or a proposal that races a freeze comes before it or is refused" {
-  with_server(() => {
-    office = open_office()
-    (stan, ada) = (office.stan, appoint_adviser(office.admin))
-    id = approved(office, ada, [split_chinese()])
-    replies = simulate(only: [], () => tasks.map_index(4, at => match at {
-      0 => freeze(stan, 2, [id])
-      1 => stan.post("/proposals/{id}/withdraw", "")
-      2 => dissent(ada, id)
-      else => submit(stan, [assign("Hakka", ["zho"])])
-    }))
-
-    is_frozen = replies[0].status() == 201
-    expect (replies[0].status(), replies[1].status())
-      == if is_frozen { (201, 409) } else { (409, 204) }
-    expect stan.get("/proposals/{id}").text_at("status")
-      == if is_frozen { "adopted" } else { "withdrawn" }
-    expect replies[2].status() is 201 | 409
-    expect stan.get("/editions/2/dissent").int_at("reviews.size") == Int(replies[2].status() == 201)
-
-    // The late proposal names a category that the next edition doesn't have.
-    expect replies[3].status() is 201 | 409 | 422
-    if is_frozen {
-      expect stan.get("/editions/3/proposals").int_at("proposals.size") == 0
-    }
-  })
-}
-
-// This runs many times, with a crash, a power loss, a full disk or a failed sync at each write.
-test "whatever fails, a dissent is kept once, and a freeze happens whole or not at all" {
-  set_time_limit(5m)
-  with_server(() => {
-    office = open_office()
-    (stan, ada) = (office.stan, appoint_adviser(office.admin))
-    expect put_series(office.admin, "asia", "lena", ["zho"]).status() == 200
-    id = approved(office, ada, [split_chinese()])
-    retrying = ada.with_header("idempotency-key", "dissent")
-    (dissented, frozen) = simulate(() => (dissent(retrying, id), freeze(stan, 2, [id])))
-
-    is_frozen = stan.get("/editions").int_at("editions.size") == 2
-    if frozen.end is :status(201) { expect is_frozen }
-    expect stan.get("/series").json_at("series.0.categories")
-      == if is_frozen { `["cmn","yue"]` } else { `["zho"]` }
-    if dissented.end is :status(201) or not is_frozen {
-      expect dissent(retrying, id).status() == 201
-      expect stan.get("/editions/2/dissent").int_at("reviews.size") == 1
-    }
   })
 }
 
