@@ -1,8 +1,9 @@
 // Comparisons across editions, and a category's history.
 import server/scenarios
-import ../samples { assign, merge, split_chinese }
+import ../samples { assign, merge, rename, split_chinese }
 import ./helpers {
-  appoint_adviser, approved, freeze, Office, open_office, release, table_of, with_server,
+  appoint_adviser, approved, column, freeze, Office, open_office, open_welsh_office, release,
+  table_of, with_server,
 }
 
 with scenarios
@@ -35,6 +36,27 @@ test "after a split and a new census, only the whole group is compared with the 
     expect ada.get("/editions/3/categories/both/history").json_at("history.0")
       == `{"edition":1,"counts_from":1,"release":0,"categories":["mol","ron"],"unresolved":0,"count":90}`
     expect ada.get("/editions/1/categories/cmn/history").status() == 404
+  })
+}
+
+test "an answer that moves away and back ties two categories together, and ends their histories" {
+  with_server(() => {
+    office = open_welsh_office()
+    (stan, lena) = (office.stan, office.lena)
+    away = approved(office, lena, [rename("eng", "Saesneg"), assign("Cornish", ["cym"])])
+    expect freeze(stan, 2, [away]).status() == 201
+    expect freeze(stan, 3, [approved(office, lena, [assign("Cornish", ["oth"])])]).status() == 201
+
+    compared = lena.get("/comparison?from=1&to=3")
+    expect compared.int_at("groups.size") == 2
+    expect column(compared, "groups.0.counts", "categories") == List.filled(3, `["cym","oth"]`)
+    expect column(compared, "groups.0.counts", "count") == ["513", "513", "513"]
+    expect column(compared, "groups.1.counts", "categories") == List.filled(3, `["eng"]`)
+    expect column(compared, "groups.1.counts", "count") == ["9000", "9000", "9000"]
+    expect column(lena.get("/editions/3/categories/cym/history"), "history", "count")
+      == ["null", "null", "500"]
+    expect column(lena.get("/editions/3/categories/eng/history"), "history", "count")
+      == ["9000", "9000", "9000"]
   })
 }
 

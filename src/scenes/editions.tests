@@ -4,8 +4,8 @@ import tasks
 import server/scenarios { kill, start }
 import ../samples { assign, merge, rename, split_chinese, split_chitonga }
 import ./helpers {
-  appoint, appoint_adviser, approve, approved, awaits, baseline, baseline_of, dissent, freeze,
-  log_in, Office, open_office, propose, put_series, submit, with_server,
+  appoint, appoint_adviser, approve, approved, awaits, baseline, baseline_of, counts_at, dissent,
+  freeze, log_in, Office, open_office, open_welsh_office, propose, put_series, submit, with_server,
 }
 
 with scenarios
@@ -43,6 +43,29 @@ test "a baseline needs a category, though its table may be empty" {
     expect stan.post("/baseline", baseline_of([], [])).status() == 400
     expect stan.get("/editions").int_at("editions.size") == 0
     expect stan.post("/baseline", baseline_of(samples.definitions()[..1], [])).status() == 201
+  })
+}
+
+test "only a frozen or the next edition has proposals and dissent, and only the next can be frozen" {
+  with_server(() => {
+    stan = appoint(log_in("admin"), "stan", `{"statistician":true}`)
+    lists: List<Text> = ["proposals", "dissent"]
+    for list in lists {
+      expect [0, 1, 2].map(number => stan.get("/editions/{number}/{list}").status())
+        == [404, 200, 404]
+    }
+
+    early = freeze(stan, 1, [])
+    expect early.status() == 409 and early.text_at("error") == "no_baseline"
+    expect stan.post("/baseline?x=1", baseline()).status() == 201  // A write ignores its query.
+    for list in lists {
+      expect [1, 2, 3].map(number => stan.get("/editions/{number}/{list}").status())
+        == [200, 200, 404]
+    }
+
+    late = freeze(stan, 1, [])
+    expect late.status() == 409 and late.text_at("error") == "already_frozen"
+    expect freeze(stan, 0, []).status() == 404 and freeze(stan, 3, []).status() == 404
   })
 }
 
@@ -110,6 +133,25 @@ test "an edition adopts proposals that don't overlap, and the rest lapse" {
     expect stan.get("/proposals/{hakka}").text_at("status") == "lapsed"
     expect freeze(stan, 3, [hakka]).text_at("error") == "not_open"
     expect stan.get("/proposals/{split}/impact").int_at("moves.size") == 3
+  })
+}
+
+test "a change that's already true needs no review, and holds no other back" {
+  with_server(() => {
+    Office { stan, lena, .. } = open_welsh_office()
+    renaming = propose(stan, [rename("eng", "Saesneg"), assign("Cornish", ["oth"])])
+    moving = propose(stan, [assign("Cornish", ["cym"])])
+    shown = lena.get("/proposals/{renaming}")
+    expect shown.json_at("pure_renaming") == "true"
+    expect shown.json_at("progress.needs") == `["linguist","adviser:english"]`
+    for id in [renaming, moving] {
+      expect lena.get("/proposals/{id}").json_at("progress.overlaps") == "[]"
+      expect approve(lena, id).status() == 201
+    }
+
+    expect freeze(stan, 2, [renaming, moving]).status() == 201
+    expect counts_at(lena, "/editions/2")
+      == "cym 505, eng 9000, oth 8, unresolved 0 of 9513 from 1 release 0"
   })
 }
 

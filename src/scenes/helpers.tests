@@ -62,6 +62,21 @@ pub fn open_office_with(first_edition: Str) -> Office {
   Office { admin, stan, lena: appoint(admin, "lena", `{"linguist":true}`) }
 }
 
+// A smaller list, in which Lena also advises every community.
+pub fn open_welsh_office() -> Office {
+  categories = [
+    samples.definition("cym", "Welsh", "welsh", ["Welsh"]),
+    samples.definition("eng", "English", "english", ["English"]),
+    samples.definition("oth", "Other", "other", ["Cornish", "Basque"]),
+  ]
+
+  rows = table_of([("Welsh", 500), ("English", 9_000), ("Cornish", 5), ("Basque", 8)])
+  office = open_office_with(baseline_of(categories, rows))
+  roles = `{"linguist":true,"advises":["welsh","english","other"]}`
+  expect office.admin.put("/panel/lena", roles).status() == 200
+  office
+}
+
 pub fn proposal(made: List<Change>) -> Text {
   json.object()
     .put("title", "A proposal")

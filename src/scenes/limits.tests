@@ -1,10 +1,11 @@
 // Writes that are refused as blank, too large or too many.
+import json
 import server/scenarios
 import ../changes { Change, Split }
 import ../samples { assign, merge, rename, split_chinese }
 import ./helpers {
-  appoint, baseline, baseline_of, freeze, log_in, Office, open_office, proposal, propose,
-  put_series, submit, with_server,
+  appoint, baseline, baseline_of, freeze, log_in, Office, open_office, open_welsh_office, proposal,
+  propose, put_series, release, submit, table_of, with_server,
 }
 
 with scenarios
@@ -52,6 +53,41 @@ test "a write that's too large is told the limit" {
     expect freeze(stan, 2, List.filled(499_997, "a")).status() == 404
     many = freeze(stan, 2, List.filled(499_998, "a"))
     expect many.status() == 413 and many.text_at("message").contains("500000 JSON values")
+  })
+}
+
+test "a listed answer has to fit as it's written and as it's matched, and a table's only as written" {
+  with_server(() => {
+    Office { stan, .. } = open_welsh_office()
+    growing = "\u{958}".repeat(34)
+    for (answer, status, code) in [
+      ("a".repeat(201), 400, "bad_request"),
+      (growing, 422, "too_large"),
+      ("\u{200b}", 422, "blank"),
+    ] {
+      refused = stan.post("/proposals", proposal([assign("*", ["cym"])]).replace("*", answer))
+      expect refused.status() == status and refused.text_at("error") == code
+    }
+
+    expect release(stan, 1, table_of([(growing, 7)])).status() == 201
+    shown = stan.get("/editions/1")
+    expect shown.int_at("unresolved.count") == 7
+    expect shown.text_at("unresolved.answers.0.answer").size == 204
+  })
+}
+
+test "a large write is refused for its caller's role, then for its body, and only then for its path" {
+  set_time_limit(2m)
+  with_server(() => {
+    Office { stan, lena, .. } = open_office()
+    zeros = json.encode(List.filled(500_000, 0))
+    for path in ["/baseline", "/proposals", "/editions/9/freeze", "/editions/9/releases"] {
+      for (body, status, code) in [("\{", 400, "bad_request"), (zeros[..], 413, "too_large")] {
+        (forbidden, refused) = (lena.post(path, body), stan.post(path, body))
+        expect forbidden.status() == 403 and forbidden.text_at("error") == "not_statistician"
+        expect refused.status() == status and refused.text_at("error") == code
+      }
+    }
   })
 }
 

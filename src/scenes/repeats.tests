@@ -2,8 +2,9 @@
 import server/scenarios { Reply, TestClient }
 import ../samples { assign, rename, split_chinese }
 import ./helpers {
-  appoint, appoint_adviser, approved, baseline, freeze, log_in, new_edition, new_release,
-  open_office, proposal, propose, sign_up, submit, with_server,
+  appoint, appoint_adviser, approved, baseline, freeze, log_in, new_edition, new_release, Office,
+  open_office, open_welsh_office, proposal, propose, release, sign_up, submit, table_of,
+  with_server,
 }
 
 with scenarios
@@ -72,5 +73,23 @@ test "a proposal that's sent again after its edition froze gets its first reply"
     expect again.status() == 201 and again.text_at("id") == id
     new = submit(stan.with_header("idempotency-key", "another"), [assign("Hakka", ["zho"])])
     expect new.text_at("message") == "There is no category zho."
+  })
+}
+
+test "a repeat is refused once its author has lost the role or been dismissed, and isn't done again" {
+  with_server(() => {
+    Office { admin, stan, .. } = open_welsh_office()
+    (retrying, rows) = (stan.with_header("idempotency-key", "release"), table_of([("Welsh", 510)]))
+    expect release(retrying, 1, rows).int_at("release") == 1
+
+    expect admin.put("/panel/stan", `{}`).status() == 200
+    demoted = release(retrying, 1, rows)
+    expect demoted.status() == 403 and demoted.text_at("error") == "not_statistician"
+
+    expect admin.delete("/panel/stan").status() == 204
+    expect admin.put("/panel/stan", `{"statistician":true}`).status() == 200
+    reappointed = release(retrying, 1, rows)
+    expect reappointed.status() == 409 and reappointed.text_at("error") == "already_done"
+    expect stan.get("/releases").int_at("releases.size") == 1
   })
 }

@@ -5,8 +5,8 @@ import ../changes { Split }
 import ../samples { assign, split_chinese }
 import ./helpers {
   appoint, appoint_adviser, approve, approved, awaits, baseline_of, column, counts_at, freeze,
-  log_in, Office, open_office, open_office_with, propose, put_series, release, sign_up, table_of,
-  with_server,
+  log_in, Office, open_office, open_office_with, open_welsh_office, propose, put_series, release,
+  sign_up, table_of, with_server,
 }
 
 with scenarios
@@ -66,6 +66,26 @@ test "a series follows its categories, so its owner reviews later changes to the
 
     expect olga.get("/series").json_at("series.0.categories") == `["cmn","ton","yue"]`
     expect awaits(stan, approved(office, ada, [assign("Chinese", ["cmn"])])) == `["owner:asia"]`
+  })
+}
+
+test "a series that's registered late holds a freeze back, until the admin removes it" {
+  with_server(() => {
+    office = open_welsh_office()
+    (admin, stan, lena) = (office.admin, office.stan, office.lena)
+    _ = appoint(admin, "olga", `{}`)
+    expect freeze(stan, 2, [approved(office, lena, [assign("Cornish", ["cym"])])]).status() == 201
+    back = approved(office, lena, [assign("Cornish", ["oth"])])
+    expect put_series(admin, "celtic", "olga", ["cym"]).status() == 200
+    refused = freeze(stan, 3, [back])
+    expect refused.status() == 409 and refused.text_at("error") == "not_reviewed"
+
+    expect admin.delete("/series/celtic").status() == 204
+      and freeze(stan, 3, [back]).status() == 201
+    expect counts_at(lena, "/editions/3")
+      == "cym 500, eng 9000, oth 13, unresolved 0 of 9513 from 1 release 0"
+    expect put_series(admin, "celtic", "olga", ["cym"]).status() == 200
+    expect series_counts(lena, "celtic") == "500, 500, 500"
   })
 }
 
