@@ -1,16 +1,11 @@
 import ./changes { Change }
 import ./generated { Step, Word }
-import ./samples { assign, merge, rename, sample_codebook, split_chinese }
+import ./samples { assign, merge, rename, sample_codebooks, split_chinese }
 
 // The groups across the sample and an edition for each list of changes, apart from those in which
 // one category stays as it was.
 fn changed_groups(editions: [List<Change>]) -> List<Group> {
-  var codebooks: List<Frozen<Codebook>> = [Frozen.of(sample_codebook())]
-  for at, made in editions {
-    codebooks.push(Frozen.of(changes.revise(codebooks[at].value, made)))
-  }
-
-  groups(codebooks).filter(group => {
+  groups(sample_codebooks(editions)).filter(group => {
     not group.unresolved_answers.is_empty()
       or group.categories.any(codes => codes != group.categories[0] or codes.size != 1)
   })

@@ -1,15 +1,13 @@
 import ./changes { Change, Split }
 import ./generated { Step }
-import ./samples { assign, definition, merge, rename, sample_codebook, sample_tally, split_chinese }
+import ./samples {
+  assign, definition, merge, rename, sample_codebook, sample_codebooks, sample_tally, split_chinese,
+}
 import ./comparability
 
 // A category's figures in the sample, and in an edition for each list of changes.
 fn sample_figures(code: Code, editions: [List<Change>]) -> List<Figure?> {
-  var codebooks: List<Frozen<Codebook>> = [Frozen.of(sample_codebook())]
-  for at, made in editions {
-    codebooks.push(Frozen.of(changes.revise(codebooks[at].value, made)))
-  }
-
+  codebooks = sample_codebooks(editions)
   tallies = List.filled(codebooks.size, Frozen.of(sample_tally()))
   figures(codebooks, tallies, code)
 }

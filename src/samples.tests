@@ -40,6 +40,16 @@ pub fn rows() -> List<Row> {
 pub fn sample_codebook() -> Codebook { Codebook.of(definitions()) }
 pub fn sample_tally() -> Tally { recoding.tally_of(rows()) }
 
+// The sample's list, and then one more edition's for each list of changes.
+pub fn sample_codebooks(editions: [List<Change>]) -> List<Frozen<Codebook>> {
+  var codebooks: List<Frozen<Codebook>> = [Frozen.of(sample_codebook())]
+  for at, made in editions {
+    codebooks.push(Frozen.of(changes.revise(codebooks[at].value, made)))
+  }
+
+  codebooks
+}
+
 pub fn rename(code: Code, name: Name) -> Change { :rename(Rename { code, name }) }
 pub fn assign(answer: Name, to: List<Code>) -> Change { :assign(Assign { answer, to }) }
 

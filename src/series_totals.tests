@@ -1,14 +1,12 @@
 import ./changes { Change, Split }
 import ./generated { Pick, Step }
-import ./samples { assign, definition, merge, rename, sample_codebook, sample_tally, split_chinese }
+import ./samples {
+  assign, definition, merge, rename, sample_codebooks, sample_tally, split_chinese,
+}
 
 // A series' totals in the sample, and in an edition for each list of changes.
 fn sample_totals(codes: List<Code>, editions: [List<Change>]) -> List<Int?> {
-  var codebooks: List<Frozen<Codebook>> = [Frozen.of(sample_codebook())]
-  for at, made in editions {
-    codebooks.push(Frozen.of(changes.revise(codebooks[at].value, made)))
-  }
-
+  codebooks = sample_codebooks(editions)
   totals(codebooks, List.filled(codebooks.size, Frozen.of(sample_tally())), Set.of(codes))
 }
 
