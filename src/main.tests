@@ -62,7 +62,8 @@ test "each route refuses those who may not use it" {
   access_test.run(with_baseline, set_up_customer, [:shared("/*")])
 }
 
-// This fails if a generated request breaks a rule in state.stet, causes a panic or gets a 500.
+// This fails if a generated request breaks a rule in state_rules.stet, causes a panic or gets
+// a 500.
 test "no sequence of requests breaks a rule" (seed: request_search.Seed) {
   set_time_limit(5m)
   request_search.run(with_baseline, seed, set_up_customer)
