@@ -38,7 +38,7 @@ fn compare(caller: SignedIn<Text>, request: Request, span: Span, wanted: AsOf) -
 fn editions_in(state: State, first: Int, last: Int, as_of: Int) -> List<Results> {
   if not state.editions.has(first) or not state.editions.has(last) { fail error.not_found() }
   if first > last { fail error.bad_request("from can't be after to") }
-  List.filled_by(last - first + 1, at => results.of_edition(state, first + at, as_of))
+  results.of_editions(state, first, last, as_of)
 }
 
 // `count` and `unresolved` are null where the category has no count. Otherwise it's made up of
@@ -66,12 +66,7 @@ fn show_history(
     access.require_reader(state, caller)
     editions = editions_in(state, 1, number, wanted.last_release(state))
     if not editions[number - 1].codebook.categories.has(code) { fail error.not_found() }
-    figures = history.figures(
-      editions.map(edition => copy edition.codebook),
-      editions.map(edition => copy edition.tally),
-      code,
-    )
-
+    figures = history.figures(editions, code)
     History {
       history: List.filled_by(number, at => PastCount {
         edition: at + 1,

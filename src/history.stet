@@ -5,129 +5,122 @@ import ./changes { Change, Split }
 import ./codebook { Codebook }
 import ./names { Answer, Code }
 import ./recoding { counted_in, Tally }
+import ./results { Results }
 
 // A category's count in some edition: the whole of these categories, and any of its answers that
 // were unresolved then. `count` includes `unresolved`, which is how many people gave those.
 pub data Figure { categories: List<Code>, unresolved: Int, count: Int }
 
 // Returns a figure or none for each of these consecutive editions. The category is in the last one.
-pub fn figures(
-  codebooks: [Frozen<Codebook>],
-  tallies: [Frozen<Tally>],
-  code: Code,
-) -> List<Figure?> {
-  require codebooks.size == tallies.size, codebooks.size > 0
-  claim result.size == codebooks.size
+pub fn figures(editions: [Results], code: Code) -> List<Figure?> {
+  require editions.size > 0
+  claim result.size == editions.size
 
   // There's no count from before a split that the category has only some of the parts of.
-  claim every edition in 0..codebooks.size {
-    if was_split_off(codebooks, edition, code) {
+  claim every edition in 0..editions.size {
+    if was_split_off(editions, edition, code) {
       every earlier in 0..edition { result[earlier] is none }
     }
   }
 
   // Each count is of the people in that edition's table who gave one of the category's answers.
-  claim every edition in 0..codebooks.size {
+  claim every edition in 0..editions.size {
     if result[edition] is some(figure) {
-      figure.count == counted_in(latest(codebooks), code, tallies[edition].entry_list())
+      figure.count == counted_in(latest(editions), code, editions[edition].tally.entry_list())
     }
   }
 
   // Its `unresolved` are those of them whose answer was unresolved in that edition. The rest are
   // just the people whom the edition counts in the figure's categories.
-  claim every edition in 0..codebooks.size {
+  claim every edition in 0..editions.size {
     if result[edition] is some(figure) {
-      figure.unresolved == unresolved_in(codebooks, edition, code, tallies[edition].value)
-        and figure.agrees_with(codebooks[edition].value, tallies[edition].value)
+      figure.unresolved == unresolved_in(editions, edition, code, editions[edition].tally.value)
+        and figure.agrees_with(editions[edition].codebook.value, editions[edition].tally.value)
     }
   }
 
   // It's made up of the category's ancestors, each of them whole, so nothing is ever apportioned.
-  claim every edition in 0..codebooks.size {
+  claim every edition in 0..editions.size {
     if result[edition] is some(figure) {
-      are_ancestors(figure.categories, codebooks, edition, code)
-        and is_whole(codebooks, edition, code)
+      are_ancestors(figure.categories, editions, edition, code)
+        and is_whole(editions, edition, code)
     }
   }
 
   // No count is withheld for any other reason.
-  claim result[codebooks.size - 1] is not none
-  claim every edition in 1..codebooks.size {
+  claim result[editions.size - 1] is not none
+  claim every edition in 1..editions.size {
     if result[edition] is not none
-        and not was_split_off(codebooks, edition, code)
-        and is_whole(codebooks, edition - 1, code) {
+        and not was_split_off(editions, edition, code)
+        and is_whole(editions, edition - 1, code) {
       result[edition - 1] is not none
     }
   }
 
-  answers = answers_of(codebooks[codebooks.size - 1].value, code)
-  var found: List<Figure?> = List.filled(codebooks.size, none), codes = Set.of([code])
-  for edition in reverse 0..codebooks.size {
-    invariant found.size == codebooks.size
+  answers = answers_of(editions[editions.size - 1].codebook.value, code)
+  var found: List<Figure?> = List.filled(editions.size, none), codes = Set.of([code])
+  for edition in reverse 0..editions.size {
+    invariant found.size == editions.size
     invariant every earlier in 0..edition { found[earlier] is none }
-    invariant edition == 0 or is_whole(codebooks, edition - 1, code)
+    invariant edition == 0 or is_whole(editions, edition - 1, code)
     invariant edition == 0 or every other: Code {
-      codes.has(other) == is_ancestor(codebooks, edition - 1, other, code)
+      codes.has(other) == is_ancestor(editions, edition - 1, other, code)
     }
 
-    invariant every later in max(edition, 1)..codebooks.size {
-      not was_split_off(codebooks, later, code)
+    invariant every later in max(edition, 1)..editions.size {
+      not was_split_off(editions, later, code)
     }
 
-    invariant every later in edition..codebooks.size {
+    invariant every later in edition..editions.size {
       found[later] is some(figure)
-        and figure.count == counted_in(latest(codebooks), code, tallies[later].entry_list())
-        and are_ancestors(figure.categories, codebooks, later, code)
-        and is_whole(codebooks, later, code)
+        and figure.count == counted_in(latest(editions), code, editions[later].tally.entry_list())
+        and are_ancestors(figure.categories, editions, later, code)
+        and is_whole(editions, later, code)
     }
 
-    invariant every later in edition..codebooks.size {
+    invariant every later in edition..editions.size {
       found[later] is some(figure)
-        and figure.unresolved == unresolved_in(codebooks, later, code, tallies[later].value)
-        and figure.agrees_with(codebooks[later].value, tallies[later].value)
+        and figure.unresolved == unresolved_in(editions, later, code, editions[later].tally.value)
+        and figure.agrees_with(editions[later].codebook.value, editions[later].tally.value)
     }
 
-    (count, unresolved) = count_of(answers, codebooks[edition].value, tallies[edition].value)
-    prove count == counted_in(latest(codebooks), code, tallies[edition].entry_list())
-    prove are_ancestors(codes.keys().sorted(), codebooks, edition, code)
-    prove unresolved == unresolved_in(codebooks, edition, code, tallies[edition].value)
+    (count, unresolved) =
+      count_of(answers, editions[edition].codebook.value, editions[edition].tally.value)
+    prove count == counted_in(latest(editions), code, editions[edition].tally.entry_list())
+    prove are_ancestors(codes.keys().sorted(), editions, edition, code)
+    prove unresolved == unresolved_in(editions, edition, code, editions[edition].tally.value)
     figure = Figure { categories: codes.keys().sorted(), unresolved, count }
-    prove figure.agrees_with(codebooks[edition].value, tallies[edition].value) by {
-      whole_ancestors_add_up(figure, codebooks, edition, code, tallies[edition].value)
+    prove figure.agrees_with(editions[edition].codebook.value, editions[edition].tally.value) by {
+      whole_ancestors_add_up(figure, editions, edition, code, editions[edition].tally.value)
     }
 
     found[edition] = figure
     if edition == 0 { break }
-    prove shares_an_origin(codebooks[edition].value, codes)
-      == was_split_off(codebooks, edition, code)
-    origins = whole_origins(codebooks[edition].value, codes) else break
-    proof origins_are_ancestors(codebooks, edition, code, codes, origins)
+    prove shares_an_origin(editions[edition].codebook.value, codes)
+      == was_split_off(editions, edition, code)
+    origins = whole_origins(editions[edition].codebook.value, codes) else break
+    proof origins_are_ancestors(editions, edition, code, codes, origins)
     codes = origins
-    if not holds_just(codebooks[edition - 1].value, codes, answers) { break }
+    if not holds_just(editions[edition - 1].codebook.value, codes, answers) { break }
   }
 
   found
 }
 
-pub spec fn latest(codebooks: [Frozen<Codebook>]) -> Codebook {
-  require codebooks.size > 0
+pub spec fn latest(editions: [Results]) -> Codebook {
+  require editions.size > 0
 
-  codebooks[codebooks.size - 1].value
+  editions[editions.size - 1].codebook.value
 }
 
 // How many people in this table gave one of the category's answers that this edition leaves
 // unresolved.
-spec fn unresolved_in(
-  codebooks: [Frozen<Codebook>],
-  edition: Int,
-  code: Code,
-  tally: Tally,
-) -> Int {
-  require 0 <= edition < codebooks.size
+spec fn unresolved_in(editions: [Results], edition: Int, code: Code, tally: Tally) -> Int {
+  require 0 <= edition < editions.size
 
   tally.entry_list().sum(row => {
-    is_unresolved = codebooks[edition].listed_under(row.key).size != 1
-    if is_unresolved and latest(codebooks).counts_in(row.key, code) { row.value } else { 0 }
+    is_unresolved = editions[edition].codebook.listed_under(row.key).size != 1
+    if is_unresolved and latest(editions).counts_in(row.key, code) { row.value } else { 0 }
   })
 }
 
@@ -138,37 +131,27 @@ spec fn Figure.agrees_with(self, codebook: Codebook, tally: Tally) -> Bool {
 }
 
 // Whether `code`, of the last edition, is this edition's `other` or descends from it.
-pub spec fn is_ancestor(
-  codebooks: [Frozen<Codebook>],
-  edition: Int,
-  other: Code,
-  code: Code,
-) -> Bool {
-  decreases codebooks.size - edition
+pub spec fn is_ancestor(editions: [Results], edition: Int, other: Code, code: Code) -> Bool {
+  decreases editions.size - edition
 
-  if edition < 0 or edition >= codebooks.size - 1 { return other == code }
-  any child, category in codebooks[edition + 1].categories {
-    category.origins.has(other) and is_ancestor(codebooks, edition + 1, child, code)
+  if edition < 0 or edition >= editions.size - 1 { return other == code }
+  any child, category in editions[edition + 1].codebook.categories {
+    category.origins.has(other) and is_ancestor(editions, edition + 1, child, code)
   }
 }
 
-spec fn are_ancestors(
-  codes: [Code],
-  codebooks: [Frozen<Codebook>],
-  edition: Int,
-  code: Code,
-) -> Bool {
+spec fn are_ancestors(codes: [Code], editions: [Results], edition: Int, code: Code) -> Bool {
   every other: Code {
-    codes.has(other) == is_ancestor(codebooks, edition, other, code)
+    codes.has(other) == is_ancestor(editions, edition, other, code)
   }
 }
 
 // Whether one of the category's ancestors in this edition shares an origin with one that isn't.
-pub spec fn was_split_off(codebooks: [Frozen<Codebook>], edition: Int, code: Code) -> Bool {
-  0 <= edition < codebooks.size and any ancestor, category in codebooks[edition].categories {
-    is_ancestor(codebooks, edition, ancestor, code)
-      and any other, sibling in codebooks[edition].categories {
-        not is_ancestor(codebooks, edition, other, code)
+pub spec fn was_split_off(editions: [Results], edition: Int, code: Code) -> Bool {
+  0 <= edition < editions.size and any ancestor, category in editions[edition].codebook.categories {
+    is_ancestor(editions, edition, ancestor, code)
+      and any other, sibling in editions[edition].codebook.categories {
+        not is_ancestor(editions, edition, other, code)
           and sibling.origins.any(origin => category.origins.has(origin))
       }
   }
@@ -176,11 +159,10 @@ pub spec fn was_split_off(codebooks: [Frozen<Codebook>], edition: Int, code: Cod
 
 // Whether its ancestors in this edition count nothing but its answers, and no other category counts
 // any of them.
-spec fn is_whole(codebooks: [Frozen<Codebook>], edition: Int, code: Code) -> Bool {
-  0 <= edition < codebooks.size and every answer, codes in codebooks[edition].listings {
+spec fn is_whole(editions: [Results], edition: Int, code: Code) -> Bool {
+  0 <= edition < editions.size and every answer, codes in editions[edition].codebook.listings {
     codes.size != 1
-      or is_ancestor(codebooks, edition, codes[0], code)
-        == latest(codebooks).counts_in(answer, code)
+      or is_ancestor(editions, edition, codes[0], code) == latest(editions).counts_in(answer, code)
   }
 }
 

@@ -1,23 +1,18 @@
 import ./changes { Change, Split }
 import ./generated { Step }
 import ./samples {
-  assign, definition, merge, rename, sample_codebook, sample_codebooks, sample_tally, split_chinese,
+  assign, definition, edition_with, merge, rename, sample_codebook, sample_editions, sample_tally,
+  split_chinese,
 }
 import ./comparability
 
-// A category's figures in the sample, and in an edition for each list of changes.
-fn sample_figures(code: Code, editions: [List<Change>]) -> List<Figure?> {
-  codebooks = sample_codebooks(editions)
-  tallies = List.filled(codebooks.size, Frozen.of(sample_tally()))
-  figures(codebooks, tallies, code)
-}
-
+// A category's counts in the sample, and in an edition for each list of changes.
 fn counts(code: Code, editions: [List<Change>]) -> List<Int?> {
-  sample_figures(code, editions).map(figure => figure?.count)
+  figures(sample_editions(editions), code).map(figure => figure?.count)
 }
 
 fn unresolved_counts(code: Code, editions: [List<Change>]) -> List<Int?> {
-  sample_figures(code, editions).map(figure => figure?.unresolved)
+  figures(sample_editions(editions), code).map(figure => figure?.unresolved)
 }
 
 test "a renamed category keeps its history, and a merged one has the sum of its sources" {
@@ -65,12 +60,12 @@ test "a figure has the people whose answer no category listed then, or several d
 
 test "each edition's count comes from its own table" {
   base = sample_codebook()
-  codebooks = [Frozen.of(base), Frozen.of(changes.revise(base, [assign("Vlach", ["ron"])]))]
+  next = changes.revise(base, [assign("Vlach", ["ron"])])
   later: Tally = Map.of_pairs([("romanian", 5), ("vlach", 2), ("moldovan", 30)])
-  found = figures(codebooks, [Frozen.of(sample_tally()), Frozen.of(later)], "ron")
+  found = figures([edition_with(base, sample_tally()), edition_with(next, later)], "ron")
   expect found.map(figure => figure?.count) == [70, 7]
 
-  swapped = figures(codebooks, [Frozen.of(later), Frozen.of(sample_tally())], "ron")
+  swapped = figures([edition_with(base, later), edition_with(next, sample_tally())], "ron")
   expect swapped.map(figure => figure?.unresolved) == [2, 0]
 }
 
@@ -84,18 +79,17 @@ test "an old spelling keeps its count, and new tables match once the plain one i
   expect recoding.recode(stored, new_table).counts["quc"] == 0
 
   assigned = changes.revise(stored, [assign("K’iche’", ["quc"])])
-  codebooks = [Frozen.of(stored), Frozen.of(assigned)]
-  expect figures(codebooks, [Frozen.of(old_table), Frozen.of(new_table)], "quc") == [
+  expect figures([edition_with(stored, old_table), edition_with(assigned, new_table)], "quc") == [
     Figure { categories: ["quc"], unresolved: 30, count: 75 },
     Figure { categories: ["quc"], unresolved: 0, count: 80 },
   ]
 }
 
 test "a category has a figure just when it's alone in its comparable group" (
-  editions: List<List<Step>>,
+  steps: List<List<Step>>,
 ) {
-  codebooks = generated.codebooks_for(editions)
-  tallies = List.filled(codebooks.size, Frozen.of(generated.tally()))
+  codebooks = generated.codebooks_for(steps)
+  editions = codebooks.map(codebook => edition_with(codebook.value, generated.tally()))
   latest = codebooks[codebooks.size - 1].value
   for from, codebook in codebooks {
     recoded = recoding.recode(codebook.value, generated.tally())
@@ -113,7 +107,7 @@ test "a category has a figure just when it's alone in its comparable group" (
         none
       }
 
-      for code in codes { expect figures(codebooks, tallies, code)[from] == expected }
+      for code in codes { expect figures(editions, code)[from] == expected }
     }
   }
 }

@@ -1,7 +1,9 @@
 import ./changes { Change }
 import ./generated { Step }
 import ./history
-import ./samples { assign, merge, rename, sample_codebook, sample_tally, split_chinese }
+import ./samples {
+  assign, edition_with, merge, rename, sample_codebook, sample_tally, split_chinese,
+}
 
 fn impact_on(base: Codebook, made: [Change], tally: Tally) -> Impact {
   assess(Frozen.of(base), Frozen.of(amendments.between(base, changes.revise(base, made))), tally)
@@ -70,8 +72,7 @@ test "the report foretells the counts and the histories of the next edition" (
     lost = report.moves.filter(move => move.from == code).sum(move => move.count)
     expect count == (old_counts.get(code) else 0) + gained - lost
 
-    figures =
-      history.figures([Frozen.of(base), Frozen.of(revised)], List.filled(2, Frozen.of(tally)), code)
+    figures = history.figures([edition_with(base, tally), edition_with(revised, tally)], code)
     expect (figures[0] is none) == report.lost_comparisons.without_history.has(code)
   }
 

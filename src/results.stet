@@ -84,6 +84,11 @@ pub fn of_edition(state: State, number: Int, as_of: Int) -> Results {
   }
 }
 
+// The same for each of a run of frozen editions, from the oldest.
+pub fn of_editions(state: State, first: Int, last: Int, as_of: Int) -> List<Results> {
+  List.filled_by(last - first + 1, at => of_edition(state, first + at, as_of))
+}
+
 // Only one answer fits, so a read gives the same results for as long as they're `are_shown`.
 pub proof fn results_are_unique(
   state: State,

@@ -3,6 +3,7 @@ import ./changes { Assign, Change, Merge, Merged, Rename, Split }
 import ./codebook { Codebook, Definition }
 import ./names { Code, Name }
 import ./recoding { Row, Tally }
+import ./results { Results }
 
 pub fn definition(code: Code, name: Name, community: Code, answers: List<Name>) -> Definition {
   Definition { code, name, community, answers }
@@ -48,6 +49,16 @@ pub fn sample_codebooks(editions: [List<Change>]) -> List<Frozen<Codebook>> {
   }
 
   codebooks
+}
+
+// An edition with this list and this table.
+pub fn edition_with(codebook: Codebook, tally: Tally) -> Results {
+  Results { codebook: Frozen.of(codebook), tally: Frozen.of(tally), counts_from: 1, release: 0 }
+}
+
+// Each of them has the sample's table.
+pub fn sample_editions(editions: [List<Change>]) -> List<Results> {
+  sample_codebooks(editions).map(codebook => edition_with(codebook.value, sample_tally()))
 }
 
 pub fn rename(code: Code, name: Name) -> Change { :rename(Rename { code, name }) }

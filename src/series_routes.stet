@@ -61,16 +61,8 @@ fn show_history(caller: SignedIn<Text>, request: Request, code: Code) -> SeriesH
   database.read(request, state => {
     access.require_reader(state, caller)
     series = error.found(state.series.get(code))
-    editions = List.filled_by(state.editions.size(), at => {
-      results.of_edition(state, at + 1, state.newest_release())
-    })
-
-    totals = series_totals.totals(
-      editions.map(edition => copy edition.codebook),
-      editions.map(edition => copy edition.tally),
-      series.categories.value,
-    )
-
+    editions = results.of_editions(state, 1, state.editions.size(), state.newest_release())
+    totals = series_totals.totals(editions, series.categories.value)
     SeriesHistory {
       series: Flat { value: view(code, series) },
       history: List.filled_by(editions.size, at => PastTotal {

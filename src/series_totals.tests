@@ -1,13 +1,10 @@
 import ./changes { Change, Split }
 import ./generated { Pick, Step }
-import ./samples {
-  assign, definition, merge, rename, sample_codebooks, sample_tally, split_chinese,
-}
+import ./samples { assign, definition, edition_with, merge, rename, sample_editions, split_chinese }
 
 // A series' totals in the sample, and in an edition for each list of changes.
 fn sample_totals(codes: List<Code>, editions: [List<Change>]) -> List<Int?> {
-  codebooks = sample_codebooks(editions)
-  totals(codebooks, List.filled(codebooks.size, Frozen.of(sample_tally())), Set.of(codes))
+  totals(sample_editions(editions), Set.of(codes))
 }
 
 test "a series adds up its categories, through a renaming or a merge" {
@@ -59,10 +56,14 @@ test "each total is from its own table, with an old spelling only if the latest 
   both.listings["k’iche’"] = ["quc"]
   old_table: Tally = Map.of_pairs([("k’iche’", 45), ("k'iche'", 30)])
   new_table = recoding.tally_of([recoding.Row { answer: "K’iche’", count: 80 }])
-  tallies = [old_table, new_table, Tally()].map(tally => Frozen.of(tally))
   for (first, expected) in [(plain, 30), (both, 75)] {
-    later = Frozen.of(changes.carried_forward(first))
-    expect totals([Frozen.of(first), later, later], tallies, Set.of(["quc"])) == [expected, 80, 0]
+    later = changes.carried_forward(first)
+    editions = [
+      edition_with(first, old_table),
+      edition_with(later, new_table),
+      edition_with(later, Tally()),
+    ]
+    expect totals(editions, Set.of(["quc"])) == [expected, 80, 0]
   }
 }
 
@@ -84,24 +85,23 @@ fn is_partly_taken(codebooks: [Frozen<Codebook>], edition: Int, codes: Set<Code>
 }
 
 test "totals are a plain model's, and agree with the categories' own histories" (
-  editions: List<List<Step>>,
+  steps: List<List<Step>>,
   picks: List<Pick>,
 ) {
-  codebooks = generated.codebooks_for(editions)
-  latest = codebooks[editions.size].value
+  codebooks = generated.codebooks_for(steps)
+  latest = codebooks[steps.size].value
   codes = Set.of(picks.map(pick => latest.categories.keys()[pick % latest.categories.size]))
-  tallies = List.filled_by(codebooks.size, at => {
-    Frozen.of(Map.of(generated.tally().entry_list(), row => (row.key, row.value * (at + 1))))
+  editions = List.filled_by(codebooks.size, at => {
+    tally = Map.of(generated.tally().entry_list(), row => (row.key, row.value * (at + 1)))
+    edition_with(codebooks[at].value, tally)
   })
 
-  histories = codes.keys().map(code => history.figures(codebooks, tallies, code))
+  histories = codes.keys().map(code => history.figures(editions, code))
   var is_split_off = false
-  for edition, total in reverse totals(codebooks, tallies, codes) {
-    if edition < editions.size and is_partly_taken(codebooks, edition, codes) {
-      is_split_off = true
-    }
+  for edition, total in reverse totals(editions, codes) {
+    if edition < steps.size and is_partly_taken(codebooks, edition, codes) { is_split_off = true }
 
-    recoded = recoding.recode(latest, tallies[edition].value)
+    recoded = recoding.recode(latest, editions[edition].tally.value)
     sum = codes.keys().sum(code => recoded.counts[code])
     expect total == if is_split_off { none } else { sum }
 
