@@ -57,8 +57,12 @@ pub fn figures(editions: [Results], code: Code) -> List<Figure?> {
     }
   }
 
-  answers = answers_of(editions[editions.size - 1].codebook.value, code)
   var found: List<Figure?> = List.filled(editions.size, none), codes = Set.of([code])
+  answers = recoding.answers_of(editions[editions.size - 1].codebook.value, codes)
+  prove every answer: Answer {
+    answers.has(answer) == latest(editions).counts_in(answer, code)
+  }
+
   for edition in reverse 0..editions.size {
     invariant found.size == editions.size
     invariant every earlier in 0..edition { found[earlier] is none }
@@ -84,12 +88,10 @@ pub fn figures(editions: [Results], code: Code) -> List<Figure?> {
         and figure.agrees_with(editions[later].codebook.value, editions[later].tally.value)
     }
 
-    (count, unresolved) =
-      count_of(answers, editions[edition].codebook.value, editions[edition].tally.value)
-    prove count == counted_in(latest(editions), code, editions[edition].tally.entry_list())
-    prove are_ancestors(codes.keys().sorted(), editions, edition, code)
-    prove unresolved == unresolved_in(editions, edition, code, editions[edition].tally.value)
-    figure = Figure { categories: codes.keys().sorted(), unresolved, count }
+    figure = figure_in(editions[edition], codes.keys().sorted(), answers)
+    prove figure.count == counted_in(latest(editions), code, editions[edition].tally.entry_list())
+    prove are_ancestors(figure.categories, editions, edition, code)
+    prove figure.unresolved == unresolved_in(editions, edition, code, editions[edition].tally.value)
     prove figure.agrees_with(editions[edition].codebook.value, editions[edition].tally.value) by {
       whole_ancestors_add_up(figure, editions, edition, code, editions[edition].tally.value)
     }
@@ -166,27 +168,26 @@ spec fn is_whole(editions: [Results], edition: Int, code: Code) -> Bool {
   }
 }
 
-// Returns how many people gave these answers, and how many of them the codebook leaves unresolved.
-fn count_of(answers: Set<Answer>, codebook: Codebook, tally: Tally) -> (Int, Int) {
-  claim result.0 == tally.entry_list().sum(row => if answers.has(row.key) { row.value } else { 0 })
-  claim result.1 == tally.entry_list().sum(row => {
-    if answers.has(row.key) and codebook.listed_under(row.key).size != 1 { row.value } else { 0 }
+// Counts the people who gave these answers, and those of them whom the edition leaves unresolved.
+fn figure_in(edition: Results, take categories: List<Code>, answers: Set<Answer>) -> Figure {
+  claim identical(result.categories, categories)
+  claim result.count
+    == edition.tally.entry_list().sum(row => if answers.has(row.key) { row.value } else { 0 })
+  claim result.unresolved == edition.tally.entry_list().sum(row => {
+    is_unresolved = edition.codebook.listed_under(row.key).size != 1
+    if answers.has(row.key) and is_unresolved { row.value } else { 0 }
   })
 
-  var count = 0, unresolved = 0
-  for answer, people in tally {
-    if not answers.has(answer) { continue }
-    count += people
-    if codebook.is_unresolved(answer) { unresolved += people }
-  }
+  rows = recoding.rows_for(answers, edition.tally.value)
+  unresolved = rows.sum(row => if edition.codebook.is_unresolved(row.0) { row.1 } else { 0 })
+  spec entries = edition.tally.entry_list().filter(row => answers.has(row.key))
+  prove rows.size == entries.size
+  prove every at, row in entries { rows[at].0 == row.key and rows[at].1 == row.value }
+  prove unresolved == entries.sum(row => {
+    if edition.codebook.listed_under(row.key).size != 1 { row.value } else { 0 }
+  })
 
-  (count, unresolved)
-}
-
-fn answers_of(codebook: Codebook, code: Code) -> Set<Answer> {
-  claim every answer: Answer { result.has(answer) == codebook.counts_in(answer, code) }
-
-  Set.of(codebook.listings.keys().filter(answer => codebook.category_of(answer) == code))
+  Figure { categories, unresolved, count: rows.sum(row => row.1) }
 }
 
 // Returns what these categories came from, or none if another category came from it too.

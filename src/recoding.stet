@@ -90,6 +90,35 @@ pub spec fn is_counted_in(codebook: Codebook, codes: [Code], answer: Answer) -> 
   listed.size == 1 and codes.has(listed[0])
 }
 
+// Returns the answers that are counted in one of these categories.
+pub fn answers_of(codebook: Codebook, codes: Set<Code>) -> Set<Answer> {
+  claim every answer: Answer {
+    result.has(answer) == is_counted_in(codebook, codes.keys(), answer)
+  }
+
+  var answers = Set<Answer>()
+  for answer, listing in codebook.listings {
+    if listing is [code] and codes.has(code) { answers.add(answer) }
+  }
+
+  answers
+}
+
+// Returns the table's rows for these answers.
+pub fn rows_for(answers: Set<Answer>, tally: Tally) -> List<(Str, Int)> {
+  claim result
+    == tally.entry_list().filter(row => answers.has(row.key)).map(row => (row.key[..], row.value))
+  claim result.sum(row => row.1)
+    == tally.entry_list().sum(row => if answers.has(row.key) { row.value } else { 0 })
+
+  var rows = List<(Str, Int)>()
+  for answer, people in tally {
+    if answers.has(answer) { rows.push((answer, people)) }
+  }
+
+  rows
+}
+
 // Nobody is counted in two categories, so their counts can be added up.
 pub proof fn sum_of_categories(codes: [Code], codebook: Codebook, rows: [MapEntry<Answer, Int>]) {
   require codes.all_distinct(code => code)

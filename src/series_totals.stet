@@ -35,7 +35,7 @@ pub fn totals(editions: [Results], codes: Set<Code>) -> List<Int?> {
       == any later in edition + 1..editions.size { has_part_of_a_split(editions, later, codes) }
   }
 
-  answers = answers_of(editions[editions.size - 1].codebook.value, codes)
+  answers = recoding.answers_of(editions[editions.size - 1].codebook.value, codes)
   proof recoding.sum_of_categories(
     codes.keys(),
     latest(editions),
@@ -43,7 +43,11 @@ pub fn totals(editions: [Results], codes: Set<Code>) -> List<Int?> {
   )
   first = first_with_a_total(editions, codes)
   List.filled_by(editions.size, edition => {
-    if edition < first { none } else { count_of(answers, editions[edition].tally.value) }
+    if edition < first {
+      none
+    } else {
+      recoding.rows_for(answers, editions[edition].tally.value).sum(row => row.1)
+    }
   })
 }
 
@@ -85,25 +89,4 @@ fn first_with_a_total(editions: [Results], codes: Set<Code>) -> Int {
   }
 
   0
-}
-
-fn answers_of(codebook: Codebook, codes: Set<Code>) -> Set<Answer> {
-  claim every answer: Answer {
-    result.has(answer) == is_counted_in(codebook, codes.keys(), answer)
-  }
-
-  Set.of(codebook.listings.keys().filter(answer => {
-    codebook.category_of(answer) is some(code) and codes.has(code)
-  }))
-}
-
-fn count_of(answers: Set<Answer>, tally: Tally) -> Int {
-  claim result == tally.entry_list().sum(row => if answers.has(row.key) { row.value } else { 0 })
-
-  var count = 0
-  for answer, people in tally {
-    if answers.has(answer) { count += people }
-  }
-
-  count
 }
