@@ -1,21 +1,14 @@
 // Who may do what. Anyone can make an account, but it's of no use until the admin puts it on the
 // panel.
 import error
-import server/http { SignedIn }
-import server/members { Members }
 import ./seats { Seat }
 import ./state { admin_role, Person, Proposal, State }
 
-pub fn require_reader(state: State, caller: SignedIn<Text>) {
-  claim succeeds == (caller.role >= admin_role or state.panel.row(caller.id) is not none)
+// `role` is that of the caller's account, which says whether they're the admin.
+pub fn require_reader(state: State, id: Str, role: Int) {
+  claim succeeds == (role >= admin_role or state.panel.row(id) is not none)
 
-  if caller.role < admin_role { _ = panelist(state, caller.id) }
-}
-
-// The same, for a request that hasn't reached its route.
-pub fn require_reading_account(state: State, accounts: Members, id: Str) {
-  if accounts.get(id) is some(account) and account.role >= admin_role { return }
-  _ = panelist(state, id)
+  if role < admin_role { _ = panelist(state, id) }
 }
 
 pub fn panelist(state: State, id: Str) -> Person {

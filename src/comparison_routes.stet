@@ -25,7 +25,7 @@ data Span is http.Query { from: Int, to: Int }
 
 fn compare(caller: SignedIn<Text>, request: Request, span: Span, wanted: AsOf) -> Comparison {
   database.read(request, state => {
-    access.require_reader(state, caller)
+    access.require_reader(state, caller.id, caller.role)
     editions = editions_in(state, span.from, span.to, wanted.last_release(state))
     if editions.size > max_editions_compared {
       fail error.bad_request("compare at most {max_editions_compared} editions at once")
@@ -63,7 +63,7 @@ fn show_history(
   wanted: AsOf,
 ) -> History {
   database.read(request, state => {
-    access.require_reader(state, caller)
+    access.require_reader(state, caller.id, caller.role)
     editions = editions_in(state, 1, number, wanted.last_release(state))
     if not editions[number - 1].codebook.categories.has(code) { fail error.not_found() }
     figures = history.figures(editions, code)

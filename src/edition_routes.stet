@@ -122,7 +122,7 @@ fn summary(number: Int, edition: Edition, shown: Results) -> Summary {
 
 fn list(caller: SignedIn<Text>, request: Request) -> Summaries {
   database.read(request, state => {
-    access.require_reader(state, caller)
+    access.require_reader(state, caller.id, caller.role)
     Summaries {
       editions: state.editions.all().to_list().map(((number, edition)) => {
         summary(number, edition, results.of_edition(state, number, state.newest_release()))
@@ -153,7 +153,7 @@ data EditionView is Json {
 
 fn show(caller: SignedIn<Text>, request: Request, number: Int, wanted: AsOf) -> EditionView {
   database.read(request, state => {
-    access.require_reader(state, caller)
+    access.require_reader(state, caller.id, caller.role)
     edition = error.found(state.editions.get(number))
     view(number, edition, results.of_edition(state, number, wanted.last_release(state)))
   })

@@ -28,7 +28,7 @@ fn view(person: Person) -> PersonView {
 
 fn list(caller: SignedIn<Text>, request: Request) -> PanelView {
   database.read(request, state => {
-    access.require_reader(state, caller)
+    access.require_reader(state, caller.id, caller.role)
     PanelView { panel: state.panel.all().values().map(view) }
   })
 }

@@ -121,7 +121,7 @@ fn summary(state: State, id: Str, proposal: Proposal) -> Summary {
 
 fn list(caller: SignedIn<Text>, request: Request, number: Int) -> Summaries {
   database.read(request, state => {
-    access.require_reader(state, caller)
+    access.require_reader(state, caller.id, caller.role)
     if number < 1 or number > state.next_edition() { fail error.not_found() }
     Summaries {
       proposals: state.proposals_for(number).map(((id, proposal)) => summary(state, id, proposal)),
@@ -142,7 +142,7 @@ data ProposalView is Json {
 
 fn show(caller: SignedIn<Text>, request: Request, id: Str) -> ProposalView {
   database.read(request, state => {
-    access.require_reader(state, caller)
+    access.require_reader(state, caller.id, caller.role)
     proposal = error.found(state.proposals.get(id))
     ProposalView {
       summary: Flat { value: summary(state, id, proposal) },
@@ -174,7 +174,7 @@ data ImpactView is Json { counts_from: Int, release: Int, impact: Flat<Impact> }
 
 fn show_impact(caller: SignedIn<Text>, request: Request, id: Str, wanted: AsOf) -> ImpactView {
   database.read(request, state => {
-    access.require_reader(state, caller)
+    access.require_reader(state, caller.id, caller.role)
     proposal = error.found(state.proposals.get(id))
     base = results.of_edition(state, proposal.edition - 1, wanted.last_release(state))
     ImpactView {

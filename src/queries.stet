@@ -30,7 +30,7 @@ pub Strict is http.Order<Text> {
     // Someone who may not read is told that first.
     arrived.require_caller()
     if arrived.caller() is some(id) {
-      access.require_reading_account(database.state(), database.members(), id)
+      access.require_reader(database.state(), id, database.members().get(id)?.role else 0)
     }
 
     names = unknown.join(" or ")

@@ -83,7 +83,7 @@ fn summary(number: Int, release: Release) -> Summary {
 
 fn list(caller: SignedIn<Text>, request: Request) -> Summaries {
   database.read(request, state => {
-    access.require_reader(state, caller)
+    access.require_reader(state, caller.id, caller.role)
     Summaries {
       releases: state.releases.all().to_list().map(((number, release)) => summary(number, release)),
     }
@@ -94,7 +94,7 @@ data ReleaseView is Json { summary: Flat<Summary>, report: Flat<Report> }
 
 fn show(caller: SignedIn<Text>, request: Request, release: Int) -> ReleaseView {
   database.read(request, state => {
-    access.require_reader(state, caller)
+    access.require_reader(state, caller.id, caller.role)
     loaded = error.found(state.releases.get(release))
     before = results.of_edition(state, loaded.edition, as_of: release - 1)
     report = revisions.report(before.codebook.value, before.tally.value, loaded.tally.value)

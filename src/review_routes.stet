@@ -99,7 +99,7 @@ fn page_of<O: store.Order<Key, Review, store.InMemory>>(
 
 fn list(caller: SignedIn<Text>, request: Request, id: Str, wanted: Wanted) -> Reviews {
   database.read(request, state => {
-    access.require_reader(state, caller)
+    access.require_reader(state, caller.id, caller.role)
     if not state.proposals.has(id) { fail error.not_found() }
     page_of(state.reviews.all().under(id), wanted)
   })
@@ -109,7 +109,7 @@ fn list(caller: SignedIn<Text>, request: Request, id: Str, wanted: Wanted) -> Re
 // withdrawing a proposal and submitting it again.
 fn list_dissent(caller: SignedIn<Text>, request: Request, number: Int, wanted: Wanted) -> Reviews {
   database.read(request, state => {
-    access.require_reader(state, caller)
+    access.require_reader(state, caller.id, caller.role)
     if number < 1 or number > state.next_edition() { fail error.not_found() }
     page_of(state.reviews.all_with_key(it => it.dissent, number), wanted)
   })

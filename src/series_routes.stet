@@ -47,7 +47,7 @@ fn view(code: Code, series: Series) -> SeriesView {
 
 fn list(caller: SignedIn<Text>, request: Request) -> SeriesList {
   database.read(request, state => {
-    access.require_reader(state, caller)
+    access.require_reader(state, caller.id, caller.role)
     SeriesList { series: state.series.all().to_list().map(((code, series)) => view(code, series)) }
   })
 }
@@ -59,7 +59,7 @@ data SeriesHistory is Json { series: Flat<SeriesView>, history: List<PastTotal> 
 
 fn show_history(caller: SignedIn<Text>, request: Request, code: Code) -> SeriesHistory {
   database.read(request, state => {
-    access.require_reader(state, caller)
+    access.require_reader(state, caller.id, caller.role)
     series = error.found(state.series.get(code))
     editions = results.of_editions(state, 1, state.editions.size(), state.newest_release())
     totals = series_totals.totals(editions, series.categories.value)
