@@ -1,6 +1,8 @@
-// How large a request's body may be.
+// How large a request's body may be, and how a large one is read.
 import error
-import server/http { Body, Later, Request }
+import server/http { Body, Later, Request, SignedIn }
+import ./access
+import ./state { database }
 
 pub const max_usual_bytes = 64 << 10
 pub const max_series_bytes = 1 << 20
@@ -22,9 +24,18 @@ pub fn too_many_bytes() -> error.Error {
   )
 }
 
-// A value of a few bytes takes many times that once it's parsed, and a type's own limits are only
-// checked after that. So the values are counted first.
-pub fn read_large<T: http.Input>(request: Request, raw: Later<Body>, parsed: Later<T>) -> T {
+// Reads a large body, which only a statistician may send. The role is checked first, so that nobody
+// else can have one parsed. That also refuses a repeat, which skips the check in its write.
+pub fn read_from_statistician<T: http.Input>(
+  caller: SignedIn<Text>,
+  request: Request,
+  raw: Later<Body>,
+  parsed: Later<T>,
+) -> T {
+  _ = access.statistician(database.state(), caller.id)
+
+  // A value of a few bytes takes many times that once it's parsed, and a type's own limits are only
+  // checked after that. So the values are counted before it.
   bytes = raw.read().bytes
   if request.compute(() => count_values(bytes)) > max_values {
     fail error.new(413, "a body may have {max_values} JSON values", code: "too_large")

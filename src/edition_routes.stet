@@ -33,8 +33,7 @@ fn load_baseline(
   raw: Later<Body>,
   body: Later<Baseline>,
 ) -> Response {
-  _ = access.statistician(database.state(), caller.id)  // before a large body is parsed
-  baseline = bodies.read_large(request, raw, body)
+  baseline = bodies.read_from_statistician(caller, request, raw, body)
   (first, tally) = request.compute(() => {
     listed = FirstList(baseline.categories) catch refusal { fail refusals.error_for(refusal) }
     (listed, Frozen.of(recoding.tally_of(baseline.counts)))
@@ -69,13 +68,12 @@ fn freeze(
   raw: Later<Body>,
   body: Later<Freeze>,
 ) -> Response {
-  _ = access.statistician(database.state(), caller.id)  // before a large body is parsed
-  wanted = bodies.read_large(request, raw, body)
+  wanted = bodies.read_from_statistician(caller, request, raw, body)
   new_tally = request.compute(() => wanted.counts.map(rows => Frozen.of(recoding.tally_of(rows))))
   database.write(request, caller, (state, tx) => {
     person = access.statistician(state, tx.user_id)
     previous = refusals.latest_edition(state)
-    if number < 1 or number > state.next_edition() { fail error.not_found() }
+    refusals.require_frozen_or_next(state, number)
     if number < state.next_edition() { fail refusals.already_frozen(number) }
 
     adopted = Set.of(wanted.adopt).keys()

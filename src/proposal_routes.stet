@@ -38,8 +38,7 @@ fn submit(
   raw: Later<Body>,
   body: Later<NewProposal>,
 ) -> Response {
-  _ = access.statistician(database.state(), caller.id)  // before a large body is parsed
-  new = bodies.read_large(request, raw, body)
+  new = bodies.read_from_statistician(caller, request, raw, body)
   saved = database.state()
   (edition, base) = (saved.next_edition(), refusals.latest_edition(saved).codebook)
   proposed: Frozen<List<Change>> = Frozen.of(new.changes)
@@ -122,7 +121,7 @@ fn summary(state: State, id: Str, proposal: Proposal) -> Summary {
 fn list(caller: SignedIn<Text>, request: Request, number: Int) -> Summaries {
   database.read(request, state => {
     access.require_reader(state, caller.id, caller.role)
-    if number < 1 or number > state.next_edition() { fail error.not_found() }
+    refusals.require_frozen_or_next(state, number)
     Summaries {
       proposals: state.proposals_for(number).map(((id, proposal)) => summary(state, id, proposal)),
     }

@@ -37,6 +37,10 @@ pub fn latest_edition(state: State) -> Edition {
     else fail error.conflict("the first edition hasn't been loaded", code: "no_baseline")
 }
 
+pub fn require_frozen_or_next(state: State, edition: Int) {
+  if edition < 1 or edition > state.next_edition() { fail error.not_found() }
+}
+
 pub fn open_proposal(state: State, id: Str) -> Proposal {
   proposal =
     state.proposals.get(id) else fail about(404, "not_found", `There is no proposal {subject}.`, id)

@@ -31,8 +31,7 @@ fn load(
   raw: Later<Body>,
   body: Later<NewRelease>,
 ) -> Response {
-  _ = access.statistician(database.state(), caller.id)  // before a large body is parsed
-  new = bodies.read_large(request, raw, body)
+  new = bodies.read_from_statistician(caller, request, raw, body)
   tally = request.compute(() => Frozen.of(recoding.tally_of(new.counts)))
   database.write(request, caller, (state, tx) => {
     person = access.statistician(state, tx.user_id)

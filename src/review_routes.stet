@@ -110,7 +110,7 @@ fn list(caller: SignedIn<Text>, request: Request, id: Str, wanted: Wanted) -> Re
 fn list_dissent(caller: SignedIn<Text>, request: Request, number: Int, wanted: Wanted) -> Reviews {
   database.read(request, state => {
     access.require_reader(state, caller.id, caller.role)
-    if number < 1 or number > state.next_edition() { fail error.not_found() }
+    refusals.require_frozen_or_next(state, number)
     page_of(state.reviews.all_with_key(it => it.dissent, number), wanted)
   })
 }
