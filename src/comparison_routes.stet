@@ -8,14 +8,22 @@ import ./as_of { AsOf }
 import ./comparisons { Comparison }
 import ./history
 import ./names { Code }
+import ./queries { parameters_of }
 import ./results { Results }
 import ./state { database, State }
+
+const compare_route = "GET /comparison"
+const history_route = "GET /editions/:number/categories/:code/history"
+
+pub const query_parameters = parameters_of<Span>(compare_route)
+  + parameters_of<AsOf>(compare_route)
+  + parameters_of<AsOf>(history_route)
 
 pub fn add_routes(edit router: http.Router<Text>) {
   // The memory is for the largest lists, with all of their answers replaced in each edition.
   router.with(http.Options { cpu: 10s, memory: 2 << 30 }, group => {
-    group.read("GET /comparison", compare)
-    group.read("GET /editions/:number/categories/:code/history", show_history)
+    group.read(compare_route, compare)
+    group.read(history_route, show_history)
   })
 }
 

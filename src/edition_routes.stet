@@ -10,17 +10,22 @@ import ./bodies
 import ./drafts { Definitions, FirstList }
 import ./freezing
 import ./names { Answer, Code, Name, NewName }
+import ./queries { parameters_of }
 import ./recoding { Rows }
 import ./refusals
 import ./results { Results }
 import ./state { database, Edition }
+
+const show_route = "GET /editions/:number"
+
+pub const query_parameters = parameters_of<AsOf>(show_route)
 
 pub fn add_routes(edit router: http.Router<Text>) {
   router.read("GET /editions", list)
   router.with(bodies.large, group => {
     group.write("POST /baseline", load_baseline)
     group.write("POST /editions/:number/freeze", freeze)
-    group.read("GET /editions/:number", show)
+    group.read(show_route, show)
   })
 }
 

@@ -38,6 +38,12 @@ fn add_routes(edit router: http.Router<Text>) {
   router.health("/healthz", () => true)
 }
 
+// A GET refuses any other.
+const query_parameters = edition_routes.query_parameters
+  + proposal_routes.query_parameters
+  + review_routes.query_parameters
+  + comparison_routes.query_parameters
+
 fn sign_in(request: http.SignInRequest) -> auth.SignIn<Text> {
   members.identify_caller(request, database.members())
 }
@@ -67,7 +73,7 @@ fn main() {
         refusals.respond,
         add_routes,
         store: database.upkeep(),
-        order: queries.Strict {},
+        order: queries.Strict { taken: query_parameters },
       )
     })
   }

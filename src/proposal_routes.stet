@@ -12,10 +12,15 @@ import ./codebook { Codebook }
 import ./drafts { Draft }
 import ./impact { Impact }
 import ./names { NewName, NewRemark }
+import ./queries { parameters_of }
 import ./refusals
 import ./results
 import ./seats
 import ./state { database, Proposal, State, Status }
+
+const impact_route = "GET /proposals/:id/impact"
+
+pub const query_parameters = parameters_of<AsOf>(impact_route)
 
 pub fn add_routes(edit router: http.Router<Text>) {
   router.read("GET /editions/:number/proposals", list)
@@ -23,7 +28,7 @@ pub fn add_routes(edit router: http.Router<Text>) {
   router.with(bodies.large, group => {
     group.write("POST /proposals", submit)
     group.read("GET /proposals/:id", show)
-    group.read("GET /proposals/:id/impact", show_impact)
+    group.read(impact_route, show_impact)
   })
 }
 

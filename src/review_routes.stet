@@ -6,13 +6,20 @@ import server/store
 import server/verbs { Verbs }
 import ./access
 import ./names { NewRemark }
+import ./queries { parameters_of }
 import ./refusals
 import ./state { database, Review, Verdict }
 
+const reviews_route = "GET /proposals/:id/reviews"
+const dissent_route = "GET /editions/:number/dissent"
+
+pub const query_parameters =
+  parameters_of<Wanted>(reviews_route) + parameters_of<Wanted>(dissent_route)
+
 pub fn add_routes(edit router: http.Router<Text>) {
   router.write("POST /proposals/:id/reviews", add)
-  router.read("GET /proposals/:id/reviews", list)
-  router.read("GET /editions/:number/dissent", list_dissent)
+  router.read(reviews_route, list)
+  router.read(dissent_route, list_dissent)
 }
 
 // This is for each reviewer, so that nobody can use up another's chance to dissent.
