@@ -1,7 +1,7 @@
 // A codebook is one edition's language list: its categories, and the written answers that each of
 // them lists.
 import json { Json }
-import ./names { Answer, answer_of, Code, Name }
+import ./names { Answer, answer_of, Code, max_short_text_bytes, Name }
 
 // `origins` are the categories of the previous edition that this one came from. That's just itself,
 // unless a split or a merge made it. The first edition's categories have none.
@@ -86,7 +86,6 @@ pub spec fn Codebook.lists(self, answer: Answer, code: Code) -> Bool {
 
 pub const max_categories = 10_000
 pub const max_listed_answers = 50_000
-pub const max_answer_bytes = 200
 
 pub type Refusal =
   | code_taken(Code)
@@ -155,7 +154,7 @@ pub fn nonblank_answer(name: Name) -> Answer {
 // Matching can make an answer three times as long as it was written.
 pub fn listable_answer(written: Name) -> Answer {
   answer = nonblank_answer(written)
-  if answer.size > max_answer_bytes { fail Refusal.too_long }
+  if answer.size > max_short_text_bytes { fail Refusal.too_long }
   answer
 }
 

@@ -9,7 +9,7 @@ import ./as_of { AsOf }
 import ./bodies
 import ./drafts { Definitions, FirstList }
 import ./freezing
-import ./names { Answer, Code, Name, NewName }
+import ./names { Answer, Code, Reference, VisibleName }
 import ./queries { parameters_of }
 import ./recoding { Rows }
 import ./refusals
@@ -29,7 +29,7 @@ pub fn add_routes(edit router: http.Router<Text>) {
   })
 }
 
-data Baseline is Json { title: NewName, categories: Definitions, counts: Rows }
+data Baseline is Json { title: VisibleName, categories: Definitions, counts: Rows }
 
 // The first edition is the list that's already in use, so nobody reviews it.
 fn load_baseline(
@@ -64,7 +64,7 @@ fn load_baseline(
 }
 
 // Without `counts`, it recodes whichever table the previous edition shows.
-data Freeze is Json { title: NewName, adopt: List<Name>, counts: Rows? }
+data Freeze is Json { title: VisibleName, adopt: List<Reference>, counts: Rows? }
 
 fn freeze(
   caller: SignedIn<Text>,

@@ -8,21 +8,33 @@ fn is_code(text: Str) -> Bool {
   1 <= text.size <= 32 and text.bytes.all(byte => byte is 'a'..='z' | '0'..='9' | '-' | '_')
 }
 
-// The name of a category, an edition, a proposal or a series, or an answer that a category lists.
-pub type Name = Text
-  where it.size <= 200 and not unicode.trim(it).is_empty(), "can't be blank or over 200 bytes"
+// The limit on a name, a title or an answer, as it's written. A listed answer also has to fit in it
+// once it's matched, which `codebook.listable_answer` checks. The messages below can't use a
+// constant, so they spell it out.
+pub const max_short_text_bytes = 200
 
-// The reason for a proposal, or a reviewer's comment.
+// The name of a category or a series, a title, or an answer that a category lists.
+//
+// "Blank" here is just spaces, so it may be nothing but invisible characters, as some older stored
+// ones are. A list refuses those with 422, and a request's other names are `VisibleName`s.
+pub type Name = Text
+  where it.size <= max_short_text_bytes and not unicode.trim(it).is_empty(),
+    "can't be blank or over 200 bytes"
+
+// The reason for a proposal, or a reviewer's comment. It too may be just invisible characters.
 pub type Remark = Text
   where it.size <= 8_000 and not unicode.trim(it).is_empty(), "can't be blank or over 8,000 bytes"
 
-// A title or a series' name, and a reason or a comment, as a request has to give them. Older stored
-// ones may be just invisible characters, so `Name` and `Remark` still allow that.
-pub type NewName = Name where not is_blank(it), "can't be blank or over 200 bytes"
-pub type NewRemark = Remark where not is_blank(it), "can't be blank or over 8,000 bytes"
+// A title or a series' name, and a reason or a comment, as a request has to give them: with a
+// character that can be seen. They're refused in the same words as text that's just spaces.
+pub type VisibleName = Name where has_visible_char(it), "can't be blank or over 200 bytes"
+pub type VisibleRemark = Remark where has_visible_char(it), "can't be blank or over 8,000 bytes"
+
+// A proposal's id or an account's name, by which a body refers to one. It has a `Name`'s limits.
+pub type Reference = Name
 
 // What somebody wrote on a census form, which may be nothing.
-pub type Written = Text where it.size <= 200, "can't be over 200 bytes"
+pub type Written = Text where it.size <= max_short_text_bytes, "can't be over 200 bytes"
 
 // A written answer in the form that `answer_of` gives it. Answers are only stored and compared in
 // this form.
@@ -56,8 +68,8 @@ fn ascii_if_full_width(char: Char) -> Char {
   if char is '\u{ff01}'..='\u{ff5e}' { Char(u8(Int(char) - 0xff01 + 0x21)) } else { char }
 }
 
-pub fn is_blank(text: Str) -> Bool {
-  text.chars.all(char => char.is_space() or is_invisible(char))
+pub fn has_visible_char(text: Str) -> Bool {
+  text.chars.any(char => not char.is_space() and not is_invisible(char))
 }
 
 // A tab or a line break is a control character too, but it parts two words.

@@ -175,6 +175,6 @@ test "a text is blank just when it's matched as nothing" (
   respellings: List<Respelling>,
 ) {
   for tried in [text, respelled("", respellings), respelled("a", respellings)] {
-    expect is_blank(tried) == answer_of(tried).is_empty()
+    expect has_visible_char(tried) != answer_of(tried).is_empty()
   }
 }

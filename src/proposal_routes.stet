@@ -11,7 +11,7 @@ import ./changes { Change }
 import ./codebook { Codebook }
 import ./drafts { Draft }
 import ./impact { Impact }
-import ./names { NewName, NewRemark }
+import ./names { VisibleName, VisibleRemark }
 import ./queries { parameters_of }
 import ./refusals
 import ./results
@@ -35,7 +35,7 @@ pub fn add_routes(edit router: http.Router<Text>) {
 const max_proposals_per_edition = 500
 
 type Changes = List<Change> where it.size <= 1_000, "can't have over 1,000 changes"
-data NewProposal is Json { title: NewName, reason: NewRemark, changes: Changes }
+data NewProposal is Json { title: VisibleName, reason: VisibleRemark, changes: Changes }
 
 fn submit(
   caller: SignedIn<Text>,

@@ -3,7 +3,8 @@ import error
 import json
 import server/http { Request, Response }
 import ./bodies
-import ./codebook { max_answer_bytes, max_categories, max_listed_answers, Refusal }
+import ./codebook { max_categories, max_listed_answers, Refusal }
+import ./names { max_short_text_bytes }
 import ./state { Edition, Proposal, State }
 
 // The subject is the caller's own text, so it goes in the response and not in the log.
@@ -21,7 +22,7 @@ pub fn error_for(refusal: Refusal) -> error.Error {
     :blank => error.new(422, "a name or an answer has only invisible characters", code: "blank")
     :too_long => error.new(
       422,
-      "a listed answer may have {max_answer_bytes} bytes in the form that it's matched in",
+      "a listed answer may have {max_short_text_bytes} bytes in the form that it's matched in",
       code: "too_large",
     )
     :too_large => error.new(

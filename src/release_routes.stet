@@ -6,7 +6,7 @@ import server/http { Body, Created, Later, Reply, Request, Response, SignedIn }
 import server/verbs { Verbs }
 import ./access
 import ./bodies
-import ./names { NewName }
+import ./names { VisibleName }
 import ./recoding { Rows }
 import ./results
 import ./revisions { Report }
@@ -22,7 +22,7 @@ pub fn add_routes(edit router: http.Router<Text>) {
 
 const max_releases_per_edition = 20
 
-data NewRelease is Json { title: NewName, counts: Rows }
+data NewRelease is Json { title: VisibleName, counts: Rows }
 
 fn load(
   caller: SignedIn<Text>,

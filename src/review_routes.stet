@@ -5,7 +5,7 @@ import server/http { Created, Reply, Request, Response, SignedIn }
 import server/store
 import server/verbs { Verbs }
 import ./access
-import ./names { NewRemark }
+import ./names { VisibleRemark }
 import ./queries { parameters_of }
 import ./refusals
 import ./state { database, Review, Verdict }
@@ -25,7 +25,7 @@ pub fn add_routes(edit router: http.Router<Text>) {
 // This is for each reviewer, so that nobody can use up another's chance to dissent.
 const max_reviews_of_one_proposal = 20
 
-data NewReview is Json { verdict: Verdict, comment: NewRemark? }
+data NewReview is Json { verdict: Verdict, comment: VisibleRemark? }
 
 // One review speaks for every seat that its author holds on the proposal.
 fn add(caller: SignedIn<Text>, request: Request, id: Str, new: NewReview) -> Response {

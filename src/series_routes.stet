@@ -8,7 +8,7 @@ import server/verbs { Verbs }
 import ./access
 import ./bodies
 import ./codebook { max_categories }
-import ./names { Code, Name, NewName }
+import ./names { Code, Reference, VisibleName }
 import ./refusals
 import ./results
 import ./series_totals
@@ -31,7 +31,7 @@ const max_series = 100
 
 // However far a series has grown, the admin has to be able to send it back with a new owner.
 type Categories = List<Code> where 1 <= it.size <= max_categories, "needs 1 to 10,000 categories"
-data NewSeries is Json { name: NewName, owner: Name, categories: Categories }
+data NewSeries is Json { name: VisibleName, owner: Reference, categories: Categories }
 
 data SeriesView is Json { code: Code, name: Text, owner: Text, categories: List<Code> }
 data SeriesList is Json { series: List<SeriesView> }

@@ -8,7 +8,7 @@ import ./amendments { Amendment }
 import ./changes { Change }
 import ./codebook { Codebook }
 import ./freezing
-import ./names { Code, is_blank, Name, Remark }
+import ./names { Code, has_visible_char, Name, Remark }
 import ./recoding { Tally }
 import ./results { Results }
 import ./seats { Seat }

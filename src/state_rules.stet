@@ -115,15 +115,19 @@ fn all_series_follow(before: State, after: State, edition: Edition) -> Bool {
 // Older rows may have such text, and a freeze has to be able to carry such a series forward.
 fn adds_no_blank_text(before: State, after: State) -> Bool {
   State { editions, releases, proposals, series, reviews, .. } = after
-  editions.all_new_values(before.editions, row => row.title, text => not is_blank(text))
-    and releases.all_new_values(before.releases, row => row.title, text => not is_blank(text))
-    and proposals.all_new_values(before.proposals, row => row.title, text => not is_blank(text))
-    and proposals.all_new_values(before.proposals, row => row.reason, text => not is_blank(text))
-    and series.all_new_values(before.series, row => row.name, text => not is_blank(text))
+  editions.all_new_values(before.editions, row => row.title, text => has_visible_char(text))
+    and releases.all_new_values(before.releases, row => row.title, text => has_visible_char(text))
+    and proposals.all_new_values(before.proposals, row => row.title, text => has_visible_char(text))
+    and proposals.all_new_values(
+      before.proposals,
+      row => row.reason,
+      text => has_visible_char(text),
+    )
+    and series.all_new_values(before.series, row => row.name, text => has_visible_char(text))
     and reviews.all_new_values(
       before.reviews,
       row => row.comment,
-      comment => { not (comment is some(text) and is_blank(text)) },
+      comment => if comment is some(text) { has_visible_char(text) } else { true },
     )
 }
 
