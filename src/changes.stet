@@ -56,6 +56,11 @@ pub fn carried_forward(base: Codebook) -> Codebook {
   next
 }
 
+// A list may be too large until a later change in the same proposal trims it. But a split or a
+// merge goes through the whole list, so it can't have more listed answers than this when one
+// begins.
+const max_listed_answers_midway = 2 * max_listed_answers
+
 // Returns the next edition's codebook if these changes are made, in order.
 pub fn revise(base: Codebook, changes: [Change]) -> Codebook {
   // Renaming moves no answer, and neither makes nor retires a category.
@@ -78,8 +83,7 @@ pub fn revise(base: Codebook, changes: [Change]) -> Codebook {
     invariant if base.is_sound() { next.is_sound() }
     invariant every earlier in changes[..done] { earlier.is_recorded_in(next) }
 
-    // These go through the whole list, which may be too large until a later change trims it.
-    if change is :split(_) | :merge(_) { next.check_size(max_answers: 2 * max_listed_answers) }
+    if change is :split(_) | :merge(_) { next.check_size(max_answers: max_listed_answers_midway) }
 
     spec before = next
     match change {

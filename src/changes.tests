@@ -72,7 +72,7 @@ test "a list may be up to twice too large until a later split trims it" {
   base = Codebook.of([definition("a", "A", "all", []), definition("b", "B", "all", full)])
   (doubling, trimming) = (split_into("a", full), split_into("b", []))
   expect revise(base, [doubling, trimming]).listings.size == max_listed_answers
-  expect revise(base, [doubling, assign("One more", ["b"]), trimming]) fails :too_large
+  expect revise(base, [doubling, assign("One more", ["b"]), trimming]) fails :list_too_large
 }
 
 fn split_into(code: Code, answers: List<Name>) -> Change {

@@ -92,8 +92,8 @@ pub type Refusal =
   | unknown_category(Code)
   | just_made(Code)
   | blank
-  | too_long
-  | too_large
+  | answer_too_long
+  | list_too_large
 
 pub fn Codebook.of(definitions: [Definition]) -> Codebook {
   claim if succeeds { result.is_sound() }
@@ -132,7 +132,7 @@ pub fn Codebook.define(edit self, definition: Definition, origins: [Code]) {
 
   Definition { code, name, community, answers } = definition
   if @categories.has(code) or @retired.has(code) { fail Refusal.code_taken(code) }
-  if @categories.size >= max_categories { fail Refusal.too_large }
+  if @categories.size >= max_categories { fail Refusal.list_too_large }
   _ = nonblank_answer(name)
   @categories[code] = Category { name, community, origins: copy origins }
   for written in answers {
@@ -154,7 +154,7 @@ pub fn nonblank_answer(name: Name) -> Answer {
 // Matching can make an answer three times as long as it was written.
 pub fn listable_answer(written: Name) -> Answer {
   answer = nonblank_answer(written)
-  if answer.size > max_short_text_bytes { fail Refusal.too_long }
+  if answer.size > max_short_text_bytes { fail Refusal.answer_too_long }
   answer
 }
 
@@ -172,7 +172,9 @@ pub fn add_in_order(edit codes: List<Code>, code: Code) {
 // An answer counts once for each category that lists it.
 pub fn Codebook.check_size(self, max_answers: Int = max_listed_answers) {
   listed_answers = @listings.map((_, codes) => codes.size).sum()
-  if @categories.size > max_categories or listed_answers > max_answers { fail Refusal.too_large }
+  if @categories.size > max_categories or listed_answers > max_answers {
+    fail Refusal.list_too_large
+  }
 }
 
 // Returns the answers that each category lists, in order.

@@ -20,12 +20,12 @@ pub fn error_for(refusal: Refusal) -> error.Error {
     :just_made(code) =>
       about(422, "just_made", `A proposal can't make {subject} and then split or merge it.`, code)
     :blank => error.new(422, "a name or an answer has only invisible characters", code: "blank")
-    :too_long => error.new(
+    :answer_too_long => error.new(
       422,
       "a listed answer may have {max_short_text_bytes} bytes in the form that it's matched in",
       code: "too_large",
     )
-    :too_large => error.new(
+    :list_too_large => error.new(
       422,
       "a list may have {max_categories} categories and {max_listed_answers} listed answers",
       code: "too_large",
