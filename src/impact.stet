@@ -8,7 +8,7 @@ import ./codebook { Codebook }
 import ./comparability { Group }
 import ./names { Answer, Code }
 import ./partition { Item, Partition }
-import ./recoding { Recoded, Tally }
+import ./recoding { Recoded, Tally, Totals }
 
 // `from` or `to` is none where the answer is unresolved. `listed_under` is about the new list.
 pub data Move { answer: Answer, count: Int, from: Code?, to: Code?, listed_under: List<Code> }
@@ -21,8 +21,6 @@ pub data ChangedGroup { before: Side, after: Side, count: Int }
 // `discontinued` are old categories whose count can't be worked out from the new edition's, and
 // `without_history` are categories of the new edition whose count can't be from the old one's.
 pub data LostComparisons { discontinued: List<Code>, without_history: List<Code> }
-
-pub data Totals { in_categories: Int, unresolved: Int, total: Int }
 
 pub data Impact is Json {
   before: Totals,
@@ -111,8 +109,8 @@ pub fn assess(base: Frozen<Codebook>, amendment: Frozen<Amendment>, tally: Tally
   }
 
   Impact {
-    before: totals_of(recoded),
-    after: totals_of(recoding.recode(revised.value, tally)),
+    before: recoded.totals(),
+    after: recoding.recode(revised.value, tally).totals(),
     moves: moved,
     comparable_groups: changed_groups(groups, base.value, revised.value, recoded),
     lost_comparisons: lost,
@@ -190,11 +188,6 @@ fn lost_categories(groups: [Group], edition: Size, codebook: Codebook) -> List<C
   }
 
   lost.sorted()
-}
-
-pub fn totals_of(recoded: Recoded) -> Totals {
-  (in_categories, unresolved) = (recoded.counts.values().sum(), recoded.unresolved.values().sum())
-  Totals { in_categories, unresolved, total: in_categories + unresolved }
 }
 
 spec fn are_moves(listed: [Move], base: Codebook, revised: Codebook) -> Bool {

@@ -25,6 +25,13 @@ pub fn tally_of(rows: [Row]) -> Tally {
 // What an edition publishes: a count for each category, and each unresolved answer's own count.
 pub data Recoded { counts: Map<Code, Int>, unresolved: Tally }
 
+pub data Totals { in_categories: Int, unresolved: Int, total: Int }
+
+pub fn Recoded.totals(self) -> Totals {
+  (in_categories, unresolved) = (@counts.values().sum(), @unresolved.values().sum())
+  Totals { in_categories, unresolved, total: in_categories + unresolved }
+}
+
 pub spec fn Recoded.is_recoding(self, codebook: Codebook, tally: Tally) -> Bool {
   // Each category has a count, which is that of the answers that it alone lists.
   (every code: Code { @counts.has(code) == codebook.categories.has(code) })

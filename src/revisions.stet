@@ -3,9 +3,8 @@ part proofs/revisions
 
 import json { Json }
 import ./codebook { Codebook }
-import ./impact { Totals }
 import ./names { Code }
-import ./recoding { counted_in, Tally }
+import ./recoding { counted_in, Tally, Totals }
 
 pub data Revision { code: Code, before: Int, after: Int }
 pub data Report is Json { before: Totals, after: Totals, revisions: List<Revision> }
@@ -38,8 +37,8 @@ pub fn report(codebook: Codebook, old_table: Tally, new_table: Tally) -> Report 
 
   (before, after) = (recoding.recode(codebook, old_table), recoding.recode(codebook, new_table))
   Report {
-    before: impact.totals_of(before),
-    after: impact.totals_of(after),
+    before: before.totals(),
+    after: after.totals(),
     revisions: changed_counts(before.counts, after.counts),
   }
 }
