@@ -17,40 +17,40 @@ pub data Amendment {
 }
 
 // Whether the amendment holds each difference between the two codebooks, and nothing else.
-pub spec fn Amendment.is_difference(self, base: Codebook, revised: Codebook) -> Bool {
-  are_changed_categories(@categories, base, revised)
-    and are_changed_listings(@listings, base, revised)
+pub spec fn Amendment.is_difference(self, base: Codebook, amended: Codebook) -> Bool {
+  are_changed_categories(@categories, base, amended)
+    and are_changed_listings(@listings, base, amended)
 }
 
 spec fn are_changed_categories(
   changed: Map<Code, Category?>,
   base: Codebook,
-  revised: Codebook,
+  amended: Codebook,
 ) -> Bool {
   (every code: Code {
-    changed.has(code) == (base.categories.get(code)?.name != revised.categories.get(code)?.name)
-  }) and every code, category in changed { category == revised.categories.get(code) }
+    changed.has(code) == (base.categories.get(code)?.name != amended.categories.get(code)?.name)
+  }) and every code, category in changed { category == amended.categories.get(code) }
 }
 
 spec fn are_changed_listings(
   changed: Map<Answer, List<Code>>,
   base: Codebook,
-  revised: Codebook,
+  amended: Codebook,
 ) -> Bool {
   (every answer: Answer {
-    changed.has(answer) == (base.listings.get(answer) != revised.listings.get(answer))
-  }) and every answer, codes in changed { codes == revised.listed_under(answer) }
+    changed.has(answer) == (base.listings.get(answer) != amended.listings.get(answer))
+  }) and every answer, codes in changed { codes == amended.listed_under(answer) }
 }
 
 // Whether the amendment names every category that it touches, and each one's community.
-pub spec fn Amendment.leaves_nobody_out(self, base: Codebook, revised: Codebook) -> Bool {
+pub spec fn Amendment.leaves_nobody_out(self, base: Codebook, amended: Codebook) -> Bool {
   (every code: Code {
-    @recounted.has(code) == is_recounted(base, revised, code)
+    @recounted.has(code) == is_recounted(base, amended, code)
       and (@concerned.has(code) or not (@categories.has(code) or @recounted.has(code)))
   })
-    and are_changed_names(@names, @concerned, base, revised)
+    and are_changed_names(@names, @concerned, base, amended)
     and has_communities(@communities, base, @concerned)
-    and has_communities(@communities, revised, @concerned)
+    and has_communities(@communities, amended, @concerned)
 }
 
 // `names` has each name whose use changes, and `sharing` each category that uses one, before or
@@ -59,20 +59,20 @@ spec fn are_changed_names(
   names: Set<Answer>,
   sharing: Set<Code>,
   base: Codebook,
-  revised: Codebook,
+  amended: Codebook,
 ) -> Bool {
   every name: Answer {
-    if changes_use(base, revised, name) {
+    if changes_use(base, amended, name) {
       names.has(name) and every code: Code {
-        sharing.has(code) or not (uses_name(base, code, name) or uses_name(revised, code, name))
+        sharing.has(code) or not (uses_name(base, code, name) or uses_name(amended, code, name))
       }
     }
   }
 }
 
-spec fn changes_use(base: Codebook, revised: Codebook, name: Answer) -> Bool {
-  base.listed_under(name) != revised.listed_under(name) or any code: Code {
-    ambiguity.is_named(base, code, name) != ambiguity.is_named(revised, code, name)
+spec fn changes_use(base: Codebook, amended: Codebook, name: Answer) -> Bool {
+  base.listed_under(name) != amended.listed_under(name) or any code: Code {
+    ambiguity.is_named(base, code, name) != ambiguity.is_named(amended, code, name)
   }
 }
 
@@ -86,44 +86,44 @@ spec fn has_communities(communities: Set<Code>, codebook: Codebook, codes: Set<C
   }
 }
 
-pub fn between(base: Codebook, revised: Codebook) -> Amendment {
-  claim result.is_difference(base, revised)
-  claim result.leaves_nobody_out(base, revised)
+pub fn between(base: Codebook, amended: Codebook) -> Amendment {
+  claim result.is_difference(base, amended)
+  claim result.leaves_nobody_out(base, amended)
 
   // A category is never renamed, retired or recounted behind its community's back.
   claim every code, category in base.categories {
-    if revised.categories.get(code)?.name != category.name or result.recounted.has(code) {
+    if amended.categories.get(code)?.name != category.name or result.recounted.has(code) {
       result.communities.has(category.community)
     }
   }
 
   // Nor is one made.
-  claim every code, category in revised.categories {
+  claim every code, category in amended.categories {
     base.categories.has(code) or result.communities.has(category.community)
   }
 
-  categories = changed_categories(base, revised)
-  listings = changed_listings(base, revised)
-  recounted = recounted_categories(base, revised)
-  (names, sharing) = changed_names(base, revised)
+  categories = changed_categories(base, amended)
+  listings = changed_listings(base, amended)
+  recounted = recounted_categories(base, amended)
+  (names, sharing) = changed_names(base, amended)
   concerned = Set.of(categories.keys()).union(recounted).union(sharing)
-  communities = communities_of(base, concerned).union(communities_of(revised, concerned))
+  communities = communities_of(base, concerned).union(communities_of(amended, concerned))
   Amendment { categories, listings, names, concerned, communities, recounted }
 }
 
-fn changed_categories(base: Codebook, revised: Codebook) -> Map<Code, Category?> {
-  claim are_changed_categories(result, base, revised)
+fn changed_categories(base: Codebook, amended: Codebook) -> Map<Code, Category?> {
+  claim are_changed_categories(result, base, amended)
 
   var changed = Map<Code, Category?>()
-  for code, category in revised.categories {
+  for code, category in amended.categories {
     invariant every done: Code {
       changed.has(done)
         == (not _rest.has(done)
-          and revised.categories.get(done) is some(seen)
+          and amended.categories.get(done) is some(seen)
           and base.categories.get(done)?.name != seen.name)
     }
 
-    invariant every done, seen in changed { seen == revised.categories.get(done) }
+    invariant every done, seen in changed { seen == amended.categories.get(done) }
 
     if base.categories.get(code)?.name != category.name { changed[code] = category }
   }
@@ -131,43 +131,43 @@ fn changed_categories(base: Codebook, revised: Codebook) -> Map<Code, Category?>
   for code, _ in base.categories {
     invariant every done: Code {
       changed.has(done)
-        == (base.categories.get(done)?.name != revised.categories.get(done)?.name
-          and (revised.categories.has(done) or not _rest.has(done)))
+        == (base.categories.get(done)?.name != amended.categories.get(done)?.name
+          and (amended.categories.has(done) or not _rest.has(done)))
     }
 
-    invariant every done, seen in changed { seen == revised.categories.get(done) }
+    invariant every done, seen in changed { seen == amended.categories.get(done) }
 
-    if not revised.categories.has(code) { changed[code] = none }
+    if not amended.categories.has(code) { changed[code] = none }
   }
 
   changed
 }
 
-fn changed_listings(base: Codebook, revised: Codebook) -> Map<Answer, List<Code>> {
-  claim are_changed_listings(result, base, revised)
+fn changed_listings(base: Codebook, amended: Codebook) -> Map<Answer, List<Code>> {
+  claim are_changed_listings(result, base, amended)
 
-  var changed = revised.listings.filter((answer, codes) => base.listings.get(answer) != codes)
+  var changed = amended.listings.filter((answer, codes) => base.listings.get(answer) != codes)
   for answer, _ in base.listings {
     invariant every done: Answer {
       changed.has(done)
-        == (base.listings.get(done) != revised.listings.get(done)
-          and (revised.listings.has(done) or not _rest.has(done)))
+        == (base.listings.get(done) != amended.listings.get(done)
+          and (amended.listings.has(done) or not _rest.has(done)))
     }
 
-    invariant every done, codes in changed { codes == revised.listed_under(done) }
+    invariant every done, codes in changed { codes == amended.listed_under(done) }
 
-    if not revised.listings.has(answer) { changed[answer] = [] }
+    if not amended.listings.has(answer) { changed[answer] = [] }
   }
 
   changed
 }
 
 // Returns the names whose use changes, and the categories that use them before or after.
-fn changed_names(base: Codebook, revised: Codebook) -> (Set<Answer>, Set<Code>) {
-  claim are_changed_names(result.0, result.1, base, revised)
+fn changed_names(base: Codebook, amended: Codebook) -> (Set<Answer>, Set<Code>) {
+  claim are_changed_names(result.0, result.1, base, amended)
 
   var names = Set<Answer>(), sharing = Set<Code>()
-  (old_uses, new_uses) = (ambiguity.name_uses(base), ambiguity.name_uses(revised))
+  (old_uses, new_uses) = (ambiguity.name_uses(base), ambiguity.name_uses(amended))
   used = Set.of(old_uses.keys() + new_uses.keys())
   for name in used {
     invariant every done: Answer {
@@ -185,7 +185,7 @@ fn changed_names(base: Codebook, revised: Codebook) -> (Set<Answer>, Set<Code>) 
   }
 
   prove every name: Answer {
-    if changes_use(base, revised, name) { old_uses.get(name) != new_uses.get(name) }
+    if changes_use(base, amended, name) { old_uses.get(name) != new_uses.get(name) }
   }
 
   (names, sharing)
@@ -202,37 +202,37 @@ fn communities_of(codebook: Codebook, codes: Set<Code>) -> Set<Code> {
   communities
 }
 
-// Returns the answers that land somewhere else under the revised codebook.
-pub fn moved_answers(base: Codebook, revised: Codebook) -> Set<Answer> {
+// Returns the answers that land somewhere else under the amended codebook.
+pub fn moved_answers(base: Codebook, amended: Codebook) -> Set<Answer> {
   claim every answer: Answer {
-    result.has(answer) == (base.category_of(answer) != revised.category_of(answer))
+    result.has(answer) == (base.category_of(answer) != amended.category_of(answer))
   }
 
-  listed = base.listings.keys() + revised.listings.keys()
-  Set.of(listed.filter(answer => base.category_of(answer) != revised.category_of(answer)))
+  listed = base.listings.keys() + amended.listings.keys()
+  Set.of(listed.filter(answer => base.category_of(answer) != amended.category_of(answer)))
 }
 
-pub spec fn is_recounted(base: Codebook, revised: Codebook, code: Code) -> Bool {
+pub spec fn is_recounted(base: Codebook, amended: Codebook, code: Code) -> Bool {
   base.categories.has(code)
-    and (not revised.categories.has(code) or any answer: Answer {
-      base.counts_in(answer, code) != revised.counts_in(answer, code)
+    and (not amended.categories.has(code) or any answer: Answer {
+      base.counts_in(answer, code) != amended.counts_in(answer, code)
     })
 }
 
-fn recounted_categories(base: Codebook, revised: Codebook) -> Set<Code> {
-  claim every code: Code { result.has(code) == is_recounted(base, revised, code) }
+fn recounted_categories(base: Codebook, amended: Codebook) -> Set<Code> {
+  claim every code: Code { result.has(code) == is_recounted(base, amended, code) }
 
-  moved = moved_answers(base, revised)
+  moved = moved_answers(base, amended)
   losers = Set.of(moved.filter_map(answer => base.category_of(answer)))
-  gainers = Set.of(moved.filter_map(answer => revised.category_of(answer)))
+  gainers = Set.of(moved.filter_map(answer => amended.category_of(answer)))
   prove every code: Code {
     (losers.has(code) or gainers.has(code)) == any answer: Answer {
-      base.counts_in(answer, code) != revised.counts_in(answer, code)
+      base.counts_in(answer, code) != amended.counts_in(answer, code)
     }
   }
 
   Set.of(base.categories.keys().filter(code => {
-    not revised.categories.has(code) or losers.has(code) or gainers.has(code)
+    not amended.categories.has(code) or losers.has(code) or gainers.has(code)
   }))
 }
 
@@ -382,13 +382,13 @@ fn Amendment.make_in(self, edit codebook: Codebook) {
   }
 }
 
-// Whether this is the amendment for a revision of `base`.
-pub spec fn Amendment.is_between(self, base: Codebook, revised: Codebook) -> Bool {
-  revised.follows(base)
-    and revised.succeeds_all_of(base)
-    and revised.is_sound()
-    and @is_difference(base, revised)
-    and @leaves_nobody_out(base, revised)
+// Whether this is the amendment that turns `base` into `amended`.
+pub spec fn Amendment.is_between(self, base: Codebook, amended: Codebook) -> Bool {
+  amended.follows(base)
+    and amended.succeeds_all_of(base)
+    and amended.is_sound()
+    and @is_difference(base, amended)
+    and @leaves_nobody_out(base, amended)
 }
 
 // Whether every difference between two editions is one that an amendment has put to the category's

@@ -3,7 +3,7 @@ import ./generated { Step }
 import ./samples { assign, merge, rename, sample_codebook, split_chinese }
 
 fn amendment(made: [Change]) -> Amendment {
-  between(sample_codebook(), changes.revise(sample_codebook(), made))
+  between(sample_codebook(), changes.amend(sample_codebook(), made))
 }
 
 test "a pure renaming recounts nothing, and concerns its community" {
@@ -41,7 +41,7 @@ test "amendments overlap if they share a category, a new code or a name" {
 
 test "a renaming keeps the retired codes, and doesn't make a split's part look new again" {
   base = adopt(sample_codebook(), [Frozen.of(amendment([split_chinese()]))])
-  renaming = between(base, changes.revise(base, [rename("cmn", "Putonghua")]))
+  renaming = between(base, changes.amend(base, [rename("cmn", "Putonghua")]))
   next = adopt(base, [Frozen.of(renaming)])
   expect next.categories["cmn"].origins == ["cmn"] and next.categories["yue"].origins == ["yue"]
   expect next.retired == Set.of(["zho"]) and next.listings == base.listings
@@ -55,8 +55,8 @@ test "amendments that do not overlap do the same together as apart, in either or
   base = generated.codebook_after(earlier)
   (left, right) =
     (generated.changes_for(first, base, "x"), generated.changes_for(second, base, "y"))
-  both = [left, right].map(made => Frozen.of(between(base, changes.revise(base, made))))
-  expect adopt(base, both[..1]) == changes.revise(base, left)
+  both = [left, right].map(made => Frozen.of(between(base, changes.amend(base, made))))
+  expect adopt(base, both[..1]) == changes.amend(base, left)
   expect (first_overlap(both) == 1) == both[0].overlaps(both[1].value)
   if both[0].overlaps(both[1].value) { return }
 

@@ -62,7 +62,7 @@ pub fn carried_forward(base: Codebook) -> Codebook {
 const max_listed_answers_midway = 2 * max_listed_answers
 
 // Returns the next edition's codebook if these changes are made, in order.
-pub fn revise(base: Codebook, changes: [Change]) -> Codebook {
+pub fn amend(base: Codebook, changes: [Change]) -> Codebook {
   // Renaming moves no answer, and neither makes nor retires a category.
   claim if succeeds and are_renamings(changes) {
     identical(result.listings, base.listings)

@@ -31,8 +31,8 @@ pub type Draft {
   }
 
 pub fn Draft.new(base: Frozen<Codebook>, proposed: Frozen<List<Change>>) -> Draft {
-  revised = changes.revise(base.value, proposed.value)
-  Draft { base, changes: proposed, amendment: Frozen.of(amendments.between(base.value, revised)) }
+  amended = changes.amend(base.value, proposed.value)
+  Draft { base, changes: proposed, amendment: Frozen.of(amendments.between(base.value, amended)) }
 }
 
 pub fn Draft.amendment_for(self, base: Codebook) -> Frozen<Amendment> {

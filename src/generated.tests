@@ -55,7 +55,7 @@ pub fn changes_for(steps: [Step], base: Codebook, fresh: Code) -> List<Change> {
   var accepted = List<Change>(), so_far = copy base
   for at, step in steps {
     tried = accepted + [change_for(step, so_far, "{fresh}-{at}")]
-    so_far = changes.revise(base, tried) catch _ { continue }
+    so_far = changes.amend(base, tried) catch _ { continue }
     accepted = tried
   }
 
@@ -67,9 +67,9 @@ pub fn codebooks_for(editions: [List<Step>]) -> List<Frozen<Codebook>> {
   var codebooks: List<Frozen<Codebook>> = [Frozen.of(first_codebook())]
   for at, steps in editions {
     base = codebooks[at].value
-    revised = changes.revise(base, changes_for(steps, base, "e{at}"))
+    amended = changes.amend(base, changes_for(steps, base, "e{at}"))
     codebooks.push(Frozen.of(amendments.adopt(base, [
-      Frozen.of(amendments.between(base, revised)),
+      Frozen.of(amendments.between(base, amended)),
     ])))
   }
 

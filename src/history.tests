@@ -60,7 +60,7 @@ test "a figure has the people whose answer no category listed then, or several d
 
 test "each edition's count comes from its own table" {
   base = sample_codebook()
-  next = changes.revise(base, [assign("Vlach", ["ron"])])
+  next = changes.amend(base, [assign("Vlach", ["ron"])])
   later: Tally = Map.of_pairs([("romanian", 5), ("vlach", 2), ("moldovan", 30)])
   found = figures([edition_with(base, sample_tally()), edition_with(next, later)], "ron")
   expect found.map(figure => figure?.count) == [70, 7]
@@ -78,7 +78,7 @@ test "an old spelling keeps its count, and new tables match once the plain one i
   expect recoding.recode(stored, old_table).counts["quc"] == 45
   expect recoding.recode(stored, new_table).counts["quc"] == 0
 
-  assigned = changes.revise(stored, [assign("K’iche’", ["quc"])])
+  assigned = changes.amend(stored, [assign("K’iche’", ["quc"])])
   expect figures([edition_with(stored, old_table), edition_with(assigned, new_table)], "quc") == [
     Figure { categories: ["quc"], unresolved: 30, count: 75 },
     Figure { categories: ["quc"], unresolved: 0, count: 80 },

@@ -33,38 +33,38 @@ pub data Impact is Json {
 
 // Whether an old category's count can be had from the new edition: all that came from it came from
 // it alone, counts none but its answers, and with the unresolved group has all of those.
-spec fn is_continued(base: Codebook, revised: Codebook, code: Code) -> Bool {
-  (every _, category in revised.categories {
+spec fn is_continued(base: Codebook, amended: Codebook, code: Code) -> Bool {
+  (every _, category in amended.categories {
     if category.origins.has(code) {
       every origin in category.origins { origin == code }
     }
   })
-    and every answer, codes in revised.listings {
-      codes.size != 1 or revised.came_from(codes[0], code) == base.counts_in(answer, code)
+    and every answer, codes in amended.listings {
+      codes.size != 1 or amended.came_from(codes[0], code) == base.counts_in(answer, code)
     }
 }
 
 // Whether a new category's count can be had from the old edition: nothing else came from its
 // origins, which counted none but its answers, and with the unresolved group had all of those.
-spec fn has_history(base: Codebook, revised: Codebook, code: Code) -> Bool {
-  (every other, category in revised.categories {
-    other == code or every origin in category.origins { not revised.came_from(code, origin) }
+spec fn has_history(base: Codebook, amended: Codebook, code: Code) -> Bool {
+  (every other, category in amended.categories {
+    other == code or every origin in category.origins { not amended.came_from(code, origin) }
   })
     and every answer, codes in base.listings {
-      codes.size != 1 or revised.came_from(code, codes[0]) == revised.counts_in(answer, code)
+      codes.size != 1 or amended.came_from(code, codes[0]) == amended.counts_in(answer, code)
     }
 }
 
-spec fn LostComparisons.are_between(self, base: Codebook, revised: Codebook) -> Bool {
+spec fn LostComparisons.are_between(self, base: Codebook, amended: Codebook) -> Bool {
   every code: Code {
-    @discontinued.has(code) == (base.categories.has(code) and not is_continued(base, revised, code))
+    @discontinued.has(code) == (base.categories.has(code) and not is_continued(base, amended, code))
       and @without_history.has(code)
-        == (revised.categories.has(code) and not has_history(base, revised, code))
+        == (amended.categories.has(code) and not has_history(base, amended, code))
   }
 }
 
-spec fn is_revision(base: Codebook, revised: Codebook) -> Bool {
-  base.is_sound() and revised.is_sound() and revised.follows(base) and revised.succeeds_all_of(base)
+spec fn can_be_amended_to(base: Codebook, amended: Codebook) -> Bool {
+  base.is_sound() and amended.is_sound() and amended.follows(base) and amended.succeeds_all_of(base)
 }
 
 // By src/validity.stet, a stored proposal's amendment fits the codebook that it amends, which is
@@ -75,9 +75,9 @@ pub fn assess(base: Frozen<Codebook>, amendment: Frozen<Amendment>, tally: Tally
   // The report has every move and every lost comparison of the list that adopting it would give.
   claim if base.is_sound()
       and amendment.fits(base.value)
-      and amendments.adopt(base.value, [amendment]) returns revised {
-    are_moves(result.moves, base.value, revised)
-      and result.lost_comparisons.are_between(base.value, revised)
+      and amendments.adopt(base.value, [amendment]) returns amended {
+    are_moves(result.moves, base.value, amended)
+      and result.lost_comparisons.are_between(base.value, amended)
   }
 
   // A renaming moves no answer and loses no comparison.
@@ -87,34 +87,34 @@ pub fn assess(base: Frozen<Codebook>, amendment: Frozen<Amendment>, tally: Tally
       and result.lost_comparisons.without_history.is_empty()
   }
 
-  revised = Frozen.of(amendments.adopt(base.value, [amendment]) catch _ {
+  amended = Frozen.of(amendments.adopt(base.value, [amendment]) catch _ {
     panic("its size was checked when it was submitted")
   })
 
   recoded = recoding.recode(base.value, tally)
-  groups = comparability.groups([base, revised])
-  moved = moves(base.value, revised.value, tally)
-  lost = lost_comparisons(groups, base, revised)
+  groups = comparability.groups([base, amended])
+  moved = moves(base.value, amended.value, tally)
+  lost = lost_comparisons(groups, base, amended)
   prove if base.is_sound() and amendment.fits(base.value) {
-    is_revision(base.value, revised.value)
+    can_be_amended_to(base.value, amended.value)
   } by {
-    amendments.adopting_together(base.value, [amendment], revised.value)
+    amendments.adopting_together(base.value, [amendment], amended.value)
   }
 
   prove if base.is_sound() and amendment.fits(base.value) and amendment.only_renames(base.value) {
     moved.is_empty() and lost.discontinued.is_empty() and lost.without_history.is_empty()
   } by {
-    amendments.adopting_renamings(base.value, [amendment], revised.value)
-    a_renaming_loses_nothing(base.value, revised.value, moved, lost)
+    amendments.adopting_renamings(base.value, [amendment], amended.value)
+    a_renaming_loses_nothing(base.value, amended.value, moved, lost)
   }
 
   Impact {
     before: recoded.totals(),
-    after: recoding.recode(revised.value, tally).totals(),
+    after: recoding.recode(amended.value, tally).totals(),
     moves: moved,
-    comparable_groups: changed_groups(groups, base.value, revised.value, recoded),
+    comparable_groups: changed_groups(groups, base.value, amended.value, recoded),
     lost_comparisons: lost,
-    ambiguous_names: ambiguity.ambiguous_names(revised.value)
+    ambiguous_names: ambiguity.ambiguous_names(amended.value)
       .filter(use => amendment.names.has(use.name)),
   }
 }
@@ -122,11 +122,11 @@ pub fn assess(base: Frozen<Codebook>, amendment: Frozen<Amendment>, tally: Tally
 fn changed_groups(
   groups: [Group],
   base: Codebook,
-  revised: Codebook,
+  amended: Codebook,
   recoded: Recoded,
 ) -> List<ChangedGroup> {
   groups.filter_map(group => {
-    (before, after) = (side_of(group, 0, base), side_of(group, 1, revised))
+    (before, after) = (side_of(group, 0, base), side_of(group, 1, amended))
     if before == after and is_one_category(group, 0, base) { return none }
     ChangedGroup { before, after, count: group.count(0, recoded) }
   })
@@ -149,30 +149,32 @@ fn is_one_category(group: Group, edition: Size, codebook: Codebook) -> Bool {
 fn lost_comparisons(
   groups: [Group],
   base: Frozen<Codebook>,
-  revised: Frozen<Codebook>,
+  amended: Frozen<Codebook>,
 ) -> LostComparisons {
   proved require any numbers: Partition {
-    comparability.is_smallest([base, revised], numbers)
-      and comparability.are_listed(groups, [base, revised], numbers)
+    comparability.is_smallest([base, amended], numbers)
+      and comparability.are_listed(groups, [base, amended], numbers)
   }
 
-  claim if is_revision(base.value, revised.value) { result.are_between(base.value, revised.value) }
+  claim if can_be_amended_to(base.value, amended.value) {
+    result.are_between(base.value, amended.value)
+  }
 
   lost = LostComparisons {
     discontinued: lost_categories(groups, 0, base.value),
-    without_history: lost_categories(groups, 1, revised.value),
+    without_history: lost_categories(groups, 1, amended.value),
   }
 
   prove every numbers: Partition {
     every labels: List<Size> {
-      if is_revision(base.value, revised.value)
-          and comparability.is_smallest([base, revised], numbers)
-          and comparability.have_labels(groups, labels, [base, revised], numbers) {
-        lost.are_between(base.value, revised.value)
+      if can_be_amended_to(base.value, amended.value)
+          and comparability.is_smallest([base, amended], numbers)
+          and comparability.have_labels(groups, labels, [base, amended], numbers) {
+        lost.are_between(base.value, amended.value)
       }
     }
   } by {
-    the_groups_show_what_is_lost(groups, labels, base, revised, numbers, lost)
+    the_groups_show_what_is_lost(groups, labels, base, amended, numbers, lost)
   }
 
   lost
@@ -190,25 +192,25 @@ fn lost_categories(groups: [Group], edition: Size, codebook: Codebook) -> List<C
   lost.sorted()
 }
 
-spec fn are_moves(listed: [Move], base: Codebook, revised: Codebook) -> Bool {
+spec fn are_moves(listed: [Move], base: Codebook, amended: Codebook) -> Bool {
   (every answer: Answer {
     listed.any(move => move.answer == answer)
-      == (base.category_of(answer) != revised.category_of(answer))
+      == (base.category_of(answer) != amended.category_of(answer))
   })
     and every move in listed {
-      move.from == base.category_of(move.answer) and move.to == revised.category_of(move.answer)
+      move.from == base.category_of(move.answer) and move.to == amended.category_of(move.answer)
     }
 }
 
 // An answer that nobody in the table gave is listed too, with a count of 0.
-fn moves(base: Codebook, revised: Codebook, tally: Tally) -> List<Move> {
-  claim are_moves(result, base, revised)
+fn moves(base: Codebook, amended: Codebook, tally: Tally) -> List<Move> {
+  claim are_moves(result, base, amended)
 
-  amendments.moved_answers(base, revised).keys().sorted().map(answer => Move {
+  amendments.moved_answers(base, amended).keys().sorted().map(answer => Move {
     answer,
     count: tally.get(answer) else 0,
     from: base.category_of(answer),
-    to: revised.category_of(answer),
-    listed_under: revised.listing(answer),
+    to: amended.category_of(answer),
+    listed_under: amended.listing(answer),
   })
 }

@@ -6,7 +6,7 @@ import ./samples {
 }
 
 fn impact_on(base: Codebook, made: [Change], tally: Tally) -> Impact {
-  assess(Frozen.of(base), Frozen.of(amendments.between(base, changes.revise(base, made))), tally)
+  assess(Frozen.of(base), Frozen.of(amendments.between(base, changes.amend(base, made))), tally)
 }
 
 fn impact(made: [Change]) -> Impact { impact_on(sample_codebook(), made, sample_tally()) }
@@ -63,21 +63,21 @@ test "the report foretells the counts and the histories of the next edition" (
 ) {
   (base, tally) = (generated.codebook_after(earlier), generated.tally())
   made = generated.changes_for(steps, base, "x")
-  (report, revised) = (impact_on(base, made, tally), changes.revise(base, made))
+  (report, amended) = (impact_on(base, made, tally), changes.amend(base, made))
   expect report.before.total == 111_111 and report.after.total == 111_111
 
   old_counts = recoding.recode(base, tally).counts
-  for code, count in recoding.recode(revised, tally).counts {
+  for code, count in recoding.recode(amended, tally).counts {
     gained = report.moves.filter(move => move.to == code).sum(move => move.count)
     lost = report.moves.filter(move => move.from == code).sum(move => move.count)
     expect count == (old_counts.get(code) else 0) + gained - lost
 
-    figures = history.figures([edition_with(base, tally), edition_with(revised, tally)], code)
+    figures = history.figures([edition_with(base, tally), edition_with(amended, tally)], code)
     expect (figures[0] is none) == report.lost_comparisons.without_history.has(code)
   }
 
   // These decide whose series are affected.
-  expect amendments.between(base, revised).recounted
+  expect amendments.between(base, amended).recounted
     == Set.of(report.comparable_groups.flat_map(group => group.before.categories))
 }
 
@@ -88,10 +88,10 @@ test "an old category is discontinued unless the new edition's figures give its 
 ) {
   (base, tally) = (generated.codebook_after(earlier), generated.tally())
   made = generated.changes_for(steps, base, "x")
-  revised = changes.revise(base, made)
-  (before, after) = (recoding.recode(base, tally), recoding.recode(revised, tally))
+  amended = changes.amend(base, made)
+  (before, after) = (recoding.recode(base, tally), recoding.recode(amended, tally))
   discontinued = before.counts.keys().sorted().filter(code => {
-    heirs = revised.categories.filter((_, category) => category.origins.has(code))
+    heirs = amended.categories.filter((_, category) => category.origins.has(code))
     left_over = after.unresolved.filter((answer, _) => base.category_of(answer) == code)
     heirs.any((_, heir) => heir.origins != [code])
       or heirs.keys().sum(heir => after.counts[heir]) + left_over.values().sum()

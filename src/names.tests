@@ -161,13 +161,13 @@ test "a list takes no name or answer that looks blank" (respellings: List<Respel
   (base, other) = (sample_codebook(), definition("b", "B", "sami", []))
   for made in [definition("a", blank, "sami", []), definition("a", "A", "sami", [blank])] {
     expect Codebook.of([made]) fails _
-    expect changes.revise(base, [:split(Split { code: "sme", into: [other, made] })]) fails _
+    expect changes.amend(base, [:split(Split { code: "sme", into: [other, made] })]) fails _
   }
 
   into = changes.Merged { code: "a", name: blank, community: "romanian" }
-  expect changes.revise(base, [:merge(changes.Merge { codes: ["ron", "mol"], into })]) fails _
-  expect changes.revise(base, [rename("sme", blank)]) fails _
-  expect changes.revise(base, [assign(blank, ["sme"])]) fails _
+  expect changes.amend(base, [:merge(changes.Merge { codes: ["ron", "mol"], into })]) fails _
+  expect changes.amend(base, [rename("sme", blank)]) fails _
+  expect changes.amend(base, [assign(blank, ["sme"])]) fails _
 }
 
 test "a text is blank just when it's matched as nothing" (

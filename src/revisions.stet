@@ -1,4 +1,4 @@
-// What replacing an edition's table does to its counts.
+// What replacing an edition's table does to its counts. A revision is a category's changed count.
 part proofs/revisions
 
 import json { Json }

@@ -45,7 +45,7 @@ pub fn sample_tally() -> Tally { recoding.tally_of(rows()) }
 pub fn sample_codebooks(editions: [List<Change>]) -> List<Frozen<Codebook>> {
   var codebooks: List<Frozen<Codebook>> = [Frozen.of(sample_codebook())]
   for at, made in editions {
-    codebooks.push(Frozen.of(changes.revise(codebooks[at].value, made)))
+    codebooks.push(Frozen.of(changes.amend(codebooks[at].value, made)))
   }
 
   codebooks

@@ -103,7 +103,7 @@ test "a statistician loads each release in their own name, in order, for a froze
 
 fn proposal(author: Str, number: Int) -> Proposal {
   made: List<Change> = [split_chinese()]
-  amendment = amendments.between(sample_codebook(), changes.revise(sample_codebook(), made))
+  amendment = amendments.between(sample_codebook(), changes.amend(sample_codebook(), made))
   Proposal {
     edition: number,
     title: "Split Chinese",
@@ -220,7 +220,7 @@ test "a release changes nothing else that's stored" {
 }
 
 test "an edition differs from the last one only by fully reviewed proposals" {
-  split = Frozen.of(changes.revise(sample_codebook(), [split_chinese()]))
+  split = Frozen.of(changes.amend(sample_codebook(), [split_chinese()]))
   unannounced = Edition { ..edition("2021"), codebook: split }
   announced = Edition { ..unannounced, adopted: ["split"] }
 
@@ -254,7 +254,7 @@ fn may_leave_series(categories: List<Code>?, name: Name = "A series") -> Bool {
   held = communities.map(community => Seat.adviser(community)) + [Seat.linguist, Seat.owner("asia")]
   before.reviews.put(("split", "1"), Review { ..review("lena", :linguist, :approve), seats: held })
 
-  split = Frozen.of(changes.revise(sample_codebook(), [split_chinese()]))
+  split = Frozen.of(changes.amend(sample_codebook(), [split_chinese()]))
   is_allowed(before, "stan", state => {
     state.editions.put(2, Edition { ..edition("2021"), codebook: split, adopted: ["split"] })
     if categories is some(codes) {

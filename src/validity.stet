@@ -61,9 +61,9 @@ pub spec fn is_worked_out(
   base: Codebook,
   proposed: Frozen<List<Change>>,
 ) -> Bool {
-  changes.revise(base, proposed.value) returns _
-    and if changes.revise(base, proposed.value) returns revised {
-      amendment.is_between(base, revised)
+  changes.amend(base, proposed.value) returns _
+    and if changes.amend(base, proposed.value) returns amended {
+      amendment.is_between(base, amended)
     }
 }
 
@@ -82,8 +82,8 @@ pub proof fn a_proposal_fits(state: State, id: Text, base: Codebook, amendment: 
     if seen == base and is_worked_out(amendment, seen, proposal.changes) { amendment.fits(base) }
   } by {
     prove seen.is_sound()
-    if changes.revise(seen, proposal.changes.value) returns revised {
-      amendments.a_revision_fits(amendment, seen, revised)
+    if changes.amend(seen, proposal.changes.value) returns amended {
+      amendments.an_amendment_fits_its_base(amendment, seen, amended)
     }
 
     amendments.fits_an_equal_codebook(amendment, seen, base)
@@ -102,8 +102,8 @@ pub proof fn renamings_only_rename(
     if seen == base and is_worked_out(amendment, seen, proposed) { amendment.only_renames(base) }
   } by {
     prove every code: names.Code { seen.categories.has(code) == base.categories.has(code) }
-    if changes.revise(seen, proposed.value) returns revised {
-      prove amendment.is_difference(seen, revised) and identical(revised.listings, seen.listings)
+    if changes.amend(seen, proposed.value) returns amended {
+      prove amendment.is_difference(seen, amended) and identical(amended.listings, seen.listings)
     }
   }
 }
@@ -122,9 +122,9 @@ pub proof fn changes_are_recorded(
       every change in proposed.value { change.is_recorded_in(next) }
     }
   } by {
-    if changes.revise(seen, proposed.value) returns revised {
+    if changes.amend(seen, proposed.value) returns amended {
       prove every change in proposed.value { change.is_recorded_in(next) } by {
-        amendments.stays_recorded(amendment, seen, revised, next, change)
+        amendments.stays_recorded(amendment, seen, amended, next, change)
       }
     }
   }

@@ -1,23 +1,23 @@
 // What adopting amendments does to a codebook.
 part of amendments
 
-// The report and the frozen edition come from `adopt`, so what's proved of `changes.revise` only
+// The report and the frozen edition come from `adopt`, so what's proved of `changes.amend` only
 // matters because the two agree.
 pub proof fn adopting_gives_what_was_proposed(
   base: Codebook,
-  revised: Codebook,
+  amended: Codebook,
   amendment: Frozen<Amendment>,
   next: Codebook,
 ) {
-  require revised.follows(base),
-    amendment.is_difference(base, revised),
+  require amended.follows(base),
+    amendment.is_difference(base, amended),
     is_adoption(base, [amendment], next)
-  claim every code: Code { next.categories.get(code) == revised.categories.get(code) }
-  claim every code: Code { next.retired.has(code) == revised.retired.has(code) }
-  claim every answer: Answer { next.listed_under(answer) == revised.listed_under(answer) }
+  claim every code: Code { next.categories.get(code) == amended.categories.get(code) }
+  claim every code: Code { next.retired.has(code) == amended.retired.has(code) }
+  claim every answer: Answer { next.listed_under(answer) == amended.listed_under(answer) }
 }
 
-// What `is_between` says of an amendment, without the revised codebook, which isn't stored.
+// What `is_between` says of an amendment, without the amended codebook, which isn't stored.
 pub spec fn Amendment.fits(self, base: Codebook) -> Bool {
   (every code, _ in @categories { @category_fits(base, code) })
     and every answer, _ in @listings { @listing_fits(base, answer) }
@@ -59,13 +59,13 @@ spec fn Amendment.listing_fits(self, base: Codebook, answer: Answer) -> Bool {
     }
 }
 
-pub proof fn a_revision_fits(amendment: Amendment, base: Codebook, revised: Codebook) {
-  require base.is_sound(), amendment.is_between(base, revised)
+pub proof fn an_amendment_fits_its_base(amendment: Amendment, base: Codebook, amended: Codebook) {
+  require base.is_sound(), amendment.is_between(base, amended)
   claim amendment.fits(base)
 
   prove every code, _ in amendment.categories { amendment.category_fits(base, code) }
   prove every answer, _ in amendment.listings { amendment.listing_fits(base, answer) } by {
-    prove changes_use(base, revised, answer)
+    prove changes_use(base, amended, answer)
   }
 }
 
@@ -126,13 +126,13 @@ proof fn stays_sound(
 pub proof fn stays_recorded(
   amendment: Amendment,
   base: Codebook,
-  revised: Codebook,
+  amended: Codebook,
   next: Codebook,
   change: Change,
 ) {
-  require amendment.is_between(base, revised),
+  require amendment.is_between(base, amended),
     amendment.is_made_in(next),
-    change.is_recorded_in(revised)
+    change.is_recorded_in(amended)
   claim change.is_recorded_in(next)
 }
 

@@ -18,40 +18,40 @@ proof fn the_groups_show_what_is_lost(
   groups: [Group],
   labels: [Size],
   base: Frozen<Codebook>,
-  revised: Frozen<Codebook>,
+  amended: Frozen<Codebook>,
   numbers: Partition,
   lost: LostComparisons,
 ) {
-  require is_revision(base.value, revised.value),
-    comparability.is_smallest([base, revised], numbers)
-  require comparability.have_labels(groups, labels, [base, revised], numbers)
+  require can_be_amended_to(base.value, amended.value),
+    comparability.is_smallest([base, amended], numbers)
+  require comparability.have_labels(groups, labels, [base, amended], numbers)
   require every code: Code {
     lost.discontinued.has(code) == is_lost(groups, 0, base.value, code)
   }
 
   require every code: Code {
-    lost.without_history.has(code) == is_lost(groups, 1, revised.value, code)
+    lost.without_history.has(code) == is_lost(groups, 1, amended.value, code)
   }
 
-  claim lost.are_between(base.value, revised.value)
+  claim lost.are_between(base.value, amended.value)
 
-  spec codebooks: [Frozen<Codebook>] = [base, revised]
+  spec codebooks: [Frozen<Codebook>] = [base, amended]
   prove codebooks[0].categories.keys() == base.categories.keys()
-    and codebooks[1].categories.keys() == revised.categories.keys()
+    and codebooks[1].categories.keys() == amended.categories.keys()
   prove every at, group in groups {
     every code in group.categories[0] {
-      is_alone(group, 0, base.value) == is_continued(base.value, revised.value, code)
+      is_alone(group, 0, base.value) == is_continued(base.value, amended.value, code)
     }
   } by {
-    old_side(group, labels[at], base, revised, numbers)
+    old_side(group, labels[at], base, amended, numbers)
   }
 
   prove every at, group in groups {
     every code in group.categories[1] {
-      is_alone(group, 1, revised.value) == has_history(base.value, revised.value, code)
+      is_alone(group, 1, amended.value) == has_history(base.value, amended.value, code)
     }
   } by {
-    new_side(group, labels[at], base, revised, numbers)
+    new_side(group, labels[at], base, amended, numbers)
   }
 
   prove every code: Code {
@@ -59,7 +59,7 @@ proof fn the_groups_show_what_is_lost(
   }
 
   prove every code: Code {
-    revised.categories.has(code) == any at in 0..groups.size { groups[at].categories[1].has(code) }
+    amended.categories.has(code) == any at in 0..groups.size { groups[at].categories[1].has(code) }
   }
 }
 
@@ -68,7 +68,7 @@ spec fn is_group(
   group: Group,
   number: Size,
   base: Codebook,
-  revised: Codebook,
+  amended: Codebook,
   numbers: Partition,
 ) -> Bool {
   group.categories.size == 2
@@ -78,20 +78,20 @@ spec fn is_group(
       group.categories[0].has(code)
           == (base.categories.has(code) and numbers.get(:category(code)) == number)
         and group.categories[1].has(code)
-          == (revised.categories.has(code) and numbers.get(:category(code)) == number)
+          == (amended.categories.has(code) and numbers.get(:category(code)) == number)
     })
     and (every answer: Answer {
       group.unresolved_answers.has(answer)
         == (numbers.get(:answer(answer)) == number
-          and (base.listed_under(answer).size != 1 or revised.listed_under(answer).size != 1))
+          and (base.listed_under(answer).size != 1 or amended.listed_under(answer).size != 1))
     })
     and (every answer, codes in base.listings {
       codes.size != 1 or numbers.get(:answer(answer)) == numbers.get(:category(codes[0]))
     })
-    and (every answer, codes in revised.listings {
+    and (every answer, codes in amended.listings {
       codes.size != 1 or numbers.get(:answer(answer)) == numbers.get(:category(codes[0]))
     })
-    and every code, category in revised.categories {
+    and every code, category in amended.categories {
       every origin in category.origins {
         numbers.get(:category(origin)) == numbers.get(:category(code))
       }
@@ -102,59 +102,59 @@ proof fn listed_group(
   group: Group,
   number: Size,
   base: Frozen<Codebook>,
-  revised: Frozen<Codebook>,
+  amended: Frozen<Codebook>,
   numbers: Partition,
 ) {
-  require comparability.is_smallest([base, revised], numbers),
-    group.is_number(number, [base, revised], numbers)
-  claim is_group(group, number, base.value, revised.value, numbers)
+  require comparability.is_smallest([base, amended], numbers),
+    group.is_number(number, [base, amended], numbers)
+  claim is_group(group, number, base.value, amended.value, numbers)
 
-  spec codebooks: [Frozen<Codebook>] = [base, revised]
-  prove identical(codebooks[0], base) and identical(codebooks[1], revised)
+  spec codebooks: [Frozen<Codebook>] = [base, amended]
+  prove identical(codebooks[0], base) and identical(codebooks[1], amended)
 }
 
 proof fn old_side(
   group: Group,
   number: Size,
   base: Frozen<Codebook>,
-  revised: Frozen<Codebook>,
+  amended: Frozen<Codebook>,
   numbers: Partition,
 ) {
-  require is_revision(base.value, revised.value),
-    comparability.is_smallest([base, revised], numbers)
-  require group.is_number(number, [base, revised], numbers)
+  require can_be_amended_to(base.value, amended.value),
+    comparability.is_smallest([base, amended], numbers)
+  require group.is_number(number, [base, amended], numbers)
   claim every code in group.categories[0] {
-    is_alone(group, 0, base.value) == is_continued(base.value, revised.value, code)
+    is_alone(group, 0, base.value) == is_continued(base.value, amended.value, code)
   }
 
-  listed_group(group, number, base, revised, numbers)
+  listed_group(group, number, base, amended, numbers)
   prove every code in group.categories[0] {
-    is_alone(group, 0, base.value) == is_continued(base.value, revised.value, code)
+    is_alone(group, 0, base.value) == is_continued(base.value, amended.value, code)
   } by {
-    if is_continued(base.value, revised.value, code) {
+    if is_continued(base.value, amended.value, code) {
       comparability.no_group_crosses(
-        [base, revised],
+        [base, amended],
         numbers,
-        item => goes_with_old(base.value, revised.value, code, item),
+        item => goes_with_old(base.value, amended.value, code, item),
       )
       prove every other in group.categories[0] { other == code } by {
-        prove goes_with_old(base.value, revised.value, code, :category(other))
+        prove goes_with_old(base.value, amended.value, code, :category(other))
       }
 
       prove every answer in group.unresolved_answers { base.counts_in(answer, code) } by {
-        prove goes_with_old(base.value, revised.value, code, :answer(answer))
+        prove goes_with_old(base.value, amended.value, code, :answer(answer))
       }
 
       only_item(group.categories[0], code)
     } else {
-      alone_is_continued(group, number, base.value, revised.value, numbers, code)
+      alone_is_continued(group, number, base.value, amended.value, numbers, code)
     }
   }
 }
 
-spec fn goes_with_old(base: Codebook, revised: Codebook, code: Code, item: Item) -> Bool {
+spec fn goes_with_old(base: Codebook, amended: Codebook, code: Code, item: Item) -> Bool {
   match item {
-    :category(other) => other == code or revised.came_from(other, code)
+    :category(other) => other == code or amended.came_from(other, code)
     :answer(answer) => base.counts_in(answer, code)
   }
 }
@@ -163,21 +163,21 @@ proof fn alone_is_continued(
   group: Group,
   number: Size,
   base: Codebook,
-  revised: Codebook,
+  amended: Codebook,
   numbers: Partition,
   code: Code,
 ) {
-  require is_revision(base, revised),
-    is_group(group, number, base, revised, numbers),
+  require can_be_amended_to(base, amended),
+    is_group(group, number, base, amended, numbers),
     group.categories[0].has(code)
-  claim if is_alone(group, 0, base) { is_continued(base, revised, code) }
+  claim if is_alone(group, 0, base) { is_continued(base, amended, code) }
 
   if is_alone(group, 0, base) {
     prove every other, _ in base.categories {
       (numbers.get(:category(other)) == number) == (other == code)
     }
 
-    prove every other, category in revised.categories {
+    prove every other, category in amended.categories {
       (numbers.get(:category(other)) == number) == category.origins.has(code)
     } by {
       prove base.categories.has(category.origins[0])
@@ -189,45 +189,45 @@ proof fn new_side(
   group: Group,
   number: Size,
   base: Frozen<Codebook>,
-  revised: Frozen<Codebook>,
+  amended: Frozen<Codebook>,
   numbers: Partition,
 ) {
-  require is_revision(base.value, revised.value),
-    comparability.is_smallest([base, revised], numbers)
-  require group.is_number(number, [base, revised], numbers)
+  require can_be_amended_to(base.value, amended.value),
+    comparability.is_smallest([base, amended], numbers)
+  require group.is_number(number, [base, amended], numbers)
   claim every code in group.categories[1] {
-    is_alone(group, 1, revised.value) == has_history(base.value, revised.value, code)
+    is_alone(group, 1, amended.value) == has_history(base.value, amended.value, code)
   }
 
-  listed_group(group, number, base, revised, numbers)
+  listed_group(group, number, base, amended, numbers)
   prove every code in group.categories[1] {
-    is_alone(group, 1, revised.value) == has_history(base.value, revised.value, code)
+    is_alone(group, 1, amended.value) == has_history(base.value, amended.value, code)
   } by {
-    if has_history(base.value, revised.value, code) {
+    if has_history(base.value, amended.value, code) {
       comparability.no_group_crosses(
-        [base, revised],
+        [base, amended],
         numbers,
-        item => goes_with_new(revised.value, code, item),
+        item => goes_with_new(amended.value, code, item),
       )
       prove every other in group.categories[1] { other == code } by {
-        prove goes_with_new(revised.value, code, :category(other))
+        prove goes_with_new(amended.value, code, :category(other))
       }
 
-      prove every answer in group.unresolved_answers { revised.counts_in(answer, code) } by {
-        prove goes_with_new(revised.value, code, :answer(answer))
+      prove every answer in group.unresolved_answers { amended.counts_in(answer, code) } by {
+        prove goes_with_new(amended.value, code, :answer(answer))
       }
 
       only_item(group.categories[1], code)
     } else {
-      alone_has_history(group, number, base.value, revised.value, numbers, code)
+      alone_has_history(group, number, base.value, amended.value, numbers, code)
     }
   }
 }
 
-spec fn goes_with_new(revised: Codebook, code: Code, item: Item) -> Bool {
+spec fn goes_with_new(amended: Codebook, code: Code, item: Item) -> Bool {
   match item {
-    :category(other) => other == code or revised.came_from(code, other)
-    :answer(answer) => revised.counts_in(answer, code)
+    :category(other) => other == code or amended.came_from(code, other)
+    :answer(answer) => amended.counts_in(answer, code)
   }
 }
 
@@ -235,22 +235,22 @@ proof fn alone_has_history(
   group: Group,
   number: Size,
   base: Codebook,
-  revised: Codebook,
+  amended: Codebook,
   numbers: Partition,
   code: Code,
 ) {
-  require is_revision(base, revised),
-    is_group(group, number, base, revised, numbers),
+  require can_be_amended_to(base, amended),
+    is_group(group, number, base, amended, numbers),
     group.categories[1].has(code)
-  claim if is_alone(group, 1, revised) { has_history(base, revised, code) }
+  claim if is_alone(group, 1, amended) { has_history(base, amended, code) }
 
-  if is_alone(group, 1, revised) {
-    prove every other, _ in revised.categories {
+  if is_alone(group, 1, amended) {
+    prove every other, _ in amended.categories {
       (numbers.get(:category(other)) == number) == (other == code)
     }
 
     prove every other, _ in base.categories {
-      (numbers.get(:category(other)) == number) == revised.came_from(code, other)
+      (numbers.get(:category(other)) == number) == amended.came_from(code, other)
     }
   }
 }
@@ -264,18 +264,18 @@ proof fn only_item(codes: [Code], code: Code) {
 
 proof fn a_renaming_loses_nothing(
   base: Codebook,
-  revised: Codebook,
+  amended: Codebook,
   moved: [Move],
   lost: LostComparisons,
 ) {
-  require base.is_sound(), revised.is_sound(), revised.is_renaming_of(base)
-  require are_moves(moved, base, revised), lost.are_between(base, revised)
+  require base.is_sound(), amended.is_sound(), amended.is_renaming_of(base)
+  require are_moves(moved, base, amended), lost.are_between(base, amended)
   claim moved.is_empty() and lost.discontinued.is_empty() and lost.without_history.is_empty()
 
   if moved.first() is some(move) {
-    prove revised.listed_under(move.answer) == base.listed_under(move.answer)
+    prove amended.listed_under(move.answer) == base.listed_under(move.answer)
   }
 
-  if lost.discontinued.first() is some(code) { prove is_continued(base, revised, code) }
-  if lost.without_history.first() is some(code) { prove has_history(base, revised, code) }
+  if lost.discontinued.first() is some(code) { prove is_continued(base, amended, code) }
+  if lost.without_history.first() is some(code) { prove has_history(base, amended, code) }
 }
