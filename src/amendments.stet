@@ -88,19 +88,9 @@ spec fn has_communities(communities: Set<Code>, codebook: Codebook, codes: Set<C
 
 pub fn between(base: Codebook, amended: Codebook) -> Amendment {
   claim result.is_difference(base, amended)
+
+  // No category is made, renamed, retired or recounted behind its community's back.
   claim result.leaves_nobody_out(base, amended)
-
-  // A category is never renamed, retired or recounted behind its community's back.
-  claim every code, category in base.categories {
-    if amended.categories.get(code)?.name != category.name or result.recounted.has(code) {
-      result.communities.has(category.community)
-    }
-  }
-
-  // Nor is one made.
-  claim every code, category in amended.categories {
-    base.categories.has(code) or result.communities.has(category.community)
-  }
 
   categories = changed_categories(base, amended)
   listings = changed_listings(base, amended)

@@ -197,11 +197,6 @@ pub fn Codebook.is_unresolved(self, answer: Answer) -> Bool {
 
 // Returns none if the answer is unresolved, because no category lists it or because several do.
 pub fn Codebook.category_of(self, answer: Answer) -> Code? {
-  claim if result is some(code) { @listings.get(answer) is some(codes) and codes == [code] }
-  claim if result is none {
-    not (@listings.get(answer) is some(codes) and codes.size == 1)
-  }
-
   claim every code: Code { (result == code) == @counts_in(answer, code) }
 
   codes = try @listings.get(answer)
