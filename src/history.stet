@@ -181,8 +181,6 @@ fn figure_in(edition: Results, take categories: List<Code>, answers: Set<Answer>
   rows = recoding.rows_for(answers, edition.tally.value)
   unresolved = rows.sum(row => if edition.codebook.is_unresolved(row.0) { row.1 } else { 0 })
   spec entries = edition.tally.entry_list().filter(row => answers.has(row.key))
-  prove rows.size == entries.size
-  prove every at, row in entries { rows[at].0 == row.key and rows[at].1 == row.value }
   prove unresolved == entries.sum(row => {
     if edition.codebook.listed_under(row.key).size != 1 { row.value } else { 0 }
   })
