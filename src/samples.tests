@@ -56,7 +56,7 @@ pub fn edition_with(codebook: Codebook, tally: Tally) -> Results {
   Results { codebook: Frozen.of(codebook), tally: Frozen.of(tally), counts_from: 1, release: 0 }
 }
 
-// Each of them has the sample's table.
+// An edition for each of `sample_codebooks`, with the sample's table.
 pub fn sample_editions(editions: [List<Change>]) -> List<Results> {
   sample_codebooks(editions).map(codebook => edition_with(codebook.value, sample_tally()))
 }

@@ -1,6 +1,6 @@
 // The rules that every change to the stored data has to follow, by how each is enforced. A proof
-// covers every route, including any that's added later. A check runs at each write, and refuses it
-// with 500. The routes refuse first, with their own messages, so that's for the day one has a bug.
+// covers every route, including any that's added later. A check runs at each write, and a write
+// that fails gets 500. The routes refuse first, in their own words, so that's in case of a bug.
 part of state
 
 pub State is saved_state.Stored {
